@@ -1,0 +1,158 @@
+// The pretend messaging service. Its log is private, so the only way to a message, for the page and
+// for the neighbors alike, is to ask what one person can see.
+import ./meaning { ChatId, Day, Meaning, MessageId }
+import ./people { Person }
+
+pub type Kind = club | direct | side | breakaway
+pub data Chat { name: Text, kind: Kind, members: List<Person> }
+pub data Time { day: Day, minute: Int }
+
+// What someone wrote, with the message and the chat that it first appeared in.
+pub data Words { origin: MessageId, chat: ChatId, author: Person, text: Text, meaning: Meaning }
+
+pub data Message {
+  key id: MessageId,
+  chat: ChatId,
+  sender: Person,
+  time: Time,
+  words: Words,
+  copy_of: MessageId?,  // The message that was forwarded to make this one.
+}
+
+data Delivery { message: Message, audience: List<Person> }
+
+pub type Messenger { pub readonly chats: List<Chat>, log: List<Delivery> }
+  // A message goes to exactly those who belong to its chat at that moment. Nothing that happens
+  // later, such as joining or leaving, changes a message or who has it.
+  claim every method {
+    keeps_history(old self, self) and delivers_to_members(old self, self)
+  }
+  // A forward has the very words of an earlier message, which its sender had received.
+  claim every id in 0..@log.size { is_true_copy(@log, id) }
+
+spec fn keeps_history(was: Messenger, now: Messenger) -> Bool {
+  was.log.size <= now.log.size and every id in 0..was.log.size { now.log[id] == was.log[id] }
+}
+
+spec fn delivers_to_members(was: Messenger, now: Messenger) -> Bool {
+  every id in was.log.size..now.log.size {
+    sent = now.log[id]
+    sent.message.chat < was.chats.size
+      and sent.audience == was.chats[sent.message.chat].members
+      and sent.audience.has(sent.message.sender)
+  }
+}
+
+spec fn is_true_copy(log: [Delivery], id: Int) -> Bool {
+  message = log[id].message
+  if message.copy_of is some(source) {
+    source < id
+      and message.words == log[source].message.words
+      and log[source].audience.has(message.sender)
+  } else {
+    message.words.author == message.sender
+  }
+}
+
+pub fn Messenger.new() -> Messenger { Messenger { chats: [], log: [] } }
+
+pub fn Messenger.message_count(self) -> Size { @log.size }
+
+pub fn Messenger.is_member(self, chat: ChatId, who: Person) -> Bool {
+  @chats[chat].members.has(who)
+}
+
+pub fn Messenger.message_for(self, who: Person, id: MessageId) -> Message? {
+  claim (result is not none) == (id < @log.size and @log[id].audience.has(who))
+  claim if result is some(message) { message == @log[id].message }
+
+  delivery = try @log.get(id)
+  if delivery.audience.has(who) { delivery.message } else { none }
+}
+
+// Everything on one person's phone, oldest first.
+pub fn Messenger.inbox(self, who: Person) -> List<Message> {
+  claim every message in result {
+    any sent in @log { sent.message == message and sent.audience.has(who) }
+  }
+
+  claim every sent in @log {
+    if sent.audience.has(who) { result.has(sent.message) }
+  }
+
+  @log.filter(sent => sent.audience.has(who)).map(sent => sent.message)
+}
+
+pub fn Messenger.open(edit self, take chat: Chat) -> ChatId {
+  claim result == old @chats.size and @chats == old @chats + [chat]
+
+  @chats.push(chat)
+  @chats.size - 1
+}
+
+// Finds the chat between two people, and opens it if they've never written to each other.
+pub fn Messenger.direct_chat(edit self, one: Person, other: Person) -> ChatId {
+  @find_direct(one, other) else @open(Chat { name: "", kind: :direct, members: [one, other] })
+}
+
+pub fn Messenger.find_direct(self, one: Person, other: Person) -> ChatId? {
+  @chats.find_where(
+    chat => chat.kind == :direct and chat.members.has(one) and chat.members.has(other)
+  )
+}
+
+pub fn Messenger.join(edit self, chat: ChatId, who: Person) {
+  claim every other: Person {
+    @is_member(chat, other) == (other == who or old @is_member(chat, other))
+  }
+
+  if not @is_member(chat, who) { @chats[chat].members.push(who) }
+}
+
+pub fn Messenger.leave(edit self, chat: ChatId, who: Person) {
+  claim every other: Person {
+    @is_member(chat, other) == (other != who and old @is_member(chat, other))
+  }
+
+  @chats[chat].members.retain(member => member != who)
+}
+
+pub fn Messenger.send(
+  edit self,
+  chat: ChatId,
+  sender: Person,
+  time: Time,
+  text: Str,
+  meaning: Meaning,
+) {
+  require @is_member(chat, sender)
+  claim @log.size == old @log.size + 1
+  claim @log.last() is some(sent) and sent.message.chat == chat and sent.message.words.text == text
+  claim @chats == old @chats
+
+  id = @log.size
+  words = Words { origin: id, chat, author: sender, text, meaning }
+  message = Message { id, chat, sender, time, words, copy_of: none }
+  @log.push(Delivery { message, audience: @chats[chat].members })
+}
+
+// Returns false, and sends nothing, if the sender never received the message.
+pub fn Messenger.forward(
+  edit self,
+  chat: ChatId,
+  sender: Person,
+  time: Time,
+  source: MessageId,
+) -> Bool {
+  require @is_member(chat, sender)
+  claim result == (old @message_for(sender, source) is not none)
+  claim @log.size == old @log.size + (if result { 1 } else { 0 })
+  claim if result {
+    @log.last() is some(sent) and sent.message.chat == chat and sent.message.copy_of == source
+  }
+
+  original = @message_for(sender, source) else return false
+  message = Message { id: @log.size, chat, sender, time, words: original.words, copy_of: source }
+  @log.push(Delivery { message, audience: @chats[chat].members })
+  true
+}
