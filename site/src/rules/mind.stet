@@ -1,0 +1,101 @@
+// What one neighbor thinks: whom they trust, and what they hold against you.
+import ./meaning { Grievance }
+import ./messenger { Words }
+import ./people { Neighbor }
+
+pub type Trust = Int where 0 <= it <= 100
+
+// After this many, a neighbor stops believing your apologies.
+pub const apologies_accepted = 2
+
+pub type Mind {
+  pub readonly trust_in_you: Trust,
+  trust_in_others: [Trust; 30],
+  pub readonly grievances: List<Grievance> = [],
+  settled: List<Grievance> = [],
+  apologies: Int = 0,
+  pub heard: List<Words> = [],
+}
+
+pub fn Mind.new(who: Neighbor) -> Mind {
+  var trust_in_others: [Trust; 30] = [0; 30]
+  for other in Neighbor.all { trust_in_others[Int(other)] = first_trust(who, other) }
+
+  trust_in_you: Trust = match who.nature {
+    :loyal => 70
+    :proud => 48
+    :touchy => 52
+    else => 56
+  }
+
+  Mind { trust_in_you, trust_in_others }
+}
+
+fn first_trust(who: Neighbor, other: Neighbor) -> Trust {
+  if who == other { return 100 }
+  if who.close_friends().has(other) { return 70 }
+  if who.circle == other.circle { 62 } else { 40 }
+}
+
+pub fn Mind.trust_in(self, other: Neighbor) -> Trust { @trust_in_others[Int(other)] }
+
+pub fn Mind.warm_to_you(edit self, change: Int) {
+  @trust_in_you = (@trust_in_you + change).clamp(0, 100)
+}
+
+pub fn Mind.warm_to(edit self, other: Neighbor, change: Int) {
+  @trust_in_others[Int(other)] = (@trust_in(other) + change).clamp(0, 100)
+}
+
+pub fn Mind.holds(self, grievance: Grievance) -> Bool { @grievances.has(grievance) }
+
+// A grievance that has been settled stays settled, however often it's brought up.
+pub fn Mind.resent(edit self, grievance: Grievance, cost: Int) {
+  if @holds(grievance) or @settled.has(grievance) { return }
+  @grievances.push(grievance)
+  @warm_to_you(-cost)
+}
+
+// Doing the same thing again hurts again, even if it was forgiven the last time.
+pub fn Mind.resent_afresh(edit self, grievance: Grievance, cost: Int) {
+  if not @holds(grievance) { @grievances.push(grievance) }
+  @warm_to_you(-cost)
+}
+
+pub fn Mind.settle(edit self, grievance: Grievance) {
+  if not @holds(grievance) { return }
+  @grievances.retain(held => held != grievance)
+  @settled.push(grievance)
+}
+
+pub fn Mind.hear_apology(edit self, grievance: Grievance, gain: Int) {
+  if not @holds(grievance) or @apologies >= apologies_accepted { return }
+  @apologies += 1
+  @settle(grievance)
+  @warm_to_you(gain)
+}
+
+// Trust in you, less the weight of what they hold against you.
+pub fn Mind.goodwill(self) -> Int { @trust_in_you - 6 * @grievances.size }
+
+pub table Mood | label: Str {
+  devoted      | "Devoted"
+  content      | "Content"
+  unsure       | "Unsure"
+  sore         | "Sore"
+  fed_up       | "Fed up"
+}
+
+// A grievance always shows on someone's face, however much they trust you.
+pub fn Mind.mood(self) -> Mood {
+  if @goodwill() < 15 { return :fed_up }
+  if @goodwill() < 35 { return :sore }
+  if @goodwill() < 45 or not @grievances.is_empty() { return :unsure }
+  if @goodwill() < 70 { :content } else { :devoted }
+}
+
+pub type Minds { each: List<Mind> }
+
+pub fn Minds.new() -> Minds { Minds { each: Neighbor.all.map(who => Mind(who)) } }
+
+pub fn Minds.of(self, who: Neighbor) -> edit Mind { @each[Int(who)] }
