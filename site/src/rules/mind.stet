@@ -47,6 +47,11 @@ pub fn Mind.warm_to(edit self, other: Neighbor, change: Int) {
   @trust_in_others[Int(other)] = (@trust_in(other) + change).clamp(0, 100)
 }
 
+// Strangers end up a little closer than old friends start out, and friends gain much less.
+pub fn Mind.draw_close_to(edit self, other: Neighbor) {
+  @warm_to(other, max(0, 80 - @trust_in(other)) * 4 / 5)
+}
+
 pub fn Mind.holds(self, grievance: Grievance) -> Bool { @grievances.has(grievance) }
 
 // A grievance that has been settled stays settled, however often it's brought up.

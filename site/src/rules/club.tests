@@ -1,0 +1,56 @@
+fn Club.trust(self, who: Neighbor) -> Int { @minds.of(who).trust_in_you }
+
+test "a ruling pleases one house and upsets another, each neighbor by their nature" {
+  var club = Club(1)
+  club.say(main_chat, :you, "Salsa first!", :ruling(1, 1))
+  expect [Neighbor.rico, :mei, :pearl, :hana, :bao, :stan].map(who => club.trust(who))
+    == [53, 38, 37, 65, 56, 48]
+  expect Neighbor.all.filter(who => club.minds.of(who).holds(:overruled(1)))
+    == [:mei, :pearl, :dot, :hana, :walter]
+}
+
+test "a jab hurts nobody until it's forwarded, and then only once" {
+  var club = Club(1)
+  chat = club.chat_with(:kat)
+  club.say(chat, :you, "Mei is bossy", :jab(:mei))
+  expect (club.trust(:kat), club.trust(:mei)) == (66, 48)
+
+  onward = club.messenger.direct_chat(:neighbor(:kat), :neighbor(:mei))
+  club.forward(onward, :neighbor(:kat), 0)
+  club.forward(onward, :neighbor(:kat), 0)
+  expect club.trust(:mei) == 26 and club.minds.of(:mei).grievances == [:mocked(:mei)]
+  expect club.trust(:pearl) == 52
+}
+
+test "a side chat flatters its members, and stings an outsider who sees it until they're added" {
+  var club = Club(1)
+  chat = club.open_side_chat("Us", [:dot, :lou])
+  expect club.trust(:dot) == 68 and club.minds.of(:dot).trust_in(:lou) == 72
+
+  club.forward(club.messenger.direct_chat(:neighbor(:dot), :neighbor(:lupe)), :neighbor(:dot), 0)
+  expect club.trust(:lupe) == 48 and club.minds.of(:lupe).grievances == [:left_out(chat)]
+  club.add(chat, :lupe)
+  expect club.minds.of(:lupe).grievances == []
+}
+
+test "someone who's removed is told so, and hears nothing after that" {
+  var club = Club(1)
+  chat = club.open_side_chat("Us", [:dot, :lou])
+  club.remove(chat, :dot)
+  club.say(chat, :you, "Dot talks too much", :jab(:dot))
+  expect club.minds.of(:dot).grievances == [:removed(:dot)]
+}
+
+test "praise wears thin" {
+  var club = Club(1)
+  for _ in 0..3 { club.say(main_chat, :you, "Bravo", :praise(:lou)) }
+  expect club.trust(:lou) == 56 + 12 + 6 + 4
+}
+
+test "exposing a private jab costs its author friends, and costs you the author" {
+  var club = Club(1)
+  club.say(club.chat_with(:rico), :neighbor(:rico), "Pearl is asleep", :jab(:pearl))
+  club.forward(main_chat, :you, 0)
+  expect club.minds.of(:pearl).trust_in(:rico) == 15
+  expect club.minds.of(:rico).grievances == [:leaked(:rico)]
+}
