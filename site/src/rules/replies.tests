@@ -1,0 +1,30 @@
+import ./club { main_chat }
+
+// Sends a message of yours, and gives the meanings and the texts of the replies.
+fn replies_to(edit club: Club, chat: ChatId, meaning: Meaning) -> List<(Meaning, Text)> {
+  before = copy club.minds
+  club.say(chat, :you, "…", meaning)
+  first = club.messenger.message_count()
+  write_back(edit club, chat, meaning, before)
+  club.messenger.inbox(:you)
+    .filter(it => it.id >= first)
+    .map(it => (it.words.meaning, it.words.text))
+}
+
+test "a ruling draws one thank-you and one complaint" (seed: u8) {
+  var club = Club(seed)
+  expect replies_to(edit club, main_chat, :ruling(1, 0)).map(it => it.0)
+    == [:chatter, :complaint(:overruled(1))]
+}
+
+test "asking in private brings out every grievance, and asking the whole club only one" {
+  var club = Club(1)
+  club.minds.of(:suki).resent(:ignored(:suki), 0)
+  club.minds.of(:suki).resent(:mocked(:dev), 0)
+  chat = club.chat_with(:suki)
+  expect replies_to(edit club, chat, :check_in).map(it => it.1) == [
+    "I felt a bit bad about being left on read. Sorry to bring it up.",
+    "I felt a bit bad about that dig at Dev. Sorry to bring it up.",
+  ]
+  expect replies_to(edit club, main_chat, :check_in).size == 1
+}

@@ -1,0 +1,144 @@
+// The text of everything that isn't part of the day's story.
+import ./issues { issue_of }
+import ./meaning { Grievance, Meaning }
+import ./messenger { Chat }
+import ./people { Nature, Neighbor }
+
+// Names a grievance so that it can follow "about", whoever is speaking.
+pub fn phrase(grievance: Grievance, chats: [Chat]) -> Text {
+  match grievance {
+    :overruled(day) => issue_of(day).subject
+    :broken_promise(day) => "the broken promise over {issue_of(day).subject}"
+    :ignored(who) => "{who.label} being left on read"
+    :mocked(who) => "that dig at {who.label}"
+    :leaked(who) => "{who.label}'s private message getting out"
+    :removed(who) => "{who.label} being thrown out of a chat"
+    :favored(who) => "{who.label} getting to lead"
+    :left_out(chat) => "the secret chat “{chats[chat].name}”"
+  }
+}
+
+// The same, as it's put by someone who may be the one it happened to.
+pub fn own_phrase(speaker: Neighbor, grievance: Grievance, chats: [Chat]) -> Text {
+  match grievance {
+    :ignored(who) if who == speaker => "being left on read"
+    :mocked(who) if who == speaker => "that dig at me"
+    :leaked(who) if who == speaker => "my private message getting out"
+    :removed(who) if who == speaker => "being thrown out of that chat"
+    else => phrase(grievance, chats)
+  }
+}
+
+// What you can say unprompted. `turn` varies the wording, so that you don't repeat yourself.
+pub fn remark(meaning: Meaning, turn: Size, chats: [Chat]) -> Text {
+  ways: List<Text> = match meaning {
+    :invitation => [
+      "Please come tonight. It's not the same without you.",
+      "I'm saving you a spot tonight 💃",
+      "Seven o'clock, under the lamp. I'm counting on you.",
+    ]
+    :check_in => [
+      "How are things, honestly?",
+      "Is anything bothering you?",
+      "Talk to me. What's on your mind?",
+    ]
+    :praise(who) => [
+      "{who.label} makes the rest of us look good.",
+      "I don't know what this club would do without {who.label}.",
+      "Have you seen {who.label}'s turns lately? Glorious.",
+    ]
+    :jab(who) => [
+      "{who.label} dances like a shopping cart with one bad wheel.",
+      "Is {who.label} hearing different music from the rest of us?",
+      "I've met traffic cones that take direction better than {who.label}.",
+    ]
+    :handover(who) => ["{who.label}, take the speaker. You're leading tonight."]
+    :apology(grievance) => ["I'm sorry about {phrase(grievance, chats)}. I handled it badly."]
+    else => ["I stand by it."]
+  }
+
+  ways[turn % ways.size]
+}
+
+pub fn complaint(speaker: Neighbor, grievance: Grievance, chats: [Chat]) -> Text {
+  it = own_phrase(speaker, grievance, chats)
+  match speaker.nature {
+    :proud => "I won't forget about {it}. Mrs. Lan would never have done it."
+    :gossip => "Just so you know, people are TALKING about {it}. I'm people."
+    :touchy => "I'm not upset about {it}. It's fine. It's completely fine."
+    :loyal => "You know I'm on your side, but I'm sad about {it}."
+    :shy => "I felt a bit bad about {it}. Sorry to bring it up."
+    :easygoing => "Takes a lot to bug me, but I keep thinking about {it}."
+  }
+}
+
+// What someone writes under your own words, when they forward them back to you.
+pub fn challenge(grievance: Grievance) -> Text {
+  match grievance {
+    :mocked(_) => "This was sent to me. Would you care to explain it?"
+    :leaked(_) => "I wrote that to YOU. Why is it going around?"
+    else => "So there's another chat, and I'm not in it. Was it something I did?"
+  }
+}
+
+pub fn thanks(speaker: Neighbor, meaning: Meaning) -> Text {
+  match meaning {
+    :opened => greeting(speaker.nature)
+    :added(_) => "Oh! Hello, everyone. What did I miss?"
+    :ruling(_, _) => approval(speaker.nature)
+    :promise(_, _) => "Good. I'm keeping this message."
+    :invitation => acceptance(speaker.nature)
+    :check_in => "Nothing's wrong here. Nice to be asked, though."
+    :jab(_) => snicker(speaker.nature)
+    :praise(who) if who != speaker => "Somebody ought to tell {who.label} that more often."
+    :handover(_) if speaker.nature == :proud => "At last. You won't regret it."
+    :handover(_) => "Me? In FRONT? …All right. Yes."
+    :apology(_) => "Thank you for saying so. It's forgotten."
+    else => gratitude(speaker.nature)
+  }
+}
+
+table greeting(nature: Nature) -> Str {
+  :proud     => "Finally, a chat with standards."
+  :gossip    => "Ooh, a secret chat! I won't tell a soul 🤐"
+  :touchy    => "I got picked?? I never get picked."
+  :loyal     => "Present. Whatever you need."
+  :shy       => "Thank you for including me."
+  :easygoing => "Cozy in here. Are there snacks?"
+}
+
+table approval(nature: Nature) -> Str {
+  :proud     => "The correct decision."
+  :gossip    => "YES. Wait till they hear about this 👏"
+  :touchy    => "Oh. Somebody listened, for once."
+  :loyal     => "Good call. I knew you'd sort it out."
+  :shy       => "That would be nice."
+  :easygoing => "Works for me 👍"
+}
+
+table acceptance(nature: Nature) -> Str {
+  :proud     => "Since you ask properly."
+  :gossip    => "And miss whatever happens? Never."
+  :touchy    => "Well. If I'm really wanted."
+  :loyal     => "Shoes are already by the door."
+  :shy       => "Oh. Yes. I'll be there."
+  :easygoing => "On my way. Eventually 🕺"
+}
+
+table snicker(nature: Nature) -> Str {
+  :proud     => "I have been saying so for years."
+  :gossip    => "STOP 😂 This stays between us, obviously."
+  :touchy    => "Ha! You don't talk about me like that, do you?"
+  :loyal     => "Ha. That's safe with me, but be careful."
+  :shy       => "Oh dear. I did laugh."
+  :easygoing => "Harsh. Not wrong, but harsh."
+}
+
+table gratitude(nature: Nature) -> Str {
+  :proud     => "It's good that someone has noticed."
+  :gossip    => "Screenshotting this forever 🥹"
+  :touchy    => "You have no idea how much I needed that."
+  :loyal     => "Oh, go on with you ❤️"
+  :shy       => "I have read this four times. Thank you."
+  :easygoing => "Aw. You've made my day."
+}
