@@ -10,7 +10,17 @@ import ./reactions
 pub const main_chat: ChatId = 0
 pub const morning = 8 * 60 + 30
 
-pub data Club { messenger: Messenger, minds: Minds, time: Time, luck: random.Rng }
+// A message that's waiting for your answer.
+pub data Question { id: MessageId, chat: ChatId, asker: Neighbor, meaning: Meaning }
+
+pub data Club {
+  messenger: Messenger,
+  minds: Minds,
+  time: Time,
+  luck: random.Rng,
+  questions: List<Question> = [],
+  first_fresh: MessageId = 0,  // Nobody has yet had the chance to forward this or a later message.
+}
 
 pub fn Club.new(seed: Int) -> Club {
   var members: List<Person> = [:you]
@@ -33,6 +43,11 @@ pub fn Club.say(edit self, chat: ChatId, sender: Person, text: Str, meaning: Mea
   id = @messenger.message_count()
   @messenger.send(chat, sender, @time, text, meaning)
   @let_everyone_read(id)
+}
+
+pub fn Club.ask(edit self, chat: ChatId, asker: Neighbor, text: Str, meaning: Meaning) {
+  @questions.push(Question { id: @messenger.message_count(), chat, asker, meaning })
+  @say(chat, :neighbor(asker), text, meaning)
 }
 
 pub fn Club.forward(edit self, chat: ChatId, sender: Person, source: MessageId) {

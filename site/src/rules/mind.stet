@@ -54,9 +54,17 @@ pub fn Mind.draw_close_to(edit self, other: Neighbor) {
 
 pub fn Mind.holds(self, grievance: Grievance) -> Bool { @grievances.has(grievance) }
 
+pub fn Mind.has_ever_held(self, grievance: Grievance) -> Bool {
+  @holds(grievance) or @settled.has(grievance)
+}
+
+pub fn Mind.has_heard(self, words: Words) -> Bool {
+  @heard.any(heard => heard.origin == words.origin)
+}
+
 // A grievance that has been settled stays settled, however often it's brought up.
 pub fn Mind.resent(edit self, grievance: Grievance, cost: Int) {
-  if @holds(grievance) or @settled.has(grievance) { return }
+  if @has_ever_held(grievance) { return }
   @grievances.push(grievance)
   @warm_to_you(-cost)
 }

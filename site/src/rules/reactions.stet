@@ -19,12 +19,10 @@ data Reading {
 
 pub fn react(edit mind: Mind, reader: Neighbor, message: Message, chats: [Chat]) {
   words = message.words
-  if message.sender == :you and chats[words.chat].kind != :club {
-    notice_leak(edit mind, reader, message)
-  }
+  if leaked_author(message, chats) is some(author) { notice_leak(edit mind, reader, author) }
 
   // The same words only count once, however many people forward them.
-  if mind.heard.any(heard => heard.origin == words.origin) { return }
+  if mind.has_heard(words) { return }
   reading = Reading {
     reader,
     is_firsthand: message.copy_of is none,
@@ -59,11 +57,21 @@ pub fn feel_left_out(edit mind: Mind, who: Neighbor, chat: ChatId) {
   mind.resent(:left_out(chat), sting(who, 8))
 }
 
-// Nobody likes to see you pass on a friend's private message.
-fn notice_leak(edit mind: Mind, reader: Neighbor, message: Message) {
-  author = message.words.author.as_neighbor() else return
-  if message.chat != message.words.chat
-      and (reader == author or reader.close_friends().has(author)) {
+// Whose private words this shows that you passed on. Words from a chat of two can only have got
+// out through you, whoever has forwarded them since.
+pub fn leaked_author(message: Message, chats: [Chat]) -> Neighbor? {
+  source = chats[message.words.chat]
+  if message.chat == message.words.chat or source.kind == :club { return none }
+  was_between_you = source.kind == :direct and source.members.has(:you)
+  if was_between_you or (message.sender == :you and source.kind == :side) {
+    message.words.author.as_neighbor()
+  } else {
+    none
+  }
+}
+
+fn notice_leak(edit mind: Mind, reader: Neighbor, author: Neighbor) {
+  if reader == author or reader.close_friends().has(author) {
     mind.resent(:leaked(author), sting(reader, if reader == author { 20 } else { 8 }))
   }
 }

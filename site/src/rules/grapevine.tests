@@ -1,0 +1,43 @@
+test "a jab that's told to a gossip comes back to you from its target, word for word" (seed: u8) {
+  var club = Club(seed)
+  club.say(club.chat_with(:kat), :you, "Mei is bossy", :jab(:mei))
+  spread(edit club)
+
+  returned = club.messenger.inbox(:you)[1]
+  expect (returned.sender, returned.words.author) == (:neighbor(:mei), :you)
+  expect returned.words.text == "Mei is bossy"
+  expect club.questions.map(it => (it.asker, it.meaning)) == [(:mei, :complaint(:mocked(:mei)))]
+}
+
+test "a loyal neighbor keeps a confidence" (seed: u8) {
+  var club = Club(seed)
+  club.say(club.chat_with(:omar), :you, "Mei is bossy", :jab(:mei))
+  for _ in 0..5 { spread(edit club) }
+  expect club.messenger.message_count() == 1
+}
+
+test "praise behind someone's back travels too" {
+  var club = Club(1)
+  club.say(club.chat_with(:dot), :you, "Mei is a marvel", :praise(:mei))
+  spread(edit club)
+  expect club.minds.of(:mei).trust_in_you == 60 and club.questions.is_empty()
+}
+
+test "word of a side chat moves one friend farther in each round" {
+  var club = Club(1)
+  chat = club.open_side_chat("Us", [:dot, :bao])
+  spread(edit club)
+  expect club.minds.of(:lupe).holds(:left_out(chat))
+    and not club.minds.of(:inez).holds(:left_out(chat))
+  spread(edit club)
+  expect club.minds.of(:inez).holds(:left_out(chat))
+}
+
+test "a private message that you show to a gossip gets back to its author" {
+  var club = Club(1)
+  club.say(club.chat_with(:mei), :neighbor(:mei), "My hip is bad")
+  club.forward(club.chat_with(:kat), :you, 0)
+  expect club.minds.of(:mei).grievances == []
+  spread(edit club)
+  expect club.minds.of(:mei).grievances == [:leaked(:mei)]
+}
