@@ -41,6 +41,8 @@ pub fn Club.chat_with(edit self, who: Neighbor) -> ChatId {
 
 pub fn Club.say(edit self, chat: ChatId, sender: Person, text: Str, meaning: Meaning = :chatter) {
   id = @messenger.message_count()
+
+  // allow(slow-guard): a chat has at most 31 members.
   @messenger.send(chat, sender, @time, text, meaning)
   @let_everyone_read(id)
 }
@@ -52,6 +54,8 @@ pub fn Club.ask(edit self, chat: ChatId, asker: Neighbor, text: Str, meaning: Me
 
 pub fn Club.forward(edit self, chat: ChatId, sender: Person, source: MessageId) {
   id = @messenger.message_count()
+
+  // allow(slow-guard): a chat has at most 31 members.
   if not @messenger.forward(chat, sender, @time, source) {
     panic("the sender never had that message")
   }
