@@ -1,6 +1,7 @@
 // The neighbors and their phones. Whatever is sent through here is read at once by those it
 // reaches.
 import random
+import ./breakaways { Breakaway }
 import ./meaning { ChatId, Meaning, MessageId }
 import ./messenger { Chat, Messenger, Time }
 import ./mind { Minds }
@@ -19,6 +20,7 @@ pub data Club {
   time: Time,
   luck: random.Rng,
   questions: List<Question> = [],
+  breakaways: List<Breakaway> = [],
   first_fresh: MessageId = 0,  // Nobody has yet had the chance to forward this or a later message.
 }
 

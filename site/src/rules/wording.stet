@@ -142,3 +142,23 @@ table gratitude(nature: Nature) -> Str {
   :shy       => "I have read this four times. Thank you."
   :easygoing => "Aw. You've made my day."
 }
+
+// What a founder tells their breakaway each night.
+pub fn speech(founder: Neighbor, grievance: Grievance, turn: Size, chats: [Chat]) -> Text {
+  it = own_phrase(founder, grievance, chats)
+  match turn % 4 {
+    0 => "Are we really going to keep quiet about {it}? I own a speaker too, you know."
+    1 => "I lay awake thinking about {it}. Stand by me tonight, and bring a friend."
+    2 => "Nobody elected our dear organizer, and nobody asked us about {it}."
+    else => "This isn't only about {it}. It's about respect. Far corner, seven o'clock."
+  }
+}
+
+pub table assent(nature: Nature) -> Str {
+  :proud     => "Agreed. We can discuss who's in charge later."
+  :gossip    => "Already forwarding this to everyone I know."
+  :touchy    => "FINALLY somebody says it."
+  :loyal     => "I never thought I'd be in a chat like this."
+  :shy       => "I don't want any trouble. But yes."
+  :easygoing => "Even I've had enough, and that's saying something."
+}

@@ -1,0 +1,125 @@
+// What happens overnight: breakaways lose members, gain them, get founded and campaign.
+import ./breakaways { Breakaway }
+import ./club { Club }
+import ./meaning { MessageId }
+import ./people { Circle, Neighbor }
+import ./wording
+
+// The lot has two spare corners.
+const most_breakaways = 2
+
+// A proud neighbor whose goodwill is below this starts looking for allies.
+const breaking_point = 30
+
+table chat_name(circle: Circle) -> Str {
+  :front_row   => "Mrs. Lan's Way 🌸"
+  :salseros    => "Los Rebeldes 🔥"
+  :night_shift => "After Hours 🌙"
+  :strollers   => "Dance Club 2.0 📈"
+  :back_bench  => "The Strike Committee ✊"
+}
+
+pub fn overnight(edit club: Club) {
+  for breakaway in replace(edit club.breakaways, []) {
+    if thin_out(edit club, breakaway) { club.breakaways.push(breakaway) }
+  }
+
+  for breakaway in copy club.breakaways { recruit(edit club, breakaway) }
+  for who in Neighbor.all.sorted_by(who => club.minds.of(who).goodwill()) {
+    try_founding(edit club, who)
+  }
+
+  // This comes last, so that whoever it wins over has a day in which you can win them back.
+  for breakaway in copy club.breakaways { campaign(edit club, breakaway) }
+}
+
+fn unattached(club: Club) -> List<Neighbor> {
+  Neighbor.all.filter(
+    who => not club.breakaways.any(it => club.messenger.is_member(it.chat, :neighbor(who)))
+  )
+}
+
+// Those who still have their hearts in it. That's nobody if the founder hasn't, or is left alone.
+pub fn faithful(club: Club, breakaway: Breakaway) -> List<Neighbor> {
+  kept = club.neighbors_in(breakaway.chat).filter(who => breakaway.keeps(club.minds, who))
+  if kept.has(breakaway.founder) and kept.size > 1 { kept } else { [] }
+}
+
+// Returns whether anyone is left.
+fn thin_out(edit club: Club, breakaway: Breakaway) -> Bool {
+  staying = faithful(club, breakaway)
+  for who in club.neighbors_in(breakaway.chat) {
+    if staying.has(who) { continue }
+    club.say(breakaway.chat, :neighbor(who), "{who.label} left", :notice)
+    club.messenger.leave(breakaway.chat, :neighbor(who))
+  }
+
+  not staying.is_empty()
+}
+
+fn recruit(edit club: Club, breakaway: Breakaway) {
+  for who in unattached(club) {
+    if breakaway.admit(edit club.messenger, club.minds, who) {
+      club.say(breakaway.chat, :neighbor(who), "{who.label} joined", :notice)
+    }
+  }
+}
+
+fn try_founding(edit club: Club, founder: Neighbor) {
+  if club.breakaways.size >= most_breakaways { return }
+  if founder.nature != :proud or club.minds.of(founder).goodwill() >= breaking_point { return }
+  (free, name) = (unattached(club), chat_name(founder.circle))
+  for grievance in copy club.minds.of(founder).grievances {
+    made = breakaways.found(edit club.messenger, club.minds, founder, grievance, free, name)
+      else continue
+    club.say(made.chat, :neighbor(founder), "{founder.label} started this chat", :notice)
+    return club.breakaways.push(made)
+  }
+}
+
+// The founder makes a speech, and the members forward it to their friends.
+fn campaign(edit club: Club, breakaway: Breakaway) {
+  founder = breakaway.founder
+  speech = club.messenger.message_count()
+  text = wording.speech(founder, breakaway.grievance, club.time.day, club.messenger.chats)
+  club.say(breakaway.chat, :neighbor(founder), text, :plot(breakaway.grievance))
+
+  members = club.neighbors_in(breakaway.chat)
+  if club.luck.choice(members.filter(who => who != founder)) is some(follower) {
+    club.say(breakaway.chat, :neighbor(follower), wording.assent(follower.nature))
+  }
+
+  for outsider in unattached(club) {
+    if founder.cares_about(outsider) {
+      canvass(edit club, founder, outsider, speech)
+    } else if outsider.close_friends().first_where(friend => members.has(friend)) is some(friend) {
+      canvass(edit club, friend, outsider, speech)
+    }
+  }
+}
+
+fn canvass(edit club: Club, member: Neighbor, outsider: Neighbor, speech: MessageId) {
+  copied = club.messenger.message_count()
+  chat = club.messenger.direct_chat(:neighbor(member), :neighbor(outsider))
+  club.forward(chat, :neighbor(member), speech)
+  if outsider.nature == :loyal and club.minds.of(outsider).trust_in_you >= 50 {
+    tip_off(edit club, outsider, copied)
+  }
+}
+
+// One warning about each breakaway is enough.
+fn tip_off(edit club: Club, friend: Neighbor, evidence: MessageId) {
+  source = club.messenger.message_for(:neighbor(friend), evidence)?.words.chat
+  chat = club.chat_with(friend)
+  if club.messenger.inbox(:neighbor(friend))
+      .any(it => it.chat == chat and it.words.chat == source) {
+    return
+  }
+
+  club.forward(chat, :neighbor(friend), evidence)
+  club.say(
+    chat,
+    :neighbor(friend),
+    "There's a chat going on without you. I thought you should know.",
+  )
+}
