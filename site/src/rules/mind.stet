@@ -14,6 +14,7 @@ pub type Mind {
   pub readonly grievances: List<Grievance> = [],
   settled: List<Grievance> = [],
   apologies: Int = 0,
+  pub is_invited: Bool = false,  // You've asked them, in person, to come tonight.
   pub heard: List<Words> = [],
 }
 

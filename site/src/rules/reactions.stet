@@ -90,7 +90,11 @@ fn react_to_you(edit mind: Mind, reading: Reading, meaning: Meaning, chat: ChatI
     }
     :kindness => mind.warm_to_you(reading.in_person(12))
     :rebuff => mind.warm_to_you(-sting(reader, reading.in_person(3)))
-    :invitation | :check_in => mind.warm_to_you(reading.in_person(3))
+    :check_in => mind.warm_to_you(reading.in_person(3))
+    :invitation if reading.is_intimate() => {
+      mind.warm_to_you(reading.worn(3))
+      mind.is_invited = true
+    }
     :praise(who) => hear_praise(edit mind, reading, who)
     :jab(who) => hear_jab(edit mind, reading, who)
     :handover(who) if who == reader => accept_lead(edit mind, reading)
