@@ -1,0 +1,153 @@
+// Everything that you can do with your phone.
+import ./club { Club, Question, main_chat }
+import ./evening
+import ./favors { Line, favor_of }
+import ./issues { issue_of }
+import ./meaning { ChatId, Day, Grievance, Meaning, MessageId }
+import ./people { Neighbor }
+import ./replies
+import ./wording
+
+pub const longest_chat_name = 30
+
+// Somewhere to write. A chat with one neighbor is opened by its first message.
+pub type Place = group(ChatId) | direct(Neighbor)
+
+pub type Move =
+  | answer(question: MessageId, choice: Size)
+  | say(Place, Meaning)
+  | forward(MessageId, Place)
+  | start_chat(name: Text, guests: List<Neighbor>)
+  | add(ChatId, Neighbor)
+  | remove(ChatId, Neighbor)
+
+pub fn readers(club: Club, place: Place) -> List<Neighbor> {
+  match place {
+    :group(chat) => club.neighbors_in(chat)
+    :direct(who) => [who]
+  }
+}
+
+pub fn answers(club: Club, question: Question) -> List<Line> {
+  match question.meaning {
+    :issue(day) => {
+      rulings = issue_of(day).rulings
+      List.filled_by(rulings.size, i => Line { text: rulings[i].text, meaning: :ruling(day, i) })
+    }
+    :favor(day) => favor_of(day).answers
+    :complaint(grievance) => [line_for(club, :apology(grievance)), line_for(club, :rebuff)]
+    else => []
+  }
+}
+
+pub fn line_for(club: Club, meaning: Meaning) -> Line {
+  Line {
+    text: wording.remark(meaning, club.messenger.message_count(), club.messenger.chats),
+    meaning,
+  }
+}
+
+// You can only apologize for what you've been told about.
+pub fn known_grievances(club: Club) -> List<Grievance> {
+  var known = List<Grievance>()
+  for message in club.messenger.inbox(:you) {
+    if message.words.meaning is :complaint(it) | :plot(it) and not known.has(it) { known.push(it) }
+  }
+
+  known
+}
+
+pub fn is_allowed(club: Club, move: Move) -> Bool {
+  match move {
+    :answer(id, choice) => {
+      question = club.questions.first_where(it => it.id == id) else return false
+      answers(club, question).get(choice) is some(line)
+        and (line.meaning is not :handover(_) or is_lead_free(club))
+    }
+    :say(place, meaning) => can_write(club, place) and can_say(club, place, meaning)
+    :forward(id, place) =>
+      can_write(club, place) and club.messenger.message_for(:you, id) is not none
+    :start_chat(name, guests) => not name.is_blank()
+      and name.char_count() <= longest_chat_name
+      and 2 <= guests.size == Set.of(guests).size
+    :add(chat, who) => is_side_chat(club, chat) and not club.neighbors_in(chat).has(who)
+    :remove(chat, who) => is_side_chat(club, chat) and club.neighbors_in(chat).has(who)
+  }
+}
+
+fn is_lead_free(club: Club) -> Bool { evening.stand_in(club) is none }
+
+fn is_side_chat(club: Club, chat: ChatId) -> Bool { club.messenger.chats.get(chat)?.kind == :side }
+
+fn can_write(club: Club, place: Place) -> Bool {
+  if place is :group(chat) { chat == main_chat or is_side_chat(club, chat) } else { true }
+}
+
+fn can_say(club: Club, place: Place, meaning: Meaning) -> Bool {
+  match meaning {
+    :invitation | :check_in | :praise(_) | :jab(_) => true
+    :handover(who) => is_lead_free(club) and readers(club, place).has(who)
+    :apology(grievance) => known_grievances(club).has(grievance)
+      and readers(club, place).any(who => club.minds.of(who).holds(grievance))
+    else => false
+  }
+}
+
+// The move has to be one that's allowed.
+pub fn make(edit club: Club, move: Move) {
+  before = copy club.minds
+  first = club.messenger.message_count()
+  match move {
+    :answer(id, choice) => answer(edit club, id, choice)
+    :say(place, meaning) => {
+      text = line_for(club, meaning).text
+      club.say(chat_at(edit club, place), :you, text, meaning)
+    }
+    :forward(id, place) => club.forward(chat_at(edit club, place), :you, id)
+    :start_chat(name, guests) => _ = club.open_side_chat(name, guests)
+    :add(chat, who) => club.add(chat, who)
+    :remove(chat, who) => club.remove(chat, who)
+  }
+
+  sent = club.messenger.message_for(:you, first) else panic("every move sends a message")
+  meaning = if sent.words.author == :you { sent.words.meaning } else { :chatter }
+  replies.write_back(
+    edit club,
+    sent.chat,
+    if sent.copy_of is none or meaning is :apology(_) { meaning } else { :chatter },
+    before,
+  )
+  if sent.copy_of is none and meaning is :ruling(day, choice) {
+    expose_promise(edit club, day, choice)
+  }
+}
+
+fn chat_at(edit club: Club, place: Place) -> ChatId {
+  match place {
+    :group(chat) => chat
+    :direct(who) => club.chat_with(who)
+  }
+}
+
+fn answer(edit club: Club, id: MessageId, choice: Size) {
+  at = club.questions.find_where(it => it.id == id) else panic("no such question")
+  question = club.questions.remove(at)
+  line = answers(club, question)[choice]
+  club.say(question.chat, :you, line.text, line.meaning)
+}
+
+// Whoever was promised another ruling forwards that promise to the whole club.
+fn expose_promise(edit club: Club, day: Day, choice: Size) {
+  for message in club.messenger.inbox(:you) {
+    if message.words.meaning is :promise(due, promised) and due == day and promised != choice {
+      wronged = favor_of(day - 1).asker
+      club.forward(main_chat, :neighbor(wronged), message.id)
+      return club.say(
+        main_chat,
+        :neighbor(wronged),
+        "This was yesterday. I'll just leave it here.",
+        :complaint(:broken_promise(day)),
+      )
+    }
+  }
+}

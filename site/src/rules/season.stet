@@ -1,0 +1,119 @@
+// A season of ten days, and the moves that play it. The same seed and moves give the same season.
+import ./club { Club, main_chat, morning }
+import ./ending { Ending }
+import ./evening { Lineup }
+import ./favors { favor_of }
+import ./grapevine
+import ./issues { issue_of }
+import ./meaning { Day, last_day }
+import ./moves { Move }
+import ./people { Neighbor }
+import ./plotting
+import ./slights { Slight }
+
+// Your old phone has enough battery for this many messages a day.
+pub const full_battery = 5
+
+const minutes_a_move = 115
+const dusk = 19 * 60
+
+pub type Battery = Int where 0 <= it <= full_battery
+pub type Phase = daytime | night | over(Ending)
+pub type Turn = send(Move) | go_dancing | sleep
+
+pub data Evening { day: Day, lineup: Lineup, slights: List<Slight> }
+
+pub type Season {
+  pub readonly club: Club,
+  pub readonly phase: Phase = :daytime,
+  pub readonly battery: Battery = full_battery,
+  pub readonly evenings: List<Evening> = [],
+  understudy: Neighbor,
+}
+
+pub fn Season.new(seed: Int) -> Season {
+  var club = Club(seed)
+  understudy =
+    club.luck.choice(Neighbor.all.filter(who => who.nature == :shy)) else panic("nobody is shy")
+  var season = Season { club, understudy }
+  season.open_morning()
+  season
+}
+
+pub fn replay(seed: Int, turns: [Turn]) -> Season {
+  var season = Season(seed)
+  for turn in turns { _ = season.play(turn) }
+  season
+}
+
+pub fn Season.day(self) -> Day { @club.time.day }
+
+pub fn Season.can_send(self) -> Bool { @phase == :daytime and @battery > 0 }
+
+pub fn Season.allows(self, turn: Turn) -> Bool {
+  match turn {
+    :send(move) => @can_send() and moves.is_allowed(@club, move)
+    :go_dancing => @phase == :daytime
+    :sleep => @phase == :night
+  }
+}
+
+// Returns false, and changes nothing, if the turn isn't allowed.
+pub fn Season.play(edit self, turn: Turn) -> Bool {
+  if not @allows(turn) { return false }
+  match turn {
+    :send(move) => @send(move)
+    :go_dancing => @go_dancing()
+    :sleep => @sleep()
+  }
+
+  true
+}
+
+fn Season.send(edit self, move: Move) {
+  @battery -= 1
+  @club.time.minute += minutes_a_move
+  moves.make(edit @club, move)
+
+  // Gossip waits while your phone is flat, so that nobody asks a question you've no way to answer.
+  if @battery > 0 { grapevine.spread(edit @club) }
+}
+
+fn Season.go_dancing(edit self) {
+  @club.time.minute = dusk
+  noticed = slights.notice(edit @club, @understudy)
+  grapevine.spread(edit @club)
+
+  var lineup = evening.line_up(@club, evening.rival_troupes(@club))
+  evening.dance(edit @club.minds, lineup)
+  @phase = :night
+  if @day() == last_day {
+    (outcome, last_lineup) = ending.finale(@club)
+    (@phase, lineup) = (:over(outcome), last_lineup)
+  }
+
+  @evenings.push(Evening { day: @day(), lineup, slights: noticed })
+}
+
+fn Season.sleep(edit self) {
+  @club.time.minute = 23 * 60
+  plotting.overnight(edit @club)
+  for who in Neighbor.all { @club.minds.of(who).is_invited = false }
+
+  @club.time.day += 1
+  @club.time.minute = morning
+  (@phase, @battery) = (:daytime, full_battery)
+  @open_morning()
+}
+
+fn Season.open_morning(edit self) {
+  day = @day()
+  favor = favor_of(day)
+  chat = @club.chat_with(favor.asker)
+  @club.say(chat, :neighbor(favor.asker), favor.opening.text, favor.opening.meaning)
+  @club.ask(chat, favor.asker, favor.question, :favor(day))
+
+  issue = issue_of(day)
+  for (speaker, text) in issue.remarks { @club.say(main_chat, :neighbor(speaker), text) }
+  @club.ask(main_chat, issue.asker, issue.question, :issue(day))
+}
