@@ -5,7 +5,7 @@ import ./people { Neighbor, Person }
 import ./plotting
 
 // The goodwill that it takes to come down, and how much less will do with a reason to.
-const willing = 38
+const willing = 42
 const invitation_pull = 25
 const friend_pull = 8
 
@@ -91,7 +91,7 @@ fn trust_in(minds: Minds, who: Neighbor, person: Person) -> Int {
   }
 }
 
-// Dancing builds trust in whoever leads it, and staying home wears away trust in you.
+// Dancing behind a neighbor builds trust in them, and staying home wears away trust in you.
 pub fn dance(edit minds: Minds, lineup: Lineup) {
   for who in lineup.at_home() { minds.of(who).warm_to_you(-2) }
   for troupe in lineup.rivals {
@@ -99,14 +99,10 @@ pub fn dance(edit minds: Minds, lineup: Lineup) {
     for who in troupe.neighbors() { minds.of(who).warm_to(founder, 2) }
   }
 
+  leader = lineup.main.leader.as_neighbor() else return
   for who in lineup.main.neighbors() {
     edit mind = minds.of(who)
-    match lineup.main.leader {
-      :you => mind.warm_to_you(1)
-      :neighbor(leader) => {
-        mind.warm_to(leader, if leader.nature == :shy { 12 } else { 8 })
-        if who.nature == :proud and not who.cares_about(leader) { mind.resent(:favored(leader), 4) }
-      }
-    }
+    mind.warm_to(leader, if leader.nature == :shy { 12 } else { 8 })
+    if who.nature == :proud and not who.cares_about(leader) { mind.resent(:favored(leader), 4) }
   }
 }

@@ -24,7 +24,7 @@ test "a sulker stays home unless invited in person" {
 
 test "a waverer comes only if a close friend is keen" {
   var club = Club(1)
-  club.minds.of(:gus).warm_to_you(-20)
+  club.minds.of(:gus).warm_to_you(-18)
   club.minds.of(:lou).warm_to_you(-20)
   expect wants_to_come(club, :gus)
   club.minds.of(:paco).warm_to_you(-20)

@@ -95,7 +95,7 @@ fn can_say(club: Club, place: Place, meaning: Meaning) -> Bool {
 
 // The move has to be one that's allowed.
 pub fn make(edit club: Club, move: Move) {
-  before = copy club.minds
+  before = replies.standings(club.minds)
   first = club.messenger.message_count()
   match move {
     :answer(id, choice) => answer(edit club, id, choice)

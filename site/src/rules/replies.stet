@@ -6,8 +6,18 @@ import ./people { Neighbor }
 import ./reactions { intimate_size }
 import ./wording
 
-// `before` is what everyone thought just before they read the message.
-pub fn write_back(edit club: Club, chat: ChatId, meaning: Meaning, before: Minds) {
+pub type Standing { trust: Int, grievances: List<Grievance> }
+
+// How you stand with each neighbor, in the order of Neighbor.all.
+pub fn standings(minds: Minds) -> List<Standing> {
+  Neighbor.all.map(who => Standing {
+    trust: minds.of(who).trust_in_you,
+    grievances: minds.of(who).grievances,
+  })
+}
+
+// `before` is how you stood just before they read the message.
+pub fn write_back(edit club: Club, chat: ChatId, meaning: Meaning, before: [Standing]) {
   var readers = club.neighbors_in(chat)
   club.luck.shuffle(edit readers)
   if meaning == :check_in and open_up(edit club, chat, readers) { return }
@@ -26,15 +36,16 @@ pub fn write_back(edit club: Club, chat: ChatId, meaning: Meaning, before: Minds
       return club.say(chat, :neighbor(reader), "You say sorry a lot. I've stopped counting on it.")
     }
 
-    if club.minds.of(reader).grievances.first_where(it => not before.of(reader).holds(it))
+    if club.minds.of(reader).grievances
+          .first_where(it => not before[Int(reader)].grievances.has(it))
         is some(fresh) {
       return complain(edit club, chat, reader, copy fresh)
     }
   }
 }
 
-fn gain(who: Neighbor, before: Minds, after: Minds) -> Int {
-  after.of(who).trust_in_you - before.of(who).trust_in_you
+fn gain(who: Neighbor, before: [Standing], after: Minds) -> Int {
+  after.of(who).trust_in_you - before[Int(who)].trust
 }
 
 // In a small chat every grievance comes out, once. In a crowd only one does.

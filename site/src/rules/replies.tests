@@ -2,7 +2,7 @@ import ./club { main_chat }
 
 // Sends a message of yours, and gives the meanings and the texts of the replies.
 fn replies_to(edit club: Club, chat: ChatId, meaning: Meaning) -> List<(Meaning, Text)> {
-  before = copy club.minds
+  before = standings(club.minds)
   club.say(chat, :you, "…", meaning)
   first = club.messenger.message_count()
   write_back(edit club, chat, meaning, before)

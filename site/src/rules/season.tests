@@ -1,3 +1,8 @@
+import random
+import ./meaning { ChatId }
+import ./people { Person }
+import ./players { Player, ending_for, next_turn }
+
 fn Season.answer(edit self, is_public: Bool, choice: Size) -> Bool {
   question =
     @club.questions.first_where(it => (it.chat == main_chat) == is_public) else return false
@@ -42,4 +47,74 @@ test "a side chat needs a name and two different guests, and the main chat keeps
     :say(:direct(:mei), :apology(:overruled(1))),
   )
   expect not Season(1).allows(:send(move))
+}
+
+test "each ending can be reached" {
+  expect ending_for(:careful, 1) == :one_troupe
+  expect ending_for(:hasty, 1) is some(:two_rivals(_))
+  expect ending_for(:kingmaker, 1) == :new_leader(:walter)
+  expect ending_for(:silent, 1) is some(:new_leader(who)) and who.nature == :shy
+}
+
+test "the rules hold after every turn of a whole season" {
+  set_time_limit(120s)
+  player = each(Player.hasty, :reckless)
+  seed = each(0..20)
+  var season = Season(seed), luck = random.new(seed)
+  while season.phase is not :over(_) {
+    before = copy season
+    expect season.play(next_turn(player, before, edit luck))
+    check_deliveries(before.club, season.club)
+    check_breakaways(before.club, season.club)
+  }
+
+  check_phones(season.club)
+  for night in season.evenings { check_lineup(night.lineup) }
+}
+
+fn belongs(club: Club, chat: ChatId, who: Person) -> Bool {
+  club.messenger.chats.get(chat) is some(found) and found.members.has(who)
+}
+
+fn check_deliveries(before: Club, after: Club) {
+  for who in after.messenger.chats[main_chat].members {
+    for id in before.messenger.message_count()..after.messenger.message_count() {
+      message = after.messenger.message_for(who, id) else continue
+      expect belongs(before, message.chat, who) or belongs(after, message.chat, who)
+    }
+  }
+}
+
+// Whoever is new to a breakaway chat had its grievance, and trusted its founder, before this turn.
+fn check_breakaways(before: Club, after: Club) {
+  for id, chat in after.messenger.chats {
+    if chat.kind != :breakaway {
+      expect chat.members.has(:you) or chat.members.size == 2
+      continue
+    }
+
+    for member in chat.members.filter(it => not belongs(before, id, it)) {
+      breakaway = after.breakaways.first_where(it => it.chat == id) else panic("no founder")
+      mind = before.minds.of(member.as_neighbor() else panic("you're in a breakaway"))
+      expect mind.grievances.has(breakaway.grievance) and mind.trust_in(breakaway.founder) >= 60
+    }
+  }
+}
+
+// Nobody has reacted to words that aren't on their phone, and every copy matches what its author
+// sent.
+fn check_phones(club: Club) {
+  for who in Neighbor.all {
+    inbox = club.messenger.inbox(:neighbor(who))
+    expect club.minds.of(who).heard.all(words => inbox.any(it => it.words == words))
+    for message in inbox {
+      original = club.messenger.message_for(message.words.author, message.words.origin)
+      expect original?.words.text == message.words.text
+    }
+  }
+}
+
+fn check_lineup(lineup: Lineup) {
+  placed = lineup.main.neighbors() + lineup.rivals.flat_map(it => it.neighbors()) + lineup.at_home()
+  expect placed.size == 30 and Set.of(placed).size == 30
 }

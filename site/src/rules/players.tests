@@ -1,0 +1,106 @@
+// Scripted players, who play whole seasons for the tests.
+import random
+import ./club { main_chat }
+import ./ending { Ending }
+import ./issues { issue_of }
+import ./meaning { Meaning }
+import ./moves { Move, Place }
+import ./people { Neighbor }
+import ./season { Season, Turn }
+
+pub type Player = silent | hasty | careful | kingmaker | reckless
+
+pub fn play_out(player: Player, seed: Int) -> Season {
+  var season = Season(seed), luck = random.new(seed)
+  while season.phase is not :over(_) { expect season.play(next_turn(player, season, edit luck)) }
+  season
+}
+
+pub fn ending_for(player: Player, seed: Int) -> Ending? {
+  if play_out(player, seed).phase is :over(ending) { ending } else { none }
+}
+
+pub fn next_turn(player: Player, season: Season, edit luck: random.Rng) -> Turn {
+  if season.phase == :night { return :sleep }
+  ideas: List<Move> = match player {
+    :silent => []
+    :hasty => any_answers(season, edit luck)
+    :careful => careful_ideas(season)
+    :kingmaker => [Move.say(:group(main_chat), :handover(:walter))] + careful_ideas(season)
+    :reckless => reckless_ideas(season, edit luck)
+  }
+
+  if ideas.first_where(move => season.allows(:send(move))) is some(move) {
+    :send(move)
+  } else {
+    :go_dancing
+  }
+}
+
+fn any_answers(season: Season, edit luck: random.Rng) -> List<Move> {
+  season.club.questions.map(
+    it => Move.answer(it.id, luck.below(moves.answers(season.club, it).size))
+  )
+}
+
+// Disappoints the happiest house, avoids jabs and promises, and then tends to the sorest neighbor.
+fn careful_ideas(season: Season) -> List<Move> {
+  club = season.club
+  var ideas = List<Move>()
+  for question in club.questions {
+    lines = moves.answers(club, question)
+    best = lines.max_by(line => prudence(season, line.meaning)) else continue
+    ideas.push(:answer(question.id, lines.find(best) else 0))
+  }
+
+  for who in Neighbor.all.sorted_by(who => (who.nature != :proud, club.minds.of(who).goodwill())) {
+    mind = club.minds.of(who)
+    if mind.goodwill() >= 45 { continue }
+    for grievance in mind.grievances {
+      if not mind.heard.any(it => it.meaning == :apology(grievance)) {
+        ideas.push(:say(:direct(who), :apology(grievance)))
+      }
+    }
+
+    ideas.push(:say(:direct(who), :praise(who)))
+  }
+
+  ideas
+}
+
+fn prudence(season: Season, meaning: Meaning) -> Int {
+  match meaning {
+    :ruling(day, choice) => Neighbor.all
+      .filter(who => who.circle == issue_of(day).rulings[choice].upsets)
+      .sum(who => season.club.minds.of(who).goodwill())
+    :kindness | :praise(_) | :apology(_) => 2
+    :rebuff => 1
+    else => 0
+  }
+}
+
+fn reckless_ideas(season: Season, edit luck: random.Rng) -> List<Move> {
+  club = season.club
+  people = luck.sample(Neighbor.all, 2 + luck.below(9))
+  chat: Size = club.messenger.chats.find_last_where(it => it.kind == :side) else main_chat
+  place = luck.choice([Place.group(main_chat), :group(chat), :direct(people[1])]) else return []
+  var ideas: List<Move> = any_answers(season, edit luck) + [
+    Move.start_chat("Chat {luck.below(100)}", people),
+    :add(chat, people[0]),
+    :remove(chat, people[0]),
+    :forward(luck.choice(club.messenger.inbox(:you))?.id else 0, place),
+  ]
+  for meaning in [
+    Meaning.invitation,
+    :check_in,
+    :praise(people[0]),
+    :jab(people[0]),
+    :handover(people[0]),
+  ] {
+    ideas.push(:say(place, meaning))
+  }
+
+  if luck.choice(moves.known_grievances(club)) is some(it) { ideas.push(:say(place, :apology(it))) }
+  luck.shuffle(edit ideas)
+  ideas
+}
