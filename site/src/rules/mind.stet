@@ -113,3 +113,6 @@ pub type Minds { each: List<Mind> }
 pub fn Minds.new() -> Minds { Minds { each: Neighbor.all.map(who => Mind(who)) } }
 
 pub fn Minds.of(self, who: Neighbor) -> edit Mind { @each[Int(who)] }
+
+// Everyone's mood, in the order of Neighbor.all.
+pub fn Minds.moods(self) -> List<Mood> { @each.map(mind => mind.mood()) }
