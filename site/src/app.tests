@@ -8,3 +8,11 @@ test "on the first morning the loyal five are devoted, and the rest content" {
   expect tab.texts(css(".window[data-mood=devoted]")) == ["Hana", "Tito", "Omar", "Amara", "Edna"]
   expect tab.texts(css(".countdown")) == ["10 nights left"]
 }
+
+test "after a day of silence, those who were ignored stay at their windows, even after a reload" {
+  tab = open_tab("/")
+  tab.click("Go down to the lot")
+  tab.reload()
+  expect tab.texts(css(".window:not(.vacant)")) == ["Mei", "Dot"]
+  expect tab.count(css(".dancer")) == 29 and tab.texts(css(".leader")) == ["You"]
+}

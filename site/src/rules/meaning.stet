@@ -1,4 +1,5 @@
 // What a message means to the people who read it. They react to this, and not to its text.
+import json { Json }
 import ./people { Neighbor }
 
 pub type ChatId = Size
@@ -18,6 +19,8 @@ pub type Grievance =
   | removed(Neighbor)
   | favored(Neighbor)
   | left_out(ChatId)
+
+pub Grievance is Json
 
 pub type Meaning =
   | chatter
@@ -39,3 +42,5 @@ pub type Meaning =
   | apology(Grievance)
   | complaint(Grievance)
   | plot(Grievance)
+
+pub Meaning is Json

@@ -1,4 +1,5 @@
 // Everything that you can do with your phone.
+import json { Json }
 import ./club { Club, Question, main_chat }
 import ./evening
 import ./favors { Line, favor_of }
@@ -12,6 +13,7 @@ pub const longest_chat_name = 30
 
 // Somewhere to write. A chat with one neighbor is opened by its first message.
 pub type Place = group(ChatId) | direct(Neighbor)
+pub Place is Json
 
 pub type Move =
   | answer(question: MessageId, choice: Size)
@@ -20,6 +22,8 @@ pub type Move =
   | start_chat(name: Text, guests: List<Neighbor>)
   | add(ChatId, Neighbor)
   | remove(ChatId, Neighbor)
+
+pub Move is Json
 
 pub fn readers(club: Club, place: Place) -> List<Neighbor> {
   match place {

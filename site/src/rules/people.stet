@@ -1,4 +1,5 @@
 // The thirty neighbors. They live in five houses, and each house is a circle of six.
+import json { Json }
 
 pub table Circle | label: Str {
   front_row      | "The Front Row"
@@ -49,6 +50,8 @@ pub table Neighbor | label: Str | circle: Circle | nature: Nature | about: Str {
   edna             | "Edna"     | :back_bench    | :loyal         | "Is 91, and has outlasted six organizers."
   olek             | "Olek"     | :back_bench    | :shy           | "Tunes pianos, and counts under his breath."
 }
+
+pub Neighbor is Json
 
 // Anyone who has a phone.
 pub type Person = you | neighbor(Neighbor)

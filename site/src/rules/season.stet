@@ -1,4 +1,5 @@
 // A season of ten days, and the moves that play it. The same seed and moves give the same season.
+import json { Json }
 import ./club { Club, main_chat, morning }
 import ./ending { Ending }
 import ./evening { Lineup }
@@ -20,6 +21,7 @@ const dusk = 19 * 60
 pub type Battery = Int where 0 <= it <= full_battery
 pub type Phase = daytime | night | over(Ending)
 pub type Turn = send(Move) | go_dancing | sleep
+pub Turn is Json
 
 pub data Evening { day: Day, lineup: Lineup, slights: List<Slight> }
 

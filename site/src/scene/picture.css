@@ -10,3 +10,13 @@
   --lettering: #33243a;
   --asphalt: #6f6d7e;
 }
+
+.scene.night {
+  --zenith: #191540;
+  --horizon: #c2607a;
+  --light: #1d1838;
+  --trim: 22%;
+  --pane: #e8b765;
+  --lettering: #f6ecff;
+  --asphalt: #312d48;
+}

@@ -1,15 +1,36 @@
 // The drawing beside the phone.
+import ../rules/evening { Lineup }
 import ../rules/meaning { Day }
 import ../rules/mind { Mood }
 import ../rules/people { Neighbor }
-import ./lot { Daytime, Lot, Sky }
+import ./dancers { Troupes }
+import ./lot { Daytime, Lanterns, Lot, Sky }
 import ./street { Street }
 
-pub view Picture(day: Day, moods: [Mood], lit: [Neighbor], on.pick: Neighbor) {
-  <svg class="scene" viewBox="0 0 {lot.width} {lot.height}" role="img" aria-label="The street">
-    <Sky is_night={false}/>
-    <Street at_home={Neighbor.all} moods={moods} lit={lit} on.pick={on.pick(value)}/>
+// It's night if there's a lineup.
+pub view Picture(day: Day, lineup: Lineup?, moods: [Mood], lit: [Neighbor], on.pick: Neighbor) {
+  live is_night = lineup is not none
+
+  <svg
+    class="scene"
+    class.night={@is_night}
+    viewBox="0 0 {lot.width} {lot.height}"
+    role="img"
+    aria-label={if @is_night { "The dancers in the lot" } else { "The neighbors at their windows" }}
+  >
+    <Sky is_night={@is_night}/>
+    <Street
+      at_home={lineup?.at_home() else Neighbor.all}
+      moods={moods}
+      lit={lit}
+      on.pick={on.pick(value)}
+    />
     <Lot day={day}/>
-    <Daytime day={day}/>
+    if lineup is some(tonight) {
+      <Lanterns/>
+      <Troupes key={day} lineup={tonight} moods={moods} lit={lit} on.pick={on.pick(value)}/>
+    } else {
+      <Daytime day={day}/>
+    }
   </svg>
 }

@@ -41,7 +41,7 @@ pub view Street(at_home: [Neighbor], moods: [Mood], lit: [Neighbor], on.pick: Ne
           }
           <rect class="roof" x="-28" y="28" width="56" height="4" rx="2"/>
           if at_home.has(who) and moods[Int(who)] is :unsure | :sore | :fed_up {
-            <path class="gloom" d="M9 -19a5 5 0 0 1 0-10a7 7 0 0 1 13-2a6 6 0 0 1 2 12z"/>
+            <path class="gloom" d="M12 -14a5 5 0 0 1 0-10a7 7 0 0 1 13-2a6 6 0 0 1 2 12z"/>
           }
           <text y="46">{who.label}</text>
         </g>
