@@ -1,17 +1,19 @@
-// The season that's being played. All that's saved is its seed and its turns, which are replayed.
+// The season that's being played. It's saved as its seed and its turns, which are replayed.
 import json { Json }
 import storage
+import ./rules/meaning { ChatId, MessageId }
 import ./rules/season { Turn }
 
-data Saved { seed: Int, turns: List<Turn> = [] }
+data Saved { seed: Int, turns: List<Turn> = [], first_unread: Map<ChatId, MessageId> = Map() }
 Saved is Json
 
 var first_seed = Random.below(1_000_000)
 
 live store = storage.slot("season", Saved { seed: @first_seed })
-live seed = @store.value.seed
+pub live seed = @store.value.seed
 live turns = @store.value.turns
 
+pub live first_unread = @store.value.first_unread
 pub live current = season.replay(@seed, @turns)
 
 // Returns whether the turn was allowed.
@@ -19,6 +21,10 @@ pub fn play(turn: Turn) -> Bool {
   if not @current.allows(turn) { return false }
   @store.change(saved => saved.turns.push(turn))
   true
+}
+
+pub fn mark_read(chat: ChatId, through: MessageId) {
+  @store.change(saved => saved.first_unread[chat] = through + 1)
 }
 
 pub fn start_over() { @store.set(Saved { seed: Random.below(1_000_000) }) }

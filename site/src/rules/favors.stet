@@ -11,7 +11,7 @@ fn line(text: Str, meaning: Meaning = :chatter) -> Line { Line { text, meaning }
 
 const favors: List<Favor> = [
   Favor {
-    asker: :dot,
+    asker: :lupe,
     opening: line(
       "Congratulations, boss! Mei thought the speaker would go to HER, the old peacock 🦚",
       :jab(:mei),
@@ -20,7 +20,7 @@ const favors: List<Favor> = [
     answers: [
       line("Honestly? Mei dances like she's directing traffic.", :jab(:mei)),
       line("I learned every step I know by watching Mei.", :praise(:mei)),
-      line("Nice try, Dot.", :rebuff),
+      line("Nice try, Lupe.", :rebuff),
     ],
   },
   Favor {

@@ -49,6 +49,7 @@ view Dancer(spot: Spot, mood: Mood, is_lit: Bool, on.pick) {
 
   <g
     class="dancer"
+    role="presentation"
     class.leader={spot.is_leader}
     class.lit={is_lit}
     transform="translate({spot.x} {spot.y})"

@@ -16,6 +16,7 @@ table roof(circle: Circle) -> Str {
 }
 
 // `moods` is in the order of Neighbor.all. The windows of those in `lit` stand out.
+// A click on one is only a shortcut, since the phone has a button for every neighbor.
 pub view Street(at_home: [Neighbor], moods: [Mood], lit: [Neighbor], on.pick: Neighbor) {
   for circle in Circle.all {
     <g transform="translate({Int(circle) * house_width} 0)" style.color={color_of(circle)}>
@@ -27,6 +28,7 @@ pub view Street(at_home: [Neighbor], moods: [Mood], lit: [Neighbor], on.pick: Ne
       for i, who in Neighbor.all.filter(it => it.circle == circle) key who {
         <g
           class="window"
+          role="presentation"
           class.lit={lit.has(who)}
           class.dimmed={not lit.is_empty() and not lit.has(who)}
           class.vacant={not at_home.has(who)}

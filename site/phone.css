@@ -1,0 +1,79 @@
+/* The handset */
+.phone {
+  display: flex;
+  flex-direction: column;
+  height: clamp(32rem, 100dvh - 2rem, 56rem);
+  overflow: hidden;
+  border: 9px solid #08060f;
+  border-radius: 2.4rem;
+  background: #fffdf9;
+  color: #2a2033;
+  font-size: 0.9rem;
+  box-shadow: 0 0 0 2px #4c4468, 0 1.5rem 4rem #000a;
+  --soft: #6c6176;
+  --line: #ece4dc;
+  --paper: #f4ece1;
+  --mine: #ffe9a8;
+}
+.phone h2 { font-size: 1.05rem; line-height: 1.2 }
+.phone h3 { font-size: 0.72rem; letter-spacing: 0.07em; text-transform: uppercase; color: var(--soft) }
+.phone ul { margin: 0; padding: 0; list-style: none }
+.phone li { margin: 0 }
+
+.status-bar { display: flex; align-items: center; gap: 0.4rem; padding: 0.6rem 1.3rem 0.35rem; font-size: 0.78rem; font-weight: 600 }
+.status-bar time { flex: 1 }
+.battery { width: 2rem; fill: #2f9e55 }
+.battery.low { fill: #d92d3a; color: #d92d3a }
+
+/* What the screens share */
+.scroller { flex: 1; min-height: 0; overflow-y: auto; scrollbar-width: thin }
+.sheet { display: grid; grid-template-columns: minmax(0, 1fr); grid-auto-rows: max-content; gap: 0.7rem; padding: 0.9rem 1rem }
+.hint { font-size: 0.78rem; line-height: 1.35; color: var(--soft) }
+.actions, .composer { display: grid; gap: 0.45rem; padding: 0.6rem 0.8rem 0.8rem; border-top: 1px solid var(--line); outline: none }
+.actions .hint, .composer > .hint { text-align: center }
+.actions button { min-height: 2.7rem; border-radius: 2rem }
+
+.title-bar { display: flex; align-items: center; gap: 0.5rem; padding: 0.3rem 0.6rem 0.5rem; border-bottom: 1px solid var(--line) }
+.title-bar hgroup { display: block; flex: 1; min-width: 0 }
+.title-bar p { margin: 0; overflow: hidden; font-size: 0.75rem; color: var(--soft); white-space: nowrap; text-overflow: ellipsis }
+.title-bar button { position: relative }
+.title-bar .unread { position: absolute; inset: -0.2rem -0.4rem auto auto }
+
+.portrait { flex: none; width: var(--portrait, 2.4rem); height: var(--portrait, 2.4rem); border-radius: 50%; background: color-mix(in oklab, currentColor 32%, #f3eee8) }
+.emblem { display: grid; place-items: center; background: #5b4a8f; color: white; font-size: 1.1rem }
+.emblem.kind-club { background: #c2366b }
+.emblem.kind-breakaway { background: #d9531e }
+.unread { min-width: 1.25rem; padding: 0 0.3rem; border-radius: 1rem; background: #c2366b; color: white; font-size: 0.72rem; font-weight: 700; line-height: 1.25rem; text-align: center; animation: pop 0.3s }
+
+/* The list of chats */
+.chat-row { display: flex; align-items: center; gap: 0.7rem; width: 100%; padding: 0.6rem 1rem; border-radius: 0; text-align: start; --portrait: 2.9rem }
+.chat-row:hover { background: var(--paper) }
+.gist { display: grid; flex: 1; min-width: 0 }
+.gist small { overflow: hidden; font-size: 0.8rem; color: var(--soft); white-space: nowrap; text-overflow: ellipsis }
+.waiting { margin-left: 0.4rem; padding: 0.1rem 0.4rem; border-radius: 1rem; background: var(--mine); font-size: 0.68rem; font-style: normal; white-space: nowrap }
+
+/* A conversation */
+.messages { display: flex; flex-direction: column; gap: 0.4rem; padding: 0.6rem; background: var(--paper); outline-offset: -2px; --portrait: 1.9rem }
+.message { display: flex; align-items: end; gap: 0.3rem; max-width: 97% }
+.message:last-of-type { animation: pop 0.2s }
+.message.own { flex-direction: row-reverse; align-self: end }
+.bubble { display: flow-root; padding: 0.4rem 0.65rem; border-radius: 1rem 1rem 1rem 0.25rem; background: white; line-height: 1.3; box-shadow: 0 1px 1px #0002; overflow-wrap: anywhere }
+.own .bubble { border-radius: 1rem 1rem 0.25rem; background: var(--mine) }
+.bubble > p { display: inline }
+.bubble time { float: right; margin: 0.35rem 0 0 0.6rem; font-size: 0.65rem; color: var(--soft) }
+.sender { display: block; font-size: 0.78rem }
+.sender small { margin-left: 0.4rem; font-size: 0.68rem; font-weight: 400; color: var(--soft) }
+.phone blockquote { margin: 0.15rem 0 0; padding: 0.3rem 0.55rem; border-left: 3px solid #c2366b; border-radius: 0.3rem; background: #c2366b14; color: inherit }
+.phone cite { font-size: 0.72rem; font-style: normal; font-weight: 700; color: #a32556 }
+.divider { align-self: center; padding: 0.1rem 0.7rem; border-radius: 1rem; background: #fff9; font-size: 0.72rem; color: var(--soft) }
+.typing { padding-left: 0.4rem; font-size: 0.78rem; font-style: italic; color: var(--soft) }
+
+/* Choosing what to send */
+.composer { max-height: 62%; overflow-y: auto; scrollbar-width: thin }
+.choices { display: grid; gap: 0.3rem }
+.choice { display: grid; gap: 0; justify-content: start; padding: 0.35rem 0.7rem; border: 1px solid #ecd283; border-radius: 0.9rem 0.9rem 0.25rem; background: #fff7dc; line-height: 1.3; text-align: start; white-space: normal }
+.choice:hover:enabled { background: var(--mine) }
+.choice small { font-size: 0.72rem; color: var(--soft) }
+
+@keyframes pop { from { opacity: 0; scale: 0.9 } }
+@media (prefers-reduced-motion: reduce) { .phone * { animation: none !important } }

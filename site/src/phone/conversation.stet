@@ -1,0 +1,110 @@
+// One chat's messages.
+import ../game
+import ../rules/issues { issue_of }
+import ../rules/messenger { Message }
+import ../rules/moves { Place }
+import ../rules/people { Person, names }
+import ./composer { Composer }
+import ./nav
+import ./parts { ChatPicture, Portrait, TitleBar }
+import ./threads { clock }
+
+const typing_time = 800ms
+
+pub view Conversation(place: Place) {
+  // A chat of two has no thread until its first message.
+  live thread = nav.inbox.first_where(it => it.place() == place)
+  live messages: List<Message> = @thread?.messages else []
+  live other: Person? = if place is :direct(who) { Person.neighbor(who) } else { @thread?.other }
+  live unread_elsewhere =
+    nav.inbox.sum(it => if it.place() == place { 0 } else { nav.unread_in(it) })
+
+  // Replies are all there at once, but they're shown one at a time, as if they were being typed.
+  var shown: Size = @messages.size
+
+  task type_replies {
+    restart on @messages
+
+    while @messages.get(@shown)?.sender is some(sender) {
+      if sender != :you { await sleep(typing_time) }
+      @shown += 1
+    }
+  }
+
+  task mark_read {
+    restart on @shown
+
+    if nav.owner == :you and @messages.get(@shown - 1) is some(last) {
+      game.mark_read(last.chat, last.id)
+    }
+  }
+
+  <TitleBar unread={@unread_elsewhere}>
+    <ChatPicture kind={@thread?.kind else :direct} other={@other}/>
+    <hgroup>
+      <h2>{@other?.label() else @thread?.title else ""}</h2>
+      if nav.owner == :you and (@thread is not none or @other is not none) {
+        <p>{subtitle(place)}</p>
+      }
+    </hgroup>
+  </TitleBar>
+  <div
+    class="scroller messages"
+    role="log"
+    aria-label="Messages"
+    tabindex="0"
+    follow={game.current.battery}
+  >
+    for i, message in @messages {
+      if i >= @shown { continue }
+      if @messages.get(i - 1)?.time.day != message.time.day {
+        <p class="divider">"Day {message.time.day} · {issue_of(message.time.day).title}"</p>
+      }
+      <Bubble message={message} is_group={@other is none}/>
+    }
+    if @messages.get(@shown) is some(next) and next.sender != :you {
+      <p class="typing" aria-hidden="true">"{next.sender.label()} is typing…"</p>
+    }
+    if @messages.is_empty() {
+      <p class="divider">"You two have never written to each other."</p>
+    }
+  </div>
+  if nav.owner == :you { <Composer place={place} chat={@thread?.chat}/> }
+}
+
+fn subtitle(place: Place) -> Text {
+  match place {
+    :direct(who) => "{who.nature.label} · {game.current.club.minds.of(who).mood().label}"
+    :group(chat) => names(game.current.club.neighbors_in(chat), most: 4)
+  }
+}
+
+view Bubble(message: Message, is_group: Bool) {
+  live is_own = message.sender == nav.owner
+
+  if message.words.meaning == :notice {
+    <p class="divider">{message.words.text}</p>
+  } else {
+    <div class="message" class.own={@is_own}>
+      if is_group and not @is_own { <Portrait person={message.sender}/> }
+      <div class="bubble">
+        if is_group and not @is_own {
+          <b class="sender">
+            {message.sender.label()} <small>
+              {message.sender.as_neighbor()?.circle.label else ""}
+            </small>
+          </b>
+        }
+        if message.copy_of is none {
+          <p>{message.words.text}</p>
+        } else {
+          <blockquote>
+            <cite>"Forwarded · {message.words.author.label()} wrote"</cite>
+            <p>{message.words.text}</p>
+          </blockquote>
+        }
+        <time>{clock(message.time)}</time>
+      </div>
+    </div>
+  }
+}

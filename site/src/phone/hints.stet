@@ -1,0 +1,41 @@
+// What you can expect of a message before you send it.
+import ../rules/issues { issue_of }
+import ../rules/meaning { Meaning }
+import ../rules/people { Circle, Neighbor, names }
+import ../rules/reactions { intimate_size }
+
+pub fn effect(meaning: Meaning, readers: [Neighbor]) -> Text {
+  is_crowd = readers.size > intimate_size
+  match meaning {
+    :ruling(day, choice) => {
+      ruling = issue_of(day).rulings[choice]
+      "Pleases {ruling.pleases.map(it => short(it)).join(" and ")}. Upsets {short(ruling.upsets)}."
+    }
+    :promise(_, _) => "Wins trust today, and comes due tomorrow."
+    :kindness => "Wins their trust."
+    :rebuff => "Stings a little, but less than silence."
+    :invitation if is_crowd => "In a chat this big, nobody will feel that it's meant for them."
+    :invitation => "Can coax out someone who'd have stayed home."
+    :check_in if is_crowd => "In a chat this big, at most one person will speak up."
+    :check_in => "Brings out any grievances, so that you can apologize."
+    :praise(who) if readers.has(who) => "Wins {who.label}'s trust, though less each time."
+    :praise(who) => "Wins {who.label}'s trust, if someone passes it on."
+    :jab(who) => jab_effect(who, readers)
+    :handover(who) => "Wins {who.label} over, and the dancers may get a taste for it."
+    :apology(_) if is_crowd => "Looks weak to bystanders. Each person accepts only two."
+    :apology(_) => "Each person accepts only two apologies a season."
+    else => ""
+  }
+}
+
+fn short(circle: Circle) -> Text { circle.label.replace("The ", "") }
+
+fn jab_effect(target: Neighbor, readers: [Neighbor]) -> Text {
+  offended = readers.filter(reader => reader.cares_about(target))
+  if not offended.is_empty() { return "Will offend {names(offended, most: 3)}." }
+  if readers.size > intimate_size { return "Looks petty in a chat this big." }
+  "Wins trust at {target.label}'s expense, but may be forwarded."
+}
+
+expect effect(:ruling(3, 1), []) == "Pleases Back Bench and Salseros. Upsets Strollers."
+expect effect(:jab(:mei), [:kat, :priya]) == "Will offend Priya."

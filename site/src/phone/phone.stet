@@ -1,0 +1,56 @@
+// The pretend phone.
+import ../game
+import ../rules/people { names }
+import ../rules/season { full_battery }
+import ./chat_list { ChatList }
+import ./conversation { Conversation }
+import ./nav
+import ./threads { clock }
+
+pub view Phone() {
+  <section class="phone light" id="phone" aria-label="Phone">
+    <StatusBar/>
+    match nav.screen {
+      :home => <Home/>
+      :conversation(place) => <Conversation key={place} place={place}/>
+    }
+    if game.current.phase == :daytime and (nav.screen == :home or game.current.battery == 0) {
+      <GoDancing/>
+    }
+  </section>
+}
+
+view StatusBar() {
+  live battery = game.current.battery
+
+  <div class="status-bar">
+    <time>{clock(game.current.club.time)}</time>
+    <span class="charge" role="status">"{@battery.with_noun("message", "messages")} left"</span>
+    <svg class="battery" class.low={@battery <= 1} viewBox="0 0 34 14" aria-hidden="true">
+      <path d="M1 1h30v12H1zM33 5v4" fill="none" stroke="currentColor" stroke-linejoin="round"/>
+      for bar in 0..@battery {
+        <rect x={3.0 + F64(bar) * 27.0 / F64(full_battery)} y="3" width="4.4" height="8"/>
+      }
+    </svg>
+  </div>
+}
+
+view Home() {
+  <div class="scroller"><ChatList/></div>
+}
+
+view GoDancing() {
+  live askers = Set.of(game.current.club.questions.map(it => it.asker)).keys()
+
+  <footer class="actions">
+    if not @askers.is_empty() {
+      <p class="hint">"{names(@askers)} will notice if you don't answer."</p>
+    }
+    <button
+      class.primary={@askers.is_empty() or game.current.battery == 0}
+      on.click={_ = game.play(:go_dancing)}
+    >
+      "Go down to the lot"
+    </button>
+  </footer>
+}
