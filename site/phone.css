@@ -4,6 +4,7 @@
   flex-direction: column;
   height: clamp(32rem, 100dvh - 2rem, 56rem);
   overflow: hidden;
+  outline: none;
   border: 9px solid #08060f;
   border-radius: 2.4rem;
   background: #fffdf9;
@@ -71,9 +72,29 @@
 /* Choosing what to send */
 .composer { max-height: 62%; overflow-y: auto; scrollbar-width: thin }
 .choices { display: grid; gap: 0.3rem }
-.choice { display: grid; gap: 0; justify-content: start; padding: 0.35rem 0.7rem; border: 1px solid #ecd283; border-radius: 0.9rem 0.9rem 0.25rem; background: #fff7dc; line-height: 1.3; text-align: start; white-space: normal }
+.choice { display: grid; grid-template-columns: 1fr auto; gap: 0 0.4rem; align-items: center; padding: 0.35rem 0.7rem; border: 1px solid #ecd283; border-radius: 0.9rem 0.9rem 0.25rem; background: #fff7dc; line-height: 1.3; text-align: start; white-space: normal }
 .choice:hover:enabled { background: var(--mine) }
 .choice small { font-size: 0.72rem; color: var(--soft) }
+.choice svg { grid-area: 1 / 2 / 3; color: #a37c0b }
+.composer header { display: flex; align-items: center; justify-content: space-between }
+.composer .faces { --portrait: 2.1rem }
+.intents { display: grid; grid-template-columns: repeat(3, 1fr); gap: 0.3rem }
+.intents button { padding-inline: 0.2rem; border-radius: 2rem; white-space: nowrap }
+
+/* The neighbors */
+.phone [role="tablist"] { flex: none; margin: 0; padding: 0 1rem }
+.phone [role="tab"] { font-size: 1.05rem; font-weight: 700 }
+.phone [role="tabpanel"] { margin: 0; padding: 0; outline-offset: -2px }
+.faces { display: grid; grid-template-columns: repeat(6, minmax(0, 1fr)); gap: 2px; --portrait: 2.6rem }
+.face { display: grid; justify-items: center; gap: 0.1rem; padding: 0.25rem 0 0.15rem; border-radius: 0.6rem; font-size: 0.74rem }
+.face:hover { background: var(--paper) }
+.face[aria-pressed="true"] { background: var(--mine); box-shadow: inset 0 0 0 2px #d9a916; font-weight: 700 }
+.introduction { display: flex; align-items: center; gap: 1rem; font-size: 1rem; line-height: 1.3; --portrait: 6rem }
+.introduction .hint { margin-top: 0.4rem }
+.trust { display: flex; align-items: center; gap: 0.8rem; white-space: nowrap }
+.trust meter { flex: 1 }
+.grievances { display: grid; gap: 0.3rem }
+.held { padding: 0.4rem 0.7rem; border-radius: 0.6rem; background: #fbe4e6 }
 
 @keyframes pop { from { opacity: 0; scale: 0.9 } }
 @media (prefers-reduced-motion: reduce) { .phone * { animation: none !important } }

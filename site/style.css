@@ -9,8 +9,6 @@
   --lamp: #ffe07a;
 }
 
-body { background: radial-gradient(120% 90% at 30% 0, #2e2350, var(--night)) fixed var(--night) }
-
 /* The drawing is as wide as it can be without making the page scroll. */
 main {
   display: grid;
@@ -20,6 +18,7 @@ main {
   align-items: center;
   min-height: 100dvh;
   padding: 1rem 1.5rem;
+  background: radial-gradient(120% 90% at 30% 0, #2e2350, var(--night));
 }
 
 .stage { display: grid; grid-template-columns: minmax(0, 1fr); gap: 0.6rem }

@@ -1,4 +1,5 @@
 import ./game
+import ./phone/nav
 import ./phone/phone { Phone }
 import ./scene/picture { Picture }
 
@@ -13,8 +14,8 @@ view Page() {
           day={game.current.day()}
           lineup={if @is_day { none } else { game.current.evenings.last()?.lineup }}
           moods={game.current.club.minds.moods()}
-          lit={[]}
-          on.pick={}
+          lit={nav.spotlight}
+          on.pick={nav.open(:profile(value))}
         />
       </figure>
     </div>

@@ -1,13 +1,7 @@
-import test_tabs { BrowserTab, css, open_tab, wait }
+import test_tabs { css, open_tab, wait }
+import ./steps { choose, open_chat, pick, visit }
 
 with test_tabs
-
-fn open_chat(tab: BrowserTab, title: Str) { tab.click(css(".chat-row b", text: title)) }
-
-fn choose(tab: BrowserTab, text: Str) {
-  tab.click(css(".choice span", text: text))
-  wait(5s)
-}
 
 test "on the first morning the loyal five are devoted, and the rest content" {
   tab = open_tab("/")
@@ -49,4 +43,59 @@ test "replies that you leave before seeing stay unread" {
   tab.click("Back")
   wait(5s)
   expect tab.texts(css(".chat-row .unread")) == ["2", "2"]
+}
+
+test "a profile shows a grievance until you apologize for it" {
+  tab = open_tab("/")
+  open_chat(tab, "Parking Lot Dancers")
+  expect tab.is_disabled("Apologize")
+  choose(tab, "Jasmine Flower first, same as ever.")
+  tab.click(css("[data-who=carmen]"))
+  expect tab.texts(css(".trust b")) == ["37 · Sore"]
+  expect tab.texts(css(".grievances li")) == ["Upset about the opening song."]
+  expect tab.texts(css(".face")) == ["Bea", "Rico"] and tab.texts(css(".window.lit")) == ["Carmen"]
+
+  tab.click("Message Carmen")
+  tab.click("Apologize")
+  choose(tab, "I'm sorry about the opening song. I handled it badly.")
+  expect tab.is_visible("Thank you for saying so. It's forgotten.")
+  tab.click("Back")
+  expect tab.texts(css(".trust b")) == ["44 · Unsure"]
+    and tab.texts(css(".grievances li")) == ["None."]
+}
+
+test "a dig that's told to Lupe comes back from Mei, unaltered" {
+  tab = open_tab("/")
+  open_chat(tab, "Lupe")
+  choose(tab, "Honestly? Mei dances like she's directing traffic.")
+  tab.click("Back")
+  expect tab.texts(css(".chat-row b")) == ["Mei", "Lupe", "Parking Lot Dancers"]
+
+  open_chat(tab, "Mei")
+  expect tab.texts(css("cite")) == ["Forwarded · You wrote"]
+  expect tab.texts(css("blockquote p")) == ["Honestly? Mei dances like she's directing traffic."]
+  expect tab.texts(css(".choice span"))
+    == ["I'm sorry about that dig at Mei. I handled it badly.", "I stand by it."]
+}
+
+test "a canceled remark costs nothing, a sent one reads as its draft did, and five flatten the battery" {
+  tab = open_tab("/")
+  visit(tab, "Lou")
+  tab.click("Message Lou")
+  tab.click("Gossip")
+  pick(tab, "Mei")
+  tab.click("Cancel")
+
+  var drafts = List<Text>()
+  for _ in 0..5 {
+    tab.click("Praise")
+    pick(tab, "Lou")
+    drafts += tab.texts(css(".choice span"))
+    tab.click(css(".choice"))
+  }
+
+  wait(10s)
+  expect tab.texts(css(".own p")) == drafts and drafts.size == 5
+  expect tab.is_visible("Your battery is flat. It's time to go down to the lot.")
+  expect not tab.is_visible("Praise") and tab.is_visible("Go down to the lot")
 }

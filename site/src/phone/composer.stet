@@ -3,14 +3,22 @@ import ../game
 import ../rules/club { Question }
 import ../rules/meaning { ChatId }
 import ../rules/moves { Place }
+import ../rules/season { Turn }
 import ./hints
+import ./parts { Choice }
+import ./remarks { Intent, Intents, Remark }
 
 pub view Composer(place: Place, chat: ChatId?) {
+  var intent: Intent? = none
+
   <footer class="composer" tabindex="-1">
-    if game.current.can_send() {
+    if game.current.can_send() and @intent is some(chosen) {
+      <Remark place={place} intent={chosen} on.done={@intent = none}/>
+    } else if game.current.can_send() {
       if game.current.club.questions.last_where(it => it.chat == chat) is some(question) {
         <Answers place={place} question={question}/>
       }
+      <Intents place={place} on.pick={@intent = value}/>
     } else {
       <p class="hint">
         match game.current.phase {
@@ -24,25 +32,23 @@ pub view Composer(place: Place, chat: ChatId?) {
 }
 
 view Answers(place: Place, question: Question) {
+  live readers = moves.readers(game.current.club, place)
+
   <div class="choices" role="group" aria-label="Answers to {question.asker.label}">
     for choice, line in moves.answers(game.current.club, question) key choice {
-      is_allowed = game.current.allows(:send(:answer(question.id, choice)))
-      <button
-        class="plain choice"
+      turn = Turn.send(:answer(question.id, choice))
+      is_allowed = game.current.allows(turn)
+      hint = if is_allowed {
+        hints.effect(line.meaning, @readers)
+      } else {
+        "Someone is already leading tonight."
+      }
+      <Choice
+        text={line.text}
+        hint={hint}
         disabled={not is_allowed}
-        on.click={_ = game.play(:send(:answer(question.id, choice)))}
-      >
-        <span>{line.text}</span>
-        <small>
-          {
-            if is_allowed {
-              hints.effect(line.meaning, moves.readers(game.current.club, place))
-            } else {
-              "Someone is already leading tonight."
-            }
-          }
-        </small>
-      </button>
+        on.click={_ = game.play(turn)}
+      />
     }
   </div>
 }

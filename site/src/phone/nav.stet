@@ -1,10 +1,10 @@
 // Which screen the phone is showing.
 import ../game
-import ../rules/moves { Place }
-import ../rules/people { Person }
+import ../rules/moves { Place, is_side_chat }
+import ../rules/people { Neighbor, Person }
 import ./threads { Thread, threads_of }
 
-pub type Screen = home | conversation(Place)
+pub type Screen = home | conversation(Place) | profile(Neighbor)
 
 // The screens that Back goes through, with the one that's showing last.
 var trail: List<Screen> = []
@@ -12,6 +12,14 @@ var trail: List<Screen> = []
 pub live screen: Screen = @trail.last() else :home
 pub live owner = Person.you
 pub live inbox = threads_of(game.current.club.messenger, @owner)
+
+// The neighbors whom the screen is about, who stand out in the drawing.
+pub live spotlight: List<Neighbor> = match @screen {
+  :profile(who) | :conversation(:direct(who)) => [who]
+  :conversation(:group(chat)) if is_side_chat(game.current.club, chat) =>
+    game.current.club.neighbors_in(chat)
+  else => []
+}
 
 live day = game.current.day()
 live phase = game.current.phase
@@ -23,8 +31,10 @@ task go_home_at_dawn_and_dusk {
   @trail = []
 }
 
+// Going to a screen that's already in the trail goes back to it, so the trail has no loops.
 pub fn open(next: Screen) {
-  if next != @screen { @trail.push(next) }
+  if @trail.find(next) is some(at) { @trail.truncate(at) }
+  @trail.push(next)
 }
 
 pub fn back() { _ = @trail.pop() }

@@ -3,7 +3,7 @@ import icons { Icon }
 import ../game
 import ../rules/messenger { Kind }
 import ../rules/mind { Mood }
-import ../rules/people { Person }
+import ../rules/people { Neighbor, Person }
 import ../scene/face { Bust }
 import ../scene/looks { shirt_of }
 import ./nav
@@ -42,4 +42,30 @@ pub view TitleBar(children: view(), unread: Size = 0) {
     </button>
     children()
   </header>
+}
+
+// A button for each neighbor, six to a row, so that all thirty make a row for each house.
+pub view Faces(people: [Neighbor], chosen: [Neighbor]? = none, on.pick: Neighbor) {
+  <div class="faces">
+    for who in people {
+      <button
+        type="button"
+        class="plain face"
+        aria-pressed={chosen?.has(who)}
+        on.click={on.pick(who)}
+      >
+        <Portrait person={:neighbor(who)}/>
+        {who.label}
+      </button>
+    }
+  </div>
+}
+
+// A message that one press sends.
+pub view Choice(text: Str, hint: Str, ...button) {
+  <button class="plain choice" ...>
+    <span>{text}</span>
+    <small>{hint}</small>
+    <Icon name={icons.send_horizontal}/>
+  </button>
 }

@@ -1,18 +1,27 @@
 // The pretend phone.
+import widgets/tabs
 import ../game
-import ../rules/people { names }
+import ../rules/people { Neighbor, names }
 import ../rules/season { full_battery }
 import ./chat_list { ChatList }
 import ./conversation { Conversation }
 import ./nav
+import ./parts { Faces }
+import ./profile { Profile }
 import ./threads { clock }
 
+table Tab   | label: Str {
+  chats     | "Chats"
+  neighbors | "Neighbors"
+}
+
 pub view Phone() {
-  <section class="phone light" id="phone" aria-label="Phone">
+  <section class="phone light" id="phone" aria-label="Phone" tabindex="-1">
     <StatusBar/>
     match nav.screen {
       :home => <Home/>
       :conversation(place) => <Conversation key={place} place={place}/>
+      :profile(who) => <Profile key={who} who={who}/>
     }
     if game.current.phase == :daytime and (nav.screen == :home or game.current.battery == 0) {
       <GoDancing/>
@@ -36,7 +45,19 @@ view StatusBar() {
 }
 
 view Home() {
-  <div class="scroller"><ChatList/></div>
+  var tab = Tab.chats
+
+  <tabs.Tabs id="home" aria-label="Home" items={Tab.all} selected={@tab} on.select={@tab = value}>
+    view label(item) { {item.label} }
+  </tabs.Tabs>
+  <tabs.Panel id="home" class="scroller">
+    match @tab {
+      :chats => <ChatList/>
+      :neighbors => <div class="sheet">
+        <Faces people={Neighbor.all} on.pick={nav.open(:profile(value))}/>
+      </div>
+    }
+  </tabs.Panel>
 }
 
 view GoDancing() {

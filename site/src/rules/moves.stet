@@ -81,7 +81,9 @@ pub fn is_allowed(club: Club, move: Move) -> Bool {
 
 fn is_lead_free(club: Club) -> Bool { evening.stand_in(club) is none }
 
-fn is_side_chat(club: Club, chat: ChatId) -> Bool { club.messenger.chats.get(chat)?.kind == :side }
+pub fn is_side_chat(club: Club, chat: ChatId) -> Bool {
+  club.messenger.chats.get(chat)?.kind == :side
+}
 
 fn can_write(club: Club, place: Place) -> Bool {
   if place is :group(chat) { chat == main_chat or is_side_chat(club, chat) } else { true }
