@@ -82,7 +82,10 @@
 .intents button { padding-inline: 0.2rem; border-radius: 2rem; white-space: nowrap }
 
 /* The neighbors */
-.phone [role="tablist"] { flex: none; margin: 0; padding: 0 1rem }
+.home-bar { display: flex; align-items: center; justify-content: space-between; padding: 0 0.7rem 0 1rem; border-bottom: 1px solid var(--line) }
+.home-bar > button { border-radius: 2rem; white-space: nowrap }
+.forecast { min-height: 2lh }
+.phone [role="tablist"] { margin: 0; border: 0; box-shadow: none }
 .phone [role="tab"] { font-size: 1.05rem; font-weight: 700 }
 .phone [role="tabpanel"] { margin: 0; padding: 0; outline-offset: -2px }
 .faces { display: grid; grid-template-columns: repeat(6, minmax(0, 1fr)); gap: 2px; --portrait: 2.6rem }

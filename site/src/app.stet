@@ -15,7 +15,7 @@ view Page() {
           lineup={if @is_day { none } else { game.current.evenings.last()?.lineup }}
           moods={game.current.club.minds.moods()}
           lit={nav.spotlight}
-          on.pick={nav.open(:profile(value))}
+          on.pick={nav.pick(value)}
         />
       </figure>
     </div>

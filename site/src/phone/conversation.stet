@@ -1,4 +1,5 @@
 // One chat's messages.
+import icons { Icon }
 import ../game
 import ../rules/issues { issue_of }
 import ../rules/messenger { Message }
@@ -47,6 +48,11 @@ pub view Conversation(place: Place) {
         <p>{subtitle(place)}</p>
       }
     </hgroup>
+    if nav.owner == :you and @thread is some(found) and found.kind == :side {
+      <button class="small" on.click={nav.open(:members(found.chat))}>
+        <Icon name={icons.users}/>"Members"
+      </button>
+    }
   </TitleBar>
   <div
     class="scroller messages"

@@ -1,13 +1,17 @@
 // Which screen the phone is showing.
 import ../game
+import ../rules/meaning { ChatId }
 import ../rules/moves { Place, is_side_chat }
 import ../rules/people { Neighbor, Person }
 import ./threads { Thread, threads_of }
 
-pub type Screen = home | conversation(Place) | profile(Neighbor)
+pub type Screen = home | conversation(Place) | profile(Neighbor) | new_chat | members(ChatId)
 
 // The screens that Back goes through, with the one that's showing last.
 var trail: List<Screen> = []
+
+// Who's been chosen for a new chat. It's kept here because the drawing can choose them too.
+pub var guests: List<Neighbor> = []
 
 pub live screen: Screen = @trail.last() else :home
 pub live owner = Person.you
@@ -16,7 +20,8 @@ pub live inbox = threads_of(game.current.club.messenger, @owner)
 // The neighbors whom the screen is about, who stand out in the drawing.
 pub live spotlight: List<Neighbor> = match @screen {
   :profile(who) | :conversation(:direct(who)) => [who]
-  :conversation(:group(chat)) if is_side_chat(game.current.club, chat) =>
+  :new_chat => @guests
+  :members(chat) | :conversation(:group(chat)) if is_side_chat(game.current.club, chat) =>
     game.current.club.neighbors_in(chat)
   else => []
 }
@@ -38,6 +43,27 @@ pub fn open(next: Screen) {
 }
 
 pub fn back() { _ = @trail.pop() }
+
+// Leaves a form that has been sent, so that Back doesn't return to it.
+pub fn finish_at(next: Screen) { @trail = [next] }
+
+pub fn begin_chat() {
+  @guests = []
+  open(:new_chat)
+}
+
+pub fn set_guests(take people: List<Neighbor>) { @guests = people }
+
+// What a press on a neighbor does.
+pub fn pick(who: Neighbor) {
+  if @screen != :new_chat {
+    open(:profile(who))
+  } else if @guests.has(who) {
+    @guests.retain(guest => guest != who)
+  } else {
+    @guests.push(who)
+  }
+}
 
 pub fn unread_in(thread: Thread) -> Size {
   first_unread = game.first_unread.get(thread.chat) else 0

@@ -1,4 +1,5 @@
 // The pretend phone.
+import icons { Icon }
 import widgets/tabs
 import ../game
 import ../rules/people { Neighbor, names }
@@ -8,6 +9,7 @@ import ./conversation { Conversation }
 import ./nav
 import ./parts { Faces }
 import ./profile { Profile }
+import ./side_chats { Members, NewChat }
 import ./threads { clock }
 
 table Tab   | label: Str {
@@ -22,6 +24,8 @@ pub view Phone() {
       :home => <Home/>
       :conversation(place) => <Conversation key={place} place={place}/>
       :profile(who) => <Profile key={who} who={who}/>
+      :new_chat => <NewChat/>
+      :members(chat) => <Members chat={chat}/>
     }
     if game.current.phase == :daytime and (nav.screen == :home or game.current.battery == 0) {
       <GoDancing/>
@@ -47,9 +51,16 @@ view StatusBar() {
 view Home() {
   var tab = Tab.chats
 
-  <tabs.Tabs id="home" aria-label="Home" items={Tab.all} selected={@tab} on.select={@tab = value}>
-    view label(item) { {item.label} }
-  </tabs.Tabs>
+  <header class="home-bar">
+    <tabs.Tabs id="home" aria-label="Home" items={Tab.all} selected={@tab} on.select={@tab = value}>
+      view label(item) { {item.label} }
+    </tabs.Tabs>
+    if game.current.can_send() {
+      <button class="small" on.click={nav.begin_chat()}>
+        <Icon name={icons.message_circle_plus}/>"New side chat"
+      </button>
+    }
+  </header>
   <tabs.Panel id="home" class="scroller">
     match @tab {
       :chats => <ChatList/>
