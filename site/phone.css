@@ -55,7 +55,7 @@
 
 /* A conversation */
 .messages { display: flex; flex-direction: column; gap: 0.4rem; padding: 0.6rem; background: var(--paper); outline-offset: -2px; --portrait: 1.9rem }
-.message { display: flex; align-items: end; gap: 0.3rem; max-width: 97% }
+.message { display: flex; align-items: end; gap: 0.3rem; max-width: 100% }
 .message:last-of-type { animation: pop 0.2s }
 .message.own { flex-direction: row-reverse; align-self: end }
 .bubble { display: flow-root; padding: 0.4rem 0.65rem; border-radius: 1rem 1rem 1rem 0.25rem; background: white; line-height: 1.3; box-shadow: 0 1px 1px #0002; overflow-wrap: anywhere }
@@ -66,6 +66,8 @@
 .sender small { margin-left: 0.4rem; font-size: 0.68rem; font-weight: 400; color: var(--soft) }
 .phone blockquote { margin: 0.15rem 0 0; padding: 0.3rem 0.55rem; border-left: 3px solid #c2366b; border-radius: 0.3rem; background: #c2366b14; color: inherit }
 .phone cite { font-size: 0.72rem; font-style: normal; font-weight: 700; color: #a32556 }
+.forward { flex: none; align-self: center; color: var(--soft) }
+.destinations { --gap: 0.3rem }
 .divider { align-self: center; padding: 0.1rem 0.7rem; border-radius: 1rem; background: #fff9; font-size: 0.72rem; color: var(--soft) }
 .typing { padding-left: 0.4rem; font-size: 0.78rem; font-style: italic; color: var(--soft) }
 
@@ -91,7 +93,7 @@
 .faces { display: grid; grid-template-columns: repeat(6, minmax(0, 1fr)); gap: 2px; --portrait: 2.6rem }
 .face { display: grid; justify-items: center; gap: 0.1rem; padding: 0.25rem 0 0.15rem; border-radius: 0.6rem; font-size: 0.74rem }
 .face:hover { background: var(--paper) }
-.face[aria-pressed="true"] { background: var(--mine); box-shadow: inset 0 0 0 2px #d9a916; font-weight: 700 }
+:is(.face, .destinations button)[aria-pressed="true"] { background: var(--mine); box-shadow: inset 0 0 0 2px #d9a916; font-weight: 700 }
 .introduction { display: flex; align-items: center; gap: 1rem; font-size: 1rem; line-height: 1.3; --portrait: 6rem }
 .introduction .hint { margin-top: 0.4rem }
 .trust { display: flex; align-items: center; gap: 0.8rem; white-space: nowrap }

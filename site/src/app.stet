@@ -1,3 +1,4 @@
+import widgets/tooltips { Tooltips }
 import ./game
 import ./phone/nav
 import ./phone/phone { Phone }
@@ -20,5 +21,6 @@ view Page() {
       </figure>
     </div>
     <Phone/>
+    <Tooltips/>
   </main>
 }

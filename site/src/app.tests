@@ -1,5 +1,5 @@
 import test_tabs { css, open_tab, role, wait }
-import ./steps { choose, open_chat, pick, visit }
+import ./steps { choose, open_chat, pick, visit, wait_for_replies }
 
 with test_tabs
 
@@ -41,7 +41,7 @@ test "replies that you leave before seeing stay unread" {
   tab.click(css(".choice span", text: "Let's shake it up. Salsa first!"))
   expect tab.count(css(".typing")) == 1
   tab.click("Back")
-  wait(5s)
+  wait(2s)
   expect tab.texts(css(".chat-row .unread")) == ["2", "2"]
 }
 
@@ -94,7 +94,7 @@ test "a canceled remark costs nothing, a sent one reads as its draft did, and fi
     tab.click(css(".choice"))
   }
 
-  wait(10s)
+  wait_for_replies(tab)
   expect tab.texts(css(".own p")) == drafts and drafts.size == 5
   expect tab.is_visible("Your battery is flat. It's time to go down to the lot.")
   expect not tab.is_visible("Praise") and tab.is_visible("Go down to the lot")
@@ -135,4 +135,17 @@ test "a side chat that's abandoned half made leaves nothing behind" {
   expect tab.count(css(".chat-row")) == 2 and tab.count(css(".window.lit")) == 0
   tab.click("New side chat")
   expect tab.is_disabled("Start the chat") and tab.texts(css(".charge")) == ["5 messages left"]
+}
+
+test "forwarding a private remark to the club shows it word for word, and its author objects" {
+  remark = "Congratulations, boss! Mei thought the speaker would go to HER, the old peacock 🦚"
+  tab = open_tab("/")
+  open_chat(tab, "Lupe")
+  tab.click("Forward “{remark}”")
+  expect tab.is_disabled("Forward")
+  tab.click("Parking Lot Dancers")
+  tab.click("Forward")
+  expect tab.texts(css(".own cite")) == ["Forwarded · Lupe wrote"]
+  expect tab.texts(css(".own blockquote p")) == [remark]
+  expect tab.texts(css(".window:has(.gloom)")) == ["Dot", "Lupe", "Inez"]
 }

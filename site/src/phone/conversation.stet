@@ -7,7 +7,7 @@ import ../rules/moves { Place }
 import ../rules/people { Person, names }
 import ./composer { Composer }
 import ./nav
-import ./parts { ChatPicture, Portrait, TitleBar }
+import ./parts { ChatPicture, Portrait, Quote, TitleBar }
 import ./threads { clock }
 
 const typing_time = 800ms
@@ -104,13 +104,20 @@ view Bubble(message: Message, is_group: Bool) {
         if message.copy_of is none {
           <p>{message.words.text}</p>
         } else {
-          <blockquote>
-            <cite>"Forwarded · {message.words.author.label()} wrote"</cite>
-            <p>{message.words.text}</p>
-          </blockquote>
+          <Quote words={message.words}/>
         }
         <time>{clock(message.time)}</time>
       </div>
+      if game.current.can_send() {
+        <button
+          class="ghost icon small forward"
+          data-tip="Forward"
+          aria-label="Forward “{message.words.text}”"
+          on.click={nav.open(:forward(message.id))}
+        >
+          <Icon name={icons.forward}/>
+        </button>
+      }
     </div>
   }
 }

@@ -1,11 +1,17 @@
 // Which screen the phone is showing.
 import ../game
-import ../rules/meaning { ChatId }
+import ../rules/meaning { ChatId, MessageId }
 import ../rules/moves { Place, is_side_chat }
 import ../rules/people { Neighbor, Person }
 import ./threads { Thread, threads_of }
 
-pub type Screen = home | conversation(Place) | profile(Neighbor) | new_chat | members(ChatId)
+pub type Screen =
+  | home
+  | conversation(Place)
+  | profile(Neighbor)
+  | new_chat
+  | members(ChatId)
+  | forward(MessageId)
 
 // The screens that Back goes through, with the one that's showing last.
 var trail: List<Screen> = []

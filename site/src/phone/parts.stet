@@ -1,7 +1,7 @@
 // Small views that several of the phone's screens share.
 import icons { Icon }
 import ../game
-import ../rules/messenger { Kind }
+import ../rules/messenger { Kind, Words }
 import ../rules/mind { Mood }
 import ../rules/people { Neighbor, Person }
 import ../scene/face { Bust }
@@ -68,4 +68,11 @@ pub view Choice(text: Str, hint: Str, ...button) {
     <small>{hint}</small>
     <Icon name={icons.send_horizontal}/>
   </button>
+}
+
+pub view Quote(words: Words) {
+  <blockquote>
+    <cite>"Forwarded · {words.author.label()} wrote"</cite>
+    <p>{words.text}</p>
+  </blockquote>
 }

@@ -6,6 +6,7 @@ import ../rules/people { Neighbor, names }
 import ../rules/season { full_battery }
 import ./chat_list { ChatList }
 import ./conversation { Conversation }
+import ./forward { Forward }
 import ./nav
 import ./parts { Faces }
 import ./profile { Profile }
@@ -26,6 +27,7 @@ pub view Phone() {
       :profile(who) => <Profile key={who} who={who}/>
       :new_chat => <NewChat/>
       :members(chat) => <Members chat={chat}/>
+      :forward(id) => <Forward id={id}/>
     }
     if game.current.phase == :daytime and (nav.screen == :home or game.current.battery == 0) {
       <GoDancing/>
