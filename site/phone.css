@@ -101,5 +101,23 @@
 .grievances { display: grid; gap: 0.3rem }
 .held { padding: 0.4rem 0.7rem; border-radius: 0.6rem; background: #fbe4e6 }
 
+/* The evening */
+.after-dark { gap: 1rem; padding: 1.4rem 1.1rem; background: linear-gradient(#241c4a, #4a2a5a); color: #fff6e6; --soft: #d3c6e6; --paper: #fff2 }
+.after-dark hgroup { text-align: center }
+.after-dark hgroup p { color: var(--soft) }
+.phone .after-dark h2 { font: 700 1.9rem Georgia, serif; color: inherit; outline: none }
+.after-dark details { border-color: #fff3; background: none }
+.after-dark summary { color: inherit }
+.after-dark details h3 { margin-top: 0.7rem }
+.turnout { display: grid; grid-template-columns: repeat(3, 1fr); margin: 0; text-align: center }
+.turnout div { display: flex; flex-direction: column-reverse }
+.turnout dt { font-size: 0.78rem; color: var(--soft) }
+.turnout dd { margin: 0; font-size: 2.2rem; font-weight: 700; line-height: 1.1 }
+.turnout .together { color: var(--lamp) }
+.turnout .apart { color: var(--neon) }
+.recap { display: grid; gap: 0.4rem }
+.recap li { display: flex; gap: 0.6rem; padding: 0.55rem 0.8rem; border-radius: 0.9rem; background: #ffffff1c; line-height: 1.35; overflow-wrap: anywhere }
+.recap span { flex: none }
+
 @keyframes pop { from { opacity: 0; scale: 0.9 } }
 @media (prefers-reduced-motion: reduce) { .phone * { animation: none !important } }

@@ -7,12 +7,13 @@
   --radius: 12px;
   --night: #171329;
   --lamp: #ffe07a;
+  --neon: #ff7ab8;
 }
 
 /* The drawing is as wide as it can be without making the page scroll. */
 main {
   display: grid;
-  grid-template-columns: minmax(0, max(26rem, calc((100dvh - 10.5rem) * 1.266))) 24.5rem;
+  grid-template-columns: minmax(0, max(26rem, calc((100dvh - 8.6rem) * 1.266))) 24.5rem;
   gap: 2rem;
   place-content: center;
   align-items: center;
@@ -22,7 +23,6 @@ main {
 }
 
 .stage { display: grid; grid-template-columns: minmax(0, 1fr); gap: 0.6rem }
-.stage figure { margin: 0; overflow: hidden; border-radius: 1rem; background: #0e0b1c; box-shadow: 0 1rem 3rem #0007 }
 
 .masthead { display: flex; align-items: center; gap: 0.25rem }
 h1 { flex: 1; font: 700 clamp(1.05rem, 2.2vw, 1.7rem) / 1.3 Georgia, serif; color: #fff6e6 }

@@ -149,3 +149,42 @@ test "forwarding a private remark to the club shows it word for word, and its au
   expect tab.texts(css(".own blockquote p")) == [remark]
   expect tab.texts(css(".window:has(.gloom)")) == ["Dot", "Lupe", "Inez"]
 }
+
+test "the evening's recap and its drawing both show what a side chat did" {
+  tab = open_tab("/")
+  tab.click("New side chat")
+  pick(tab, "Edna")
+  pick(tab, "Omar")
+  tab.click("Start the chat")
+  tab.click("Back")
+  tab.click("Go down to the lot")
+
+  expect tab.texts(css(".turnout dd")) == ["27", "0", "3"]
+  expect tab.texts(css(".recap p")) == [
+    "Mei, Grace and Stan stayed home.",
+    "Omar and Edna, from “Inner Circle”, are side by side.",
+    "Lupe never got an answer from you.",
+    "Mei never got an answer from you.",
+    "Yusuf quietly settled today's question, and people noticed.",
+    "Grace and Stan saw “Inner Circle” light up a friend's phone.",
+  ]
+  expect tab.texts(css(".window:not(.vacant)")) == ["Mei", "Grace", "Stan"]
+  expect tab.texts(css(".dancer"))[..5] == ["You", "Omar", "Edna", "Tito", "Paco"]
+  tab.click("Who stands beside whom")
+  expect tab.texts(css(".pairs"))[0].starts_with("Omar & Edna, Tito & Paco, ")
+}
+
+test "a breakaway is drawn apart, and an earlier night can be brought back" {
+  tab = open_tab("/")
+  for label in ["Go down to the lot", "Go to bed", "Go down to the lot"] { tab.click(label) }
+  expect tab.texts(css(".rival .dancer")).sorted()
+    == ["Bao", "Dot", "Mei", "Pearl", "Priya", "Walter"]
+  expect tab.texts(css(".leader")) == ["You", "Mei"]
+  expect tab.is_visible("Mei has brought another speaker, and 5 followers.")
+  expect tab.attribute(css(".nights [aria-pressed=true] .apart"), "width") == "6"
+
+  tab.click("Night 1: 29 with the club, 0 apart, 1 at home")
+  expect tab.texts(css(".leader")) == ["You"] and tab.is_disabled("Night 3")
+  tab.click("Go to bed")
+  expect tab.texts(css(".countdown")) == ["8 nights left"]
+}

@@ -13,6 +13,7 @@ live store = storage.slot("season", Saved { seed: @first_seed })
 pub live seed = @store.value.seed
 live turns = @store.value.turns
 
+pub live turn_count = @turns.size
 pub live first_unread = @store.value.first_unread
 pub live current = season.replay(@seed, @turns)
 

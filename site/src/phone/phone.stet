@@ -12,6 +12,7 @@ import ./parts { Faces }
 import ./profile { Profile }
 import ./side_chats { Members, NewChat }
 import ./threads { clock }
+import ./tonight { Tonight }
 
 table Tab   | label: Str {
   chats     | "Chats"
@@ -22,6 +23,7 @@ pub view Phone() {
   <section class="phone light" id="phone" aria-label="Phone" tabindex="-1">
     <StatusBar/>
     match nav.screen {
+      :home if game.current.phase == :night => <Tonight/>
       :home => <Home/>
       :conversation(place) => <Conversation key={place} place={place}/>
       :profile(who) => <Profile key={who} who={who}/>

@@ -7,6 +7,7 @@ import ./favors { favor_of }
 import ./grapevine
 import ./issues { issue_of }
 import ./meaning { Day, last_day }
+import ./mind { Mood }
 import ./moves { Move }
 import ./people { Neighbor }
 import ./plotting
@@ -23,7 +24,7 @@ pub type Phase = daytime | night | over(Ending)
 pub type Turn = send(Move) | go_dancing | sleep
 pub Turn is Json
 
-pub data Evening { day: Day, lineup: Lineup, slights: List<Slight> }
+pub data Evening { day: Day, lineup: Lineup, slights: List<Slight>, moods: List<Mood> }
 
 pub type Season {
   pub readonly club: Club,
@@ -94,7 +95,7 @@ fn Season.go_dancing(edit self) {
     (@phase, lineup) = (:over(outcome), last_lineup)
   }
 
-  @evenings.push(Evening { day: @day(), lineup, slights: noticed })
+  @evenings.push(Evening { day: @day(), lineup, slights: noticed, moods: @club.minds.moods() })
 }
 
 fn Season.sleep(edit self) {
