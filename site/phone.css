@@ -16,6 +16,7 @@
   --paper: #f4ece1;
   --mine: #ffe9a8;
 }
+.phone.borrowed { border-color: #1f7f78; --mine: #c6f0e6 }
 .phone h2 { font-size: 1.05rem; line-height: 1.2 }
 .phone h3 { font-size: 0.72rem; letter-spacing: 0.07em; text-transform: uppercase; color: var(--soft) }
 .phone ul { margin: 0; padding: 0; list-style: none }
@@ -118,6 +119,9 @@
 .recap { display: grid; gap: 0.4rem }
 .recap li { display: flex; gap: 0.6rem; padding: 0.55rem 0.8rem; border-radius: 0.9rem; background: #ffffff1c; line-height: 1.35; overflow-wrap: anywhere }
 .recap span { flex: none }
+.epilogue { font: italic 1.05rem / 1.4 Georgia, serif; text-align: center }
+.unseen { margin-block: -0.7rem -0.4rem }
+.side-by-side { grid-template-columns: 1fr 1fr }
 
 @keyframes pop { from { opacity: 0; scale: 0.9 } }
 @media (prefers-reduced-motion: reduce) { .phone * { animation: none !important } }

@@ -1,5 +1,7 @@
 import test_tabs { css, open_tab, role, wait }
-import ./steps { choose, open_chat, pick, visit, wait_for_replies }
+import ./rules/players { turns_of }
+import ./rules/season { Turn }
+import ./steps { choose, open_chat, pick, resume, visit, wait_for_replies }
 
 with test_tabs
 
@@ -187,4 +189,47 @@ test "a breakaway is drawn apart, and an earlier night can be brought back" {
   expect tab.texts(css(".leader")) == ["You"] and tab.is_disabled("Night 3")
   tab.click("Go to bed")
   expect tab.texts(css(".countdown")) == ["8 nights left"]
+}
+
+test "each ending's words match its drawing" {
+  (player, headline, leaders) = each(
+    (players.Player.careful, "One troupe", "You"),
+    (:hasty, "Two rivals", "You Mei"),
+    (:kingmaker, "Walter's club", "Walter"),
+  )
+  tab = resume(turns_of(player, 1))
+  expect tab.texts(css("h2")) == [headline] and tab.texts(css(".leader")).join(" ") == leaders
+  tab.click("Play again")
+  expect tab.texts(css(".countdown")) == ["10 nights left"]
+}
+
+test "a borrowed phone has only what its owner was there for" {
+  opening: List<Turn> = [
+    :send(:start_chat("Fans", [:hana, :omar])),
+    :send(:add(2, :edna)),
+    :send(:remove(2, :edna)),
+    :send(:say(:group(2), :invitation)),
+  ]
+  tab = resume(opening + turns_of(:silent, 1))
+  pick(tab, "Edna")
+  open_chat(tab, "Fans")
+  expect tab.texts(css(".bubble p")) == [
+    "I've added Edna, who should have been here all along.",
+    "Oh! Hello, everyone. What did I miss?",
+    "Edna, I'm taking you off this chat.",
+  ]
+
+  tab.click(css("[data-who=mei]"))
+  titles = tab.texts(css(".chat-row b"))
+  expect titles.has("Mrs. Lan's Way 🌸") and not titles.has("Fans")
+  tab.click("Back")
+  tab.click("Your chats")
+  expect not tab.texts(css(".chat-row b")).has("Mrs. Lan's Way 🌸")
+}
+
+test "a borrowed phone is handed back when another tab starts a new season" {
+  tab = resume(turns_of(:silent, 1))
+  pick(tab, "Mei")
+  open_tab("/").click("Play again")
+  expect tab.texts(css(".chat-row b")) == ["Parking Lot Dancers", "Lupe"]
 }

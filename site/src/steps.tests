@@ -1,5 +1,7 @@
 // Steps that the page's tests share.
-import test_tabs { BrowserTab, css, wait }
+import json
+import test_tabs { BrowserTab, css, open_tab, wait }
+import ./rules/season { Turn }
 
 pub fn open_chat(tab: BrowserTab, title: Str) { tab.click(css(".chat-row b", text: title)) }
 
@@ -17,4 +19,12 @@ pub fn pick(tab: BrowserTab, name: Str) { tab.click(css(".face", text: name)) }
 pub fn visit(tab: BrowserTab, name: Str) {
   tab.click("Neighbors")
   pick(tab, name)
+}
+
+// Opens the page on a season in which these turns have been played.
+pub fn resume(turns: List<Turn>, seed: Int = 1) -> BrowserTab {
+  tab = open_tab("/")
+  tab.store(:local, "season", "\{\"seed\": {seed}, \"turns\": {json.encode(turns)}}")
+  tab.reload()
+  tab
 }

@@ -12,6 +12,7 @@ pub type Screen =
   | new_chat
   | members(ChatId)
   | forward(MessageId)
+  | phone_of(Person)
 
 // The screens that Back goes through, with the one that's showing last.
 var trail: List<Screen> = []
@@ -20,7 +21,16 @@ var trail: List<Screen> = []
 pub var guests: List<Neighbor> = []
 
 pub live screen: Screen = @trail.last() else :home
-pub live owner = Person.you
+
+live is_over = game.current.phase is :over(_)
+
+// Whose phone this is. It can only be someone else's once the season is over.
+pub live owner: Person = if @is_over and @trail.first() is some(:phone_of(lender)) {
+  lender
+} else {
+  :you
+}
+
 pub live inbox = threads_of(game.current.club.messenger, @owner)
 
 // The neighbors whom the screen is about, who stand out in the drawing.
@@ -62,7 +72,9 @@ pub fn set_guests(take people: List<Neighbor>) { @guests = people }
 
 // What a press on a neighbor does.
 pub fn pick(who: Neighbor) {
-  if @screen != :new_chat {
+  if @is_over {
+    @trail = [:phone_of(:neighbor(who))]
+  } else if @screen != :new_chat {
     open(:profile(who))
   } else if @guests.has(who) {
     @guests.retain(guest => guest != who)
@@ -72,6 +84,7 @@ pub fn pick(who: Neighbor) {
 }
 
 pub fn unread_in(thread: Thread) -> Size {
+  if @owner != :you { return 0 }
   first_unread = game.first_unread.get(thread.chat) else 0
   thread.messages.count(message => message.id >= first_unread and message.sender != :you)
 }

@@ -6,6 +6,7 @@ import ../rules/people { Neighbor, names }
 import ../rules/season { full_battery }
 import ./chat_list { ChatList }
 import ./conversation { Conversation }
+import ./finale { BorrowedPhone, Finale }
 import ./forward { Forward }
 import ./nav
 import ./parts { Faces }
@@ -20,16 +21,24 @@ table Tab   | label: Str {
 }
 
 pub view Phone() {
-  <section class="phone light" id="phone" aria-label="Phone" tabindex="-1">
+  <section
+    class="phone light"
+    class.borrowed={nav.owner != :you}
+    id="phone"
+    aria-label="Phone"
+    tabindex="-1"
+  >
     <StatusBar/>
     match nav.screen {
       :home if game.current.phase == :night => <Tonight/>
+      :home if game.current.phase is :over(ending) => <Finale ending={ending}/>
       :home => <Home/>
       :conversation(place) => <Conversation key={place} place={place}/>
       :profile(who) => <Profile key={who} who={who}/>
       :new_chat => <NewChat/>
       :members(chat) => <Members chat={chat}/>
       :forward(id) => <Forward id={id}/>
+      :phone_of(_) => <BorrowedPhone owner={nav.owner}/>
     }
     if game.current.phase == :daytime and (nav.screen == :home or game.current.battery == 0) {
       <GoDancing/>
@@ -42,7 +51,13 @@ view StatusBar() {
 
   <div class="status-bar">
     <time>{clock(game.current.club.time)}</time>
-    <span class="charge" role="status">"{@battery.with_noun("message", "messages")} left"</span>
+    <span class="charge" role="status">
+      if nav.owner != :you {
+        "Borrowed from {nav.owner.label()}"
+      } else if game.current.phase == :daytime {
+        "{@battery.with_noun("message", "messages")} left"
+      }
+    </span>
     <svg class="battery" class.low={@battery <= 1} viewBox="0 0 34 14" aria-hidden="true">
       <path d="M1 1h30v12H1zM33 5v4" fill="none" stroke="currentColor" stroke-linejoin="round"/>
       for bar in 0..@battery {

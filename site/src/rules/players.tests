@@ -6,18 +6,23 @@ import ./issues { issue_of }
 import ./meaning { Meaning }
 import ./moves { Move, Place }
 import ./people { Neighbor }
-import ./season { Season, Turn }
+import ./season { Season, Turn, replay }
 
 pub type Player = silent | hasty | careful | kingmaker | reckless
 
-pub fn play_out(player: Player, seed: Int) -> Season {
-  var season = Season(seed), luck = random.new(seed)
-  while season.phase is not :over(_) { expect season.play(next_turn(player, season, edit luck)) }
-  season
+pub fn turns_of(player: Player, seed: Int) -> List<Turn> {
+  var season = Season(seed), luck = random.new(seed), turns = List<Turn>()
+  while season.phase is not :over(_) {
+    turn = next_turn(player, season, edit luck)
+    expect season.play(turn)
+    turns.push(turn)
+  }
+
+  turns
 }
 
 pub fn ending_for(player: Player, seed: Int) -> Ending? {
-  if play_out(player, seed).phase is :over(ending) { ending } else { none }
+  if replay(seed, turns_of(player, seed)).phase is :over(ending) { ending } else { none }
 }
 
 pub fn next_turn(player: Player, season: Season, edit luck: random.Rng) -> Turn {

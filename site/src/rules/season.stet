@@ -95,7 +95,17 @@ fn Season.go_dancing(edit self) {
     (@phase, lineup) = (:over(outcome), last_lineup)
   }
 
-  @evenings.push(Evening { day: @day(), lineup, slights: noticed, moods: @club.minds.moods() })
+  @evenings.push(Evening { day: @day(), lineup, slights: noticed, moods: @faces_in(lineup) })
+}
+
+// A face shows what someone thinks of you, until they have a leader whom they chose themselves.
+fn Season.faces_in(self, lineup: Lineup) -> List<Mood> {
+  var moods = @club.minds.moods()
+  if @phase is :over(:new_leader(_)) {
+    for who in lineup.main.neighbors() { moods[Int(who)] = :devoted }
+  }
+
+  moods
 }
 
 fn Season.sleep(edit self) {
