@@ -53,6 +53,8 @@
 .gist { display: grid; flex: 1; min-width: 0 }
 .gist small { overflow: hidden; font-size: 0.8rem; color: var(--soft); white-space: nowrap; text-overflow: ellipsis }
 .waiting { margin-left: 0.4rem; padding: 0.1rem 0.4rem; border-radius: 1rem; background: var(--mine); font-size: 0.68rem; font-style: normal; white-space: nowrap }
+.welcome { display: grid; gap: 0.5rem; margin: 1rem; padding: 1rem; border-radius: 1rem; background: var(--paper); line-height: 1.4 }
+.welcome b { font: 700 1.15rem Georgia, serif }
 
 /* A conversation */
 .messages { display: flex; flex-direction: column; gap: 0.4rem; padding: 0.6rem; background: var(--paper); outline-offset: -2px; --portrait: 1.9rem }

@@ -1,11 +1,12 @@
 import widgets/tooltips { Tooltips }
+import ./masthead { Masthead }
 import ./phone/phone { Phone }
 import ./stage { Stage }
 
 view Page() {
   <main class="dark">
     <div class="stage">
-      <header class="masthead"><h1>"The Parking Lot " <span>"Group Chat"</span></h1></header>
+      <Masthead/>
       <Stage/>
     </div>
     <Phone/>

@@ -233,3 +233,28 @@ test "a borrowed phone is handed back when another tab starts a new season" {
   open_tab("/").click("Play again")
   expect tab.texts(css(".chat-row b")) == ["Parking Lot Dancers", "Lupe"]
 }
+
+test "a new season has to be confirmed" {
+  tab = resume([:go_dancing, :sleep])
+  tab.click("New season")
+  tab.click("Cancel")
+  expect tab.texts(css(".countdown")) == ["9 nights left"]
+  tab.click("New season")
+  tab.click("Start over")
+  expect tab.texts(css(".countdown")) == ["10 nights left"]
+}
+
+test "the page and its instructions fit a small phone" {
+  tab = open_tab("/")
+  tab.resize(360, 700)
+  tab.click("How to play")
+  tab.click("Got it")
+  open_chat(tab, "Parking Lot Dancers")
+  expect not tab.overflows_horizontally(css("html"))
+  expect not tab.overflows_horizontally(css(".composer"))
+}
+
+test "pressing things at random breaks nothing" {
+  set_time_limit(180s)
+  resume(turns_of(:reckless, 1)[..21]).run_random_steps(60)
+}

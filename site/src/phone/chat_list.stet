@@ -22,4 +22,15 @@ pub view ChatList() {
       </li>
     }
   </ul>
+  if game.current.day() == 1 {
+    <aside class="welcome">
+      <b>"You run the dance club now."</b>
+      <p>
+        "Thirty neighbors dance in the lot each evening, and it closes in ten nights. Try to keep them together."
+      </p>
+      <p>
+        "Open a chat and choose a reply, and watch the faces in the windows. Then go down to the lot and see who comes."
+      </p>
+    </aside>
+  }
 }

@@ -1,0 +1,71 @@
+import icons { Icon }
+import widgets/dialog
+import ./game
+import ./rules/ending { lasting_size, majority }
+import ./rules/reactions { intimate_size }
+import ./rules/season { full_battery }
+import ./rules/slights { patience_days }
+
+pub view Masthead() {
+  var is_helping = false
+
+  action start_over() {
+    skip if running
+
+    if await dialog.confirm(
+      "Start a new season?",
+      detail: "This one will be forgotten.",
+      accept: "Start over",
+      is_destructive: true,
+    ) {
+      game.start_over()
+    }
+  }
+
+  <header class="masthead">
+    <h1>"The Parking Lot " <span>"Group Chat"</span></h1>
+    <button class="ghost small" aria-label="How to play" on.click={@is_helping = true}>
+      <Icon name={icons.info}/><span class="wide-only">"How to play"</span>
+    </button>
+    <button
+      class="ghost icon"
+      aria-label="New season"
+      data-tip="New season"
+      disabled={game.turn_count == 0}
+      on.click={start_over()}
+    >
+      <Icon name={icons.rotate_ccw}/>
+    </button>
+  </header>
+  if @is_helping { <Help on.close={@is_helping = false}/> }
+  <dialog.ConfirmDialog/>
+}
+
+view Help(on.close) {
+  <dialog.Dialog aria-label="Instructions" on.close={on.close()}>
+    <div class="stack">
+      <h2 tabindex="-1" autofocus>"Ten nights, thirty neighbors"</h2>
+      <p>
+        <b>"You can send {full_battery} messages a day. "</b>
+        "Starting a chat, changing its members and forwarding each count as one. People notice a question that you leave unanswered."
+      </p>
+      <p>
+        <b>"Watch the windows. "</b>
+        "A cloud means that someone is unhappy with you. Check in to learn why, and then you can apologize."
+      </p>
+      <p>
+        <b>"Side chats cut both ways. "</b>
+        "Up to {intimate_size} people can be invited or apologized to in person with one message. But their friends feel left out, and after {patience_days} silent days the members feel dropped."
+      </p>
+      <p>
+        <b>"Words travel. "</b>
+        "People see only what's sent while they're in a chat, or what's forwarded to them, word for word."
+      </p>
+      <p>
+        <b>"Grievances gather. "</b>
+        "A proud neighbor may start a chat with those who trust them and share one. If {lasting_size} stand apart on the last night, the club splits. If {majority} trust one neighbor, and more than they trust you, it has a new leader."
+      </p>
+      <button class="primary" on.click={on.close()}>"Got it"</button>
+    </div>
+  </dialog.Dialog>
+}
