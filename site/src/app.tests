@@ -54,6 +54,7 @@ test "a profile shows a grievance until you apologize for it" {
   choose(tab, "Jasmine Flower first, same as ever.")
   tab.click(css("[data-who=carmen]"))
   expect tab.texts(css(".trust b")) == ["37 · Sore"]
+  expect tab.is_visible("Means to stay home tonight, as things stand.")
   expect tab.texts(css(".grievances li")) == ["Upset about the opening song."]
   expect tab.texts(css(".face")) == ["Bea", "Rico"] and tab.texts(css(".window.lit")) == ["Carmen"]
 
@@ -62,6 +63,7 @@ test "a profile shows a grievance until you apologize for it" {
   choose(tab, "I'm sorry about the opening song. I handled it badly.")
   expect tab.is_visible("Thank you for saying so. It's forgotten.")
   tab.click("Back")
+  expect tab.is_visible("Means to come tonight, as things stand.")
   expect tab.texts(css(".trust b")) == ["44 · Unsure"]
     and tab.texts(css(".grievances li")) == ["None."]
 }

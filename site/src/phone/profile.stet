@@ -1,11 +1,18 @@
 // What you know about one neighbor.
 import ../game
+import ../rules/evening { Whereabouts }
 import ../rules/mind { Mind }
 import ../rules/moves { known_grievances }
 import ../rules/people { Neighbor }
 import ../rules/wording { phrase }
 import ./nav
 import ./parts { Faces, Portrait, TitleBar }
+
+table plan(whereabouts: Whereabouts) -> Str {
+  :with_the_club => "Means to come tonight, as things stand."
+  :apart         => "Means to come tonight, but not to dance with you."
+  :at_home       => "Means to stay home tonight, as things stand."
+}
 
 pub view Profile(who: Neighbor) {
   live feelings = game.current.club.minds.of(who)
@@ -33,6 +40,9 @@ pub view Profile(who: Neighbor) {
       ></meter>
       <b>"{@feelings.trust_in_you} · {@feelings.mood().label}"</b>
     </div>
+    if game.current.phase == :daytime {
+      <p class="hint plan">{plan(evening.tonight(game.current.club).whereabouts(who))}</p>
+    }
     <h3>"Grievances"</h3>
     <Grievances feelings={@feelings}/>
     <h3>"Close friends"</h3>

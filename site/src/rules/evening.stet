@@ -25,6 +25,13 @@ pub fn Lineup.at_home(self) -> List<Neighbor> {
   Neighbor.all.filter(who => not present.has(who))
 }
 
+pub type Whereabouts = with_the_club | apart | at_home
+
+pub fn Lineup.whereabouts(self, who: Neighbor) -> Whereabouts {
+  if @main.neighbors().has(who) { return :with_the_club }
+  if @at_home().has(who) { :at_home } else { :apart }
+}
+
 // The neighbor whom you've asked to lead tonight.
 pub fn stand_in(club: Club) -> Neighbor? {
   for message in club.messenger.inbox(:you) {
@@ -66,8 +73,13 @@ pub fn line_up(club: Club, take rivals: List<Troupe>) -> Lineup {
   dancers = Neighbor.all.filter(
     who => leader != :neighbor(who) and not apart.has(who) and wants_to_come(club, who)
   )
-  Lineup { main: form_up(club.minds, leader, dancers), rivals }
+  var main = form_up(club.minds, leader, dancers)
+  if leader != :you { main.dancers.push(:you) }
+  Lineup { main, rivals }
 }
+
+// The lineup, if everyone went down right now.
+pub fn tonight(club: Club) -> Lineup { line_up(club, rival_troupes(club)) }
 
 // Whoever trusts the leader most steps up first, and brings the person they trust most.
 pub fn form_up(minds: Minds, leader: Person, people: [Neighbor]) -> Troupe {

@@ -1,7 +1,5 @@
 import ./club { main_chat }
 
-fn tonight(club: Club) -> Lineup { line_up(club, rival_troupes(club)) }
-
 test "the most trusting stand in front, each beside their favorite" {
   troupe = form_up(Minds(), :you, [:mei, :walter, :dot, :pearl, :hana])
   expect troupe.neighbors() == [:hana, :walter, :dot, :pearl, :mei]
@@ -39,4 +37,5 @@ test "a breakaway dances apart until its founder is handed the lead" {
 
   club.say(main_chat, :you, "Mei, you lead", :handover(:mei))
   expect tonight(club).rivals == [] and tonight(club).main.leader == :neighbor(:mei)
+  expect tonight(club).main.dancers.last() == :you
 }

@@ -1,5 +1,6 @@
 // What the neighbors write back, which is how you learn what a message of yours has done.
 import ./club { Club }
+import ./evening { Whereabouts }
 import ./meaning { ChatId, Grievance, Meaning }
 import ./mind { Minds }
 import ./people { Neighbor }
@@ -20,26 +21,60 @@ pub fn standings(minds: Minds) -> List<Standing> {
 pub fn write_back(edit club: Club, chat: ChatId, meaning: Meaning, before: [Standing]) {
   var readers = club.neighbors_in(chat)
   club.luck.shuffle(edit readers)
-  if meaning == :check_in and open_up(edit club, chat, readers) { return }
+  match meaning {
+    :check_in => if not open_up(edit club, chat, readers) { reassure(edit club, chat, readers) }
+    :invitation if readers.size <= intimate_size => rsvp(edit club, chat, readers)
+    :rebuff if readers.first() is some(reader) => club.say(chat, :neighbor(reader), "I see.")
+    else => {
+      thank(edit club, chat, readers, meaning, before)
+      object(edit club, chat, readers, meaning, before)
+    }
+  }
+}
 
-  if meaning == :rebuff and readers.first() is some(reader) {
-    club.say(chat, :neighbor(reader), "I see.")
+// One reader speaks for each answer that there is.
+fn rsvp(edit club: Club, chat: ChatId, readers: [Neighbor]) {
+  lineup = evening.tonight(club)
+  for plan in Whereabouts.all {
+    reader = readers.first_where(it => lineup.whereabouts(it) == plan) else continue
+    club.say(chat, :neighbor(reader), wording.rsvp(plan, reader.nature))
+  }
+}
+
+fn reassure(edit club: Club, chat: ChatId, readers: [Neighbor]) {
+  reader = readers.min_by(it => club.minds.of(it).goodwill()) else return
+  is_happy = club.minds.of(reader).mood() is :devoted | :content
+  text = if is_happy {
+    "Nothing's wrong here. Nice to be asked, though."
+  } else {
+    "It's nothing in particular. A kind word now and then would help."
   }
 
-  if readers.max_by(reader => gain(reader, before, club.minds)) is some(pleased)
-      and gain(pleased, before, club.minds) > 0 {
+  club.say(chat, :neighbor(reader), text)
+}
+
+fn thank(edit club: Club, chat: ChatId, readers: [Neighbor], meaning: Meaning, before: [Standing]) {
+  pleased = readers.max_by(reader => gain(reader, before, club.minds)) else return
+  if gain(pleased, before, club.minds) > 0 {
     club.say(chat, :neighbor(pleased), wording.thanks(pleased, meaning))
   }
+}
 
+fn object(
+  edit club: Club,
+  chat: ChatId,
+  readers: [Neighbor],
+  meaning: Meaning,
+  before: [Standing],
+) {
   for reader in readers {
-    if meaning is :apology(grievance) and club.minds.of(reader).holds(grievance) {
+    held = copy club.minds.of(reader).grievances
+    if meaning is :apology(grievance) and held.has(grievance) {
       return club.say(chat, :neighbor(reader), "You say sorry a lot. I've stopped counting on it.")
     }
 
-    if club.minds.of(reader).grievances
-          .first_where(it => not before[Int(reader)].grievances.has(it))
-        is some(fresh) {
-      return complain(edit club, chat, reader, copy fresh)
+    if held.first_where(it => not before[Int(reader)].grievances.has(it)) is some(fresh) {
+      return complain(edit club, chat, reader, fresh)
     }
   }
 }

@@ -28,3 +28,12 @@ test "asking in private brings out every grievance, and asking the whole club on
   ]
   expect replies_to(edit club, main_chat, :check_in).size == 1
 }
+
+test "only someone who means to come accepts an invitation" {
+  (cost, reply) =
+    each((20, "Oh. Yes. I'll be there."), (50, "Not tonight. It's going to take more than that."))
+  var club = Club(1)
+  club.minds.of(:suki).resent(:ignored(:suki), cost)
+  chat = club.chat_with(:suki)
+  expect replies_to(edit club, chat, :invitation).map(it => it.1) == [reply]
+}

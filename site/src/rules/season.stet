@@ -87,7 +87,7 @@ fn Season.go_dancing(edit self) {
   noticed = slights.notice(edit @club, @understudy)
   grapevine.spread(edit @club)
 
-  var lineup = evening.line_up(@club, evening.rival_troupes(@club))
+  var lineup = evening.tonight(@club)
   evening.dance(edit @club.minds, lineup)
   @phase = :night
   if @day() == last_day {

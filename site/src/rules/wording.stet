@@ -1,4 +1,5 @@
 // The text of everything that isn't part of the day's story.
+import ./evening { Whereabouts }
 import ./issues { issue_of }
 import ./meaning { Grievance, Meaning }
 import ./messenger { Chat }
@@ -87,8 +88,6 @@ pub fn thanks(speaker: Neighbor, meaning: Meaning) -> Text {
     :added(_) => "Oh! Hello, everyone. What did I miss?"
     :ruling(_, _) => approval(speaker.nature)
     :promise(_, _) => "Good. I'm keeping this message."
-    :invitation => acceptance(speaker.nature)
-    :check_in => "Nothing's wrong here. Nice to be asked, though."
     :jab(_) => snicker(speaker.nature)
     :praise(who) if who != speaker => "Somebody ought to tell {who.label} that more often."
     :handover(_) if speaker.nature == :proud => "At last. You won't regret it."
@@ -116,13 +115,15 @@ table approval(nature: Nature) -> Str {
   :easygoing => "Works for me 👍"
 }
 
-table acceptance(nature: Nature) -> Str {
-  :proud     => "Since you ask properly."
-  :gossip    => "And miss whatever happens? Never."
-  :touchy    => "Well. If I'm really wanted."
-  :loyal     => "Shoes are already by the door."
-  :shy       => "Oh. Yes. I'll be there."
-  :easygoing => "On my way. Eventually 🕺"
+pub table rsvp(plan: Whereabouts, nature: Nature) -> Str {
+  :at_home | _          => "Not tonight. It's going to take more than that."
+  :apart   | _          => "Oh, I'll be there. Just not in your row."
+  _        | :proud     => "Since you ask properly."
+  _        | :gossip    => "As if I'd miss whatever happens next."
+  _        | :touchy    => "Well. If I'm really wanted."
+  _        | :loyal     => "Shoes are already by the door."
+  _        | :shy       => "Oh. Yes. I'll be there."
+  _        | :easygoing => "On my way. Eventually 🕺"
 }
 
 table snicker(nature: Nature) -> Str {
