@@ -54,3 +54,11 @@ test "exposing a private jab costs its author friends, and costs you the author"
   expect club.minds.of(:pearl).trust_in(:rico) == 15
   expect club.minds.of(:rico).grievances == [:leaked(:rico)]
 }
+
+test "a plot can't make a side chat's own member feel left out of it" {
+  var club = Club(1)
+  chat = club.open_side_chat("Us", [:dot, :lou])
+  for who in [Neighbor.dot, :gus] { club.minds.of(who).warm_to_you(-40) }
+  club.say(main_chat, :neighbor(:mei), "A secret chat!", :plot(:left_out(chat)))
+  expect Neighbor.all.filter(who => club.minds.of(who).holds(:left_out(chat))) == [:gus]
+}

@@ -116,16 +116,20 @@ pub fn make(edit club: Club, move: Move) {
   }
 
   sent = club.messenger.message_for(:you, first) else panic("every move sends a message")
-  meaning = if sent.words.author == :you { sent.words.meaning } else { :chatter }
-  replies.write_back(
-    edit club,
-    sent.chat,
-    if sent.copy_of is none or meaning is :apology(_) { meaning } else { :chatter },
-    before,
-  )
-  if sent.copy_of is none and meaning is :ruling(day, choice) {
-    expose_promise(edit club, day, choice)
-  }
+  meaning = if sent.copy_of is none { sent.words.meaning } else { :chatter }
+  replies.write_back(edit club, sent.chat, meaning, before)
+  drop_answered_challenges(edit club, sent.chat, meaning)
+  if meaning is :ruling(day, choice) { expose_promise(edit club, day, choice) }
+}
+
+// A challenge needs no reply once it's been put right, or apologized for in any chat.
+fn drop_answered_challenges(edit club: Club, chat: ChatId, meaning: Meaning) {
+  present = club.neighbors_in(chat)
+  club.questions = club.questions.filter(question => {
+    :complaint(grievance) = question.meaning else return true
+    has_apology = meaning == :apology(grievance) and present.has(question.asker)
+    club.minds.of(question.asker).holds(grievance) and not has_apology
+  })
 }
 
 fn chat_at(edit club: Club, place: Place) -> ChatId {

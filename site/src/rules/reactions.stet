@@ -39,7 +39,7 @@ pub fn react(edit mind: Mind, reader: Neighbor, message: Message, chats: [Chat])
   match words.author {
     :you => react_to_you(edit mind, reading, words.meaning, words.chat)
     :neighbor(author) if author != reader =>
-      react_to_neighbor(edit mind, reader, author, words.meaning)
+      react_to_neighbor(edit mind, reader, author, words.meaning, chats)
     else => {}
   }
 }
@@ -196,9 +196,18 @@ fn hear_apology(edit mind: Mind, reading: Reading, grievance: Grievance) {
   }
 }
 
-fn react_to_neighbor(edit mind: Mind, reader: Neighbor, author: Neighbor, meaning: Meaning) {
+fn react_to_neighbor(
+  edit mind: Mind,
+  reader: Neighbor,
+  author: Neighbor,
+  meaning: Meaning,
+  chats: [Chat],
+) {
   match meaning {
     :jab(target) => mind.warm_to(author, if reader.cares_about(target) { -25 } else { -8 })
+    // Nobody can be talked into resenting their own good fortune.
+    :plot(:left_out(chat)) if chats[chat].members.has(:neighbor(reader)) => {}
+    :plot(:favored(who)) if who == reader => {}
     // A plot wins over those who already doubt you, and puts off everyone else.
     :plot(grievance) if mind.holds(grievance) or mind.goodwill() < 45 => {
       mind.resent(grievance, 2)

@@ -118,3 +118,11 @@ fn check_lineup(lineup: Lineup) {
   placed = lineup.main.neighbors() + lineup.rivals.flat_map(it => it.neighbors()) + lineup.at_home()
   expect placed.size == 30 and Set.of(placed).size == 30
 }
+
+test "adding someone to the chat that they complained about answers their challenge" {
+  var season = Season(1)
+  expect season.play(:send(:start_chat("Us", [:vera, :hana])))
+  expect season.club.questions.any(it => it.asker == :pearl)
+  expect season.play(:send(:add(2, :pearl)))
+  expect not season.club.questions.any(it => it.asker == :pearl)
+}

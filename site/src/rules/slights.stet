@@ -21,7 +21,7 @@ pub fn notice(edit club: Club, understudy: Neighbor) -> List<Slight> {
   var slights = List<Slight>()
   for question in replace(edit club.questions, []) {
     resent_silence(edit club, question)
-    slights.push(:unanswered(question.asker))
+    if not slights.has(:unanswered(question.asker)) { slights.push(:unanswered(question.asker)) }
     if question.meaning is :issue(_) {
       step_in(edit club, understudy)
       slights.push(:stepped_in(understudy))
