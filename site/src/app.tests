@@ -79,7 +79,7 @@ test "a dig that's told to Lupe comes back from Mei, unaltered" {
   expect tab.texts(css("cite")) == ["Forwarded · You wrote"]
   expect tab.texts(css("blockquote p")) == ["Honestly? Mei dances like she's directing traffic."]
   expect tab.texts(css(".choice span"))
-    == ["I'm sorry about that dig at Mei. I handled it badly.", "I stand by it."]
+    == ["I'm sorry for what I said about you. It was cheap.", "I stand by it."]
 }
 
 test "a canceled remark costs nothing, a sent one reads as its draft did, and five flatten the battery" {

@@ -71,7 +71,7 @@ pub view Remark(place: Place, intent: Intent, on.done) {
   } else {
     for i, meaning in @drafts key i {
       <Choice
-        text={moves.line_for(game.current.club, meaning).text}
+        text={moves.line_for(game.current.club, place, meaning).text}
         hint={hints.effect(meaning, moves.readers(game.current.club, place))}
         on.click={if game.play(:send(:say(place, meaning))) { on.done() }}
       />

@@ -39,16 +39,16 @@ pub fn answers(club: Club, question: Question) -> List<Line> {
       List.filled_by(rulings.size, i => Line { text: rulings[i].text, meaning: :ruling(day, i) })
     }
     :favor(day) => favor_of(day).answers
-    :complaint(grievance) => [line_for(club, :apology(grievance)), line_for(club, :rebuff)]
+    :complaint(grievance) =>
+      [Meaning.apology(grievance), :rebuff].map(it => line_for(club, :direct(question.asker), it))
     else => []
   }
 }
 
-pub fn line_for(club: Club, meaning: Meaning) -> Line {
-  Line {
-    text: wording.remark(meaning, club.messenger.message_count(), club.messenger.chats),
-    meaning,
-  }
+pub fn line_for(club: Club, place: Place, meaning: Meaning) -> Line {
+  personal = if place is :direct(reader) { wording.remark_to(reader, meaning) } else { none }
+  text = personal else wording.remark(meaning, club.messenger.message_count(), club.messenger.chats)
+  Line { text, meaning }
 }
 
 // You can only apologize for what you've been told about.
@@ -106,7 +106,7 @@ pub fn make(edit club: Club, move: Move) {
   match move {
     :answer(id, choice) => answer(edit club, id, choice)
     :say(place, meaning) => {
-      text = line_for(club, meaning).text
+      text = line_for(club, place, meaning).text
       club.say(chat_at(edit club, place), :you, text, meaning)
     }
     :forward(id, place) => club.forward(chat_at(edit club, place), :you, id)

@@ -61,6 +61,19 @@ pub fn remark(meaning: Meaning, turn: Size, chats: [Chat]) -> Text {
   ways[turn % ways.size]
 }
 
+// The same, for those that read differently when they're said to the person they're about.
+pub fn remark_to(reader: Neighbor, meaning: Meaning) -> Text? {
+  match meaning {
+    :praise(who) if who == reader => "You make this club better, {who.label}. I mean it."
+    :jab(who) if who == reader => "{who.label}, have you ever tried listening to the music?"
+    :apology(:ignored(who)) if who == reader => "I'm sorry I left you on read."
+    :apology(:mocked(who)) if who == reader => "I'm sorry for what I said about you. It was cheap."
+    :apology(:leaked(who)) if who == reader => "I'm sorry. That was private, and I passed it on."
+    :apology(:removed(who)) if who == reader => "I'm sorry I threw you out of that chat."
+    else => none
+  }
+}
+
 pub fn complaint(speaker: Neighbor, grievance: Grievance, chats: [Chat]) -> Text {
   it = own_phrase(speaker, grievance, chats)
   match speaker.nature {
