@@ -12,6 +12,7 @@ import ./moves { Move }
 import ./people { Neighbor }
 import ./plotting
 import ./slights { Slight }
+import ./small_talk
 
 // Your old phone has enough battery for this many messages a day.
 pub const full_battery = 5
@@ -86,6 +87,7 @@ fn Season.go_dancing(edit self) {
   @club.time.minute = dusk
   noticed = slights.notice(edit @club, @understudy)
   grapevine.spread(edit @club)
+  small_talk.compare_notes(edit @club)
 
   var lineup = evening.tonight(@club)
   evening.dance(edit @club.minds, lineup)
