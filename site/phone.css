@@ -17,8 +17,9 @@
   --mine: #ffe9a8;
 }
 .phone.borrowed { border-color: #1f7f78; --mine: #c6f0e6 }
+:where(.phone) :where(h2, h3, p) { margin: 0 }
 .phone h2 { font-size: 1.05rem; line-height: 1.2 }
-.phone h3 { font-size: 0.72rem; letter-spacing: 0.07em; text-transform: uppercase; color: var(--soft) }
+.phone h3 { margin-top: 0.5rem; font-size: 0.72rem; letter-spacing: 0.07em; text-transform: uppercase; color: var(--soft) }
 .phone ul { margin: 0; padding: 0; list-style: none }
 .phone li { margin: 0 }
 
@@ -38,8 +39,8 @@
 .title-bar { display: flex; align-items: center; gap: 0.5rem; padding: 0.3rem 0.6rem 0.5rem; border-bottom: 1px solid var(--line) }
 .title-bar hgroup { display: block; flex: 1; min-width: 0 }
 .title-bar p { margin: 0; overflow: hidden; font-size: 0.75rem; color: var(--soft); white-space: nowrap; text-overflow: ellipsis }
-.title-bar button { position: relative }
-.title-bar .unread { position: absolute; inset: -0.2rem -0.4rem auto auto }
+.back { gap: 0; padding: 0 0.2rem }
+.back svg { width: 1.5rem; height: 1.5rem }
 
 .portrait { flex: none; width: var(--portrait, 2.4rem); height: var(--portrait, 2.4rem); border-radius: 50%; background: color-mix(in oklab, currentColor 32%, #f3eee8) }
 .emblem { display: grid; place-items: center; background: #5b4a8f; color: white; font-size: 1.1rem }
@@ -105,7 +106,8 @@
 .held { padding: 0.4rem 0.7rem; border-radius: 0.6rem; background: #fbe4e6 }
 
 /* The evening */
-.after-dark { gap: 1rem; padding: 1.4rem 1.1rem; background: linear-gradient(#241c4a, #4a2a5a); color: #fff6e6; --soft: #d3c6e6; --paper: #fff2 }
+.phone:has(.after-dark) { background: linear-gradient(#241c4a, #4a2a5a); color: #fff6e6; --soft: #d3c6e6; --paper: #fff2; --line: #fff2 }
+.after-dark { gap: 1rem; padding: 1.1rem }
 .after-dark hgroup { text-align: center }
 .after-dark hgroup p { color: var(--soft) }
 .phone .after-dark h2 { font: 700 1.9rem Georgia, serif; color: inherit; outline: none }
@@ -122,7 +124,7 @@
 .recap li { display: flex; gap: 0.6rem; padding: 0.55rem 0.8rem; border-radius: 0.9rem; background: #ffffff1c; line-height: 1.35; overflow-wrap: anywhere }
 .recap span { flex: none }
 .epilogue { font: italic 1.05rem / 1.4 Georgia, serif; text-align: center }
-.unseen { margin-block: -0.7rem -0.4rem }
+.unseen { margin-block: -0.7rem -0.4rem; font-size: 0.85rem }
 .side-by-side { grid-template-columns: 1fr 1fr }
 
 @keyframes pop { from { opacity: 0; scale: 0.9 } }

@@ -13,7 +13,7 @@
 /* The drawing is as wide as it can be without making the page scroll. */
 main {
   display: grid;
-  grid-template-columns: minmax(0, max(26rem, calc((100dvh - 8.6rem) * 1.266))) 24.5rem;
+  grid-template-columns: minmax(0, max(26rem, calc((100dvh - 8.2rem) * 1.266))) 24.5rem;
   gap: 2rem;
   place-content: center;
   align-items: center;
@@ -24,8 +24,11 @@ main {
 
 .stage { display: grid; grid-template-columns: minmax(0, 1fr); gap: 0.6rem }
 
+/* These go in the sky, where they can't cover a dancer. */
+.stage .zoomable-buttons { inset: 0.3rem 0.4rem auto auto; scale: 0.8; transform-origin: top right }
+
 .masthead { display: flex; align-items: center; gap: 0.25rem }
-h1 { flex: 1; font: 700 clamp(1.05rem, 2.2vw, 1.7rem) / 1.3 Georgia, serif; color: #fff6e6 }
+h1 { flex: 1; margin: 0; font: 700 clamp(1.05rem, 2.2vw, 1.7rem) / 1.3 Georgia, serif; color: #fff6e6 }
 h1 span { padding: 0.05em 0.5em 0.12em; border-radius: 0.8em 0.8em 0.8em 0.15em; background: var(--lamp); color: var(--night); white-space: nowrap }
 
 @media (max-width: 56rem) {

@@ -1,4 +1,5 @@
-import test_tabs { css, open_tab, role, wait }
+import test_tabs { becomes_true, css, open_tab, role, wait }
+import ./rules/people { Neighbor }
 import ./rules/players { turns_of }
 import ./rules/season { Turn }
 import ./steps { choose, open_chat, pick, resume, visit, wait_for_replies }
@@ -259,4 +260,22 @@ test "the page and its instructions fit a small phone" {
 test "pressing things at random breaks nothing" {
   set_time_limit(180s)
   resume(turns_of(:reckless, 1)[..21]).run_random_steps(60)
+}
+
+test "the messages that you never saw are those on other phones but not on yours" {
+  turns = turns_of(:hasty, 2)
+  messenger = season.replay(2, turns).club.messenger
+  sent = Set.of(Neighbor.all.flat_map(who => messenger.inbox(:neighbor(who)).map(it => it.id)))
+  unseen = sent.keys().count(id => messenger.message_for(:you, id) is none)
+  expect resume(turns, seed: 2)
+    .is_visible("You never saw {unseen} of the season's {sent.size} messages.")
+}
+
+test "two tabs share one season, so a question can't be answered in both" {
+  (one, other) = (open_tab("/"), open_tab("/"))
+  open_chat(one, "Lupe")
+  open_chat(other, "Lupe")
+  choose(one, "Nice try, Lupe.")
+  expect becomes_true(2s, () => other.texts(css(".charge")) == ["4 messages left"])
+  expect other.count(css(".choice")) == 0
 }

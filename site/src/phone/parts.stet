@@ -36,7 +36,7 @@ pub view ChatPicture(kind: Kind, other: Person?) {
 // The top of a screen, whose Back button counts what's unread elsewhere.
 pub view TitleBar(children: view(), unread: Size = 0) {
   <header class="title-bar">
-    <button class="ghost icon" aria-label="Back" autofocus on.click={nav.back()}>
+    <button class="ghost back" aria-label="Back" autofocus on.click={nav.back()}>
       <Icon name={icons.chevron_left}/>
       if unread > 0 { <span class="unread">"{unread}"</span> }
     </button>

@@ -21,6 +21,15 @@ table Tab   | label: Str {
 }
 
 pub view Phone() {
+  var tab = Tab.chats
+
+  // Any turn may bring new messages, so the list of chats is what you come back to.
+  task return_to_chats {
+    restart on game.turn_count
+
+    @tab = :chats
+  }
+
   <section
     class="phone light"
     class.borrowed={nav.owner != :you}
@@ -32,7 +41,7 @@ pub view Phone() {
     match nav.screen {
       :home if game.current.phase == :night => <Tonight/>
       :home if game.current.phase is :over(ending) => <Finale ending={ending}/>
-      :home => <Home/>
+      :home => <Home tab={edit @tab}/>
       :conversation(place) => <Conversation key={place} place={place}/>
       :profile(who) => <Profile key={who} who={who}/>
       :new_chat => <NewChat/>
@@ -67,9 +76,7 @@ view StatusBar() {
   </div>
 }
 
-view Home() {
-  var tab = Tab.chats
-
+view Home(edit tab: Tab) {
   <header class="home-bar">
     <tabs.Tabs id="home" aria-label="Home" items={Tab.all} selected={@tab} on.select={@tab = value}>
       view label(item) { {item.label} }

@@ -16,7 +16,7 @@ table hair_in_front(haircut: Haircut) -> Str {
   :short         => "M-13.5 -1a13.5 14 0 1 1 27 0q-2-6-5-8q-8 3-17 0q-3 2-5 8z"
   :bob or :curls => "M-14 0a14 14.5 0 0 1 28 0q-3-7-8-9q-12 0-20 9z"
   :long or :bun  => "M-13.5 1a13.5 15 0 1 1 27 0q-3-8-13.5-11q-10 3-13.5 11z"
-  :cap           => "M-13 -6a13 11 0 0 1 26 0q7-1 7 1H-13z"
+  :cap           => "M-13 -5a13 12 0 0 1 25.5-3.5q7 0 8 3.5z"
   :bald          => "M0 0"
 }
 
