@@ -63,7 +63,7 @@ view Help(on.close) {
       </p>
       <p>
         <b>"Grievances gather. "</b>
-        "A proud neighbor may start a chat with those who trust them and share one. If {lasting_size} stand apart on the last night, the club splits. If {majority} trust one neighbor, and more than they trust you, it has a new leader."
+        "A proud neighbor may start a chat with those who trust them and share one. If it still has {lasting_size} people on the last night, the club splits. If {majority} trust one neighbor, and more than they trust you, it has a new leader."
       </p>
       <button class="primary" on.click={on.close()}>"Got it"</button>
     </div>

@@ -85,10 +85,7 @@ fn campaign(edit club: Club, breakaway: Breakaway) {
   club.say(breakaway.chat, :neighbor(founder), text, :plot(breakaway.grievance))
 
   members = club.neighbors_in(breakaway.chat)
-  if club.luck.choice(members.filter(who => who != founder)) is some(follower) {
-    club.say(breakaway.chat, :neighbor(follower), wording.assent(follower.nature))
-  }
-
+  second_the_speech(edit club, breakaway)
   for outsider in unattached(club) {
     if founder.cares_about(outsider) {
       canvass(edit club, founder, outsider, speech)
@@ -96,6 +93,14 @@ fn campaign(edit club: Club, breakaway: Breakaway) {
       canvass(edit club, friend, outsider, speech)
     }
   }
+}
+
+// A follower chimes in, if there's one who wouldn't just be repeating an earlier line.
+fn second_the_speech(edit club: Club, breakaway: Breakaway) {
+  said = club.messenger.inbox(:neighbor(breakaway.founder)).map(it => it.words.text)
+  followers = club.neighbors_in(breakaway.chat).filter(who => who != breakaway.founder)
+  follower = followers.first_where(who => not said.has(wording.assent(who.nature))) else return
+  club.say(breakaway.chat, :neighbor(follower), wording.assent(follower.nature))
 }
 
 fn canvass(edit club: Club, member: Neighbor, outsider: Neighbor, speech: MessageId) {
