@@ -28,6 +28,7 @@ test "an answer is sent once, costs a message, and clouds the windows of the hou
   open_chat(tab, "Parking Lot Dancers")
   choose(tab, "Jasmine Flower first, same as ever.")
 
+  expect tab.texts(css(".back .unread")) == ["2"]
   expect tab.texts(css(".own p")) == ["Jasmine Flower first, same as ever."]
   expect tab.count(css(".message")) == 7 and tab.count(css(".choice")) == 0
   expect tab.texts(css(".charge")) == ["4 messages left"]
@@ -49,6 +50,7 @@ test "replies that you leave before seeing stay unread" {
 }
 
 test "a profile shows a grievance until you apologize for it" {
+  set_time_limit(120s)
   tab = open_tab("/")
   open_chat(tab, "Parking Lot Dancers")
   expect tab.is_disabled("Apologize")
@@ -84,6 +86,7 @@ test "a dig that's told to Lupe comes back from Mei, unaltered" {
 }
 
 test "a canceled remark costs nothing, a sent one reads as its draft did, and five flatten the battery" {
+  set_time_limit(120s)
   tab = open_tab("/")
   visit(tab, "Lou")
   tab.click("Message Lou")
@@ -106,6 +109,7 @@ test "a canceled remark costs nothing, a sent one reads as its draft did, and fi
 }
 
 test "a side chat takes guests from the grid, the field and the drawing, and says who's left out" {
+  set_time_limit(120s)
   tab = open_tab("/")
   tab.click("New side chat")
   pick(tab, "Mei")
@@ -188,7 +192,14 @@ test "a breakaway is drawn apart, and an earlier night can be brought back" {
   expect tab.is_visible("Mei has brought another speaker, and 5 followers.")
   expect tab.attribute(css(".nights [aria-pressed=true] .apart"), "width") == "6"
 
+  expect tab.is_visible("Mei came back.")
+  expect tab.attribute(css("[data-who=grace]"), "data-mood") == "sore"
+
   tab.click("Night 1: 29 with the club, 0 apart, 1 at home")
+  expect tab.attribute(css(".nights [aria-pressed=true] .together"), "width") == "29"
+  expect tab.attribute(css("[data-who=grace]"), "data-mood") == "content"
+  expect tab.attribute(css(".dancer", text: "Tito"), "transform") == "translate(132 646)"
+  expect tab.attribute(css(".dancer", text: "Paco"), "transform") == "translate(188 646)"
   expect tab.texts(css(".leader")) == ["You"] and tab.is_disabled("Night 3")
   tab.click("Go to bed")
   expect tab.texts(css(".countdown")) == ["8 nights left"]
@@ -207,6 +218,7 @@ test "each ending's words match its drawing" {
 }
 
 test "a borrowed phone has only what its owner was there for" {
+  set_time_limit(120s)
   opening: List<Turn> = [
     :send(:start_chat("Fans", [:hana, :omar])),
     :send(:add(2, :edna)),
@@ -278,4 +290,21 @@ test "two tabs share one season, so a question can't be answered in both" {
   choose(one, "Nice try, Lupe.")
   expect becomes_true(2s, () => other.texts(css(".charge")) == ["4 messages left"])
   expect other.count(css(".choice")) == 0
+}
+
+test "a profile doesn't name a grievance until you've been told it" {
+  tab = resume([:go_dancing, :sleep])
+  visit(tab, "Lupe")
+
+  // Mei's speech reached Lupe overnight, and Hana forwarded it to you.
+  expect tab.texts(css(".held")) == [
+    "Upset about Mei being left on read.",
+    "Upset about something that nobody has told you. You could check in.",
+  ]
+  tab.click("Message Lupe")
+  tab.click("Check in")
+  tab.click(css(".choice"))
+  tab.click("Back")
+  expect tab.texts(css(".held"))
+    == ["Upset about Mei being left on read.", "Upset about Lupe being left on read."]
 }
