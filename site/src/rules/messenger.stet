@@ -29,6 +29,9 @@ pub type Messenger { pub readonly chats: List<Chat>, log: List<Delivery> }
   }
   // A forward has the very words of an earlier message, which its sender had received.
   claim every id in 0..@log.size { is_true_copy(@log, id) }
+  // However many hands it has passed through, it says what its author wrote in the first place.
+  claim every id in 0..@log.size { matches_original(@log, id) }
+  claim every id in 0..@log.size { @log[id].message.id == id }
 
 spec fn keeps_history(was: Messenger, now: Messenger) -> Bool {
   was.log.size <= now.log.size and every id in 0..was.log.size { now.log[id] == was.log[id] }
@@ -52,6 +55,15 @@ spec fn is_true_copy(log: [Delivery], id: Int) -> Bool {
   } else {
     message.words.author == message.sender
   }
+}
+
+spec fn matches_original(log: [Delivery], id: Int) -> Bool {
+  words = log[id].message.words
+  words.origin <= id
+    and log[words.origin].message.copy_of is none
+    and log[words.origin].message.words == words
+    and log[words.origin].message.sender == words.author
+    and log[words.origin].message.chat == words.chat
 }
 
 pub fn Messenger.new() -> Messenger { Messenger { chats: [], log: [] } }
@@ -78,6 +90,11 @@ pub fn Messenger.inbox(self, who: Person) -> List<Message> {
 
   claim every sent in @log {
     if sent.audience.has(who) { result.has(sent.message) }
+  }
+
+  // They're in the order that they were sent, so none is there twice.
+  claim every later in 0..result.size {
+    every earlier in 0..later { result[earlier].id < result[later].id }
   }
 
   @log.filter(sent => sent.audience.has(who)).map(sent => sent.message)
@@ -117,6 +134,10 @@ pub fn Messenger.leave(edit self, chat: ChatId, who: Person) {
   @chats[chat].members.retain(member => member != who)
 }
 
+spec fn is_addressed(message: Message, chat: ChatId, sender: Person, time: Time) -> Bool {
+  message.chat == chat and message.sender == sender and message.time == time
+}
+
 pub fn Messenger.send(
   edit self,
   chat: ChatId,
@@ -127,7 +148,12 @@ pub fn Messenger.send(
 ) {
   require @is_member(chat, sender)
   claim @log.size == old @log.size + 1
-  claim @log.last() is some(sent) and sent.message.chat == chat and sent.message.words.text == text
+  claim @log.last() is some(sent)
+    and is_addressed(sent.message, chat, sender, time)
+    and sent.message.copy_of is none
+    and sent.message.words.author == sender
+    and sent.message.words.text == text
+    and sent.message.words.meaning == meaning
   claim @chats == old @chats
 
   id = @log.size
@@ -148,8 +174,12 @@ pub fn Messenger.forward(
   claim result == (old @message_for(sender, source) is not none)
   claim @log.size == old @log.size + (if result { 1 } else { 0 })
   claim if result {
-    @log.last() is some(sent) and sent.message.chat == chat and sent.message.copy_of == source
+    @log.last() is some(sent)
+      and is_addressed(sent.message, chat, sender, time)
+      and sent.message.copy_of == source
   }
+
+  claim @chats == old @chats
 
   original = @message_for(sender, source) else return false
   message = Message { id: @log.size, chat, sender, time, words: original.words, copy_of: source }
