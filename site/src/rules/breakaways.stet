@@ -55,8 +55,8 @@ pub fn found(
     members.has(:neighbor(founder)) and members.size >= 3 and not members.has(:you)
   }
 
-  members = free
-    .filter(who => would_follow(minds, who, founder, grievance))
+  members = Neighbor.all
+    .filter(who => free.has(who) and would_follow(minds, who, founder, grievance))
     .map(who => Person.neighbor(who))
   if members.size < quorum or not members.has(:neighbor(founder)) { return none }
   Breakaway { chat: messenger.open(Chat { name, kind: :breakaway, members }), founder, grievance }

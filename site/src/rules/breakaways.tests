@@ -25,3 +25,9 @@ test "two aren't enough, and nor are three without their founder" {
   expect found(edit messenger, aggrieved([:pearl, :dot, :bao]), :mei, song, Neighbor.all, "Us")
     is none
 }
+
+test "someone who's listed twice doesn't count twice toward the quorum" {
+  var messenger = Messenger()
+  minds = aggrieved([:mei, :pearl])
+  expect found(edit messenger, minds, :mei, song, [:mei, :pearl, :pearl], "Us") is none
+}

@@ -32,6 +32,38 @@ pub type Messenger { pub readonly chats: List<Chat>, log: List<Delivery> }
   // However many hands it has passed through, it says what its author wrote in the first place.
   claim every id in 0..@log.size { matches_original(@log, id) }
   claim every id in 0..@log.size { @log[id].message.id == id }
+  claim every chat in @chats { has_proper_members(chat) }
+  claim every method { keeps_chats(old @chats, @chats) }
+
+// A private chat has just two people. You're in the club's chat and every side chat, and never in a
+// breakaway.
+spec fn has_proper_members(chat: Chat) -> Bool {
+  chat.members.all_distinct(member => member) and match chat.kind {
+    :direct => chat.members.size == 2
+    :club | :side => chat.members.has(:you)
+    :breakaway => not chat.members.has(:you)
+  }
+}
+
+// No chat disappears or turns into another kind, and a private one stays between the same two.
+spec fn keeps_chats(was: [Chat], now: [Chat]) -> Bool {
+  was.size <= now.size and every id, chat in was {
+    now[id].kind == chat.kind and (chat.kind != :direct or now[id].members == chat.members)
+  }
+}
+
+pub spec fn changes_only_members_of(chat: ChatId, was: [Chat], now: [Chat]) -> Bool {
+  was.size == now.size and every id in 0..was.size {
+    now[id].name == was[id].name
+      and now[id].kind == was[id].kind
+      and (id == chat or now[id].members == was[id].members)
+  }
+}
+
+pub spec fn is_just_between(chat: Chat, one: Person, other: Person) -> Bool {
+  chat.kind == :direct
+    and every who: Person { chat.members.has(who) == (who == one or who == other) }
+}
 
 spec fn keeps_history(was: Messenger, now: Messenger) -> Bool {
   was.log.size <= now.log.size and every id in 0..was.log.size { now.log[id] == was.log[id] }
@@ -101,7 +133,9 @@ pub fn Messenger.inbox(self, who: Person) -> List<Message> {
 }
 
 pub fn Messenger.open(edit self, take chat: Chat) -> ChatId {
+  proved require has_proper_members(chat)
   claim result == old @chats.size and @chats == old @chats + [chat]
+  claim @log == old @log
 
   @chats.push(chat)
   @chats.size - 1
@@ -109,27 +143,51 @@ pub fn Messenger.open(edit self, take chat: Chat) -> ChatId {
 
 // Finds the chat between two people, and opens it if they've never written to each other.
 pub fn Messenger.direct_chat(edit self, one: Person, other: Person) -> ChatId {
+  require one != other
+  claim result < @chats.size and is_just_between(@chats[result], one, other)
+  claim if (old @chats).any(chat => is_just_between(chat, one, other)) {
+    @chats == old @chats
+  } else {
+    @chats == old @chats + [@chats[result]]
+  }
+
+  claim @log == old @log
+
   @find_direct(one, other) else @open(Chat { name: "", kind: :direct, members: [one, other] })
 }
 
 pub fn Messenger.find_direct(self, one: Person, other: Person) -> ChatId? {
+  // Otherwise this would find any private chat of theirs, whoever it's with.
+  require one != other
+  claim if result is some(found) {
+    found < @chats.size and is_just_between(@chats[found], one, other)
+  } else {
+    every chat in @chats { not is_just_between(chat, one, other) }
+  }
+
   @chats.find_where(
     chat => chat.kind == :direct and chat.members.has(one) and chat.members.has(other)
   )
 }
 
 pub fn Messenger.join(edit self, chat: ChatId, who: Person) {
+  require @chats[chat].kind != :direct, who != :you
   claim every other: Person {
     @is_member(chat, other) == (other == who or old @is_member(chat, other))
   }
+
+  claim changes_only_members_of(chat, old @chats, @chats) and @log == old @log
 
   if not @is_member(chat, who) { @chats[chat].members.push(who) }
 }
 
 pub fn Messenger.leave(edit self, chat: ChatId, who: Person) {
+  require @chats[chat].kind != :direct, who != :you
   claim every other: Person {
     @is_member(chat, other) == (other != who and old @is_member(chat, other))
   }
+
+  claim changes_only_members_of(chat, old @chats, @chats) and @log == old @log
 
   @chats[chat].members.retain(member => member != who)
 }
