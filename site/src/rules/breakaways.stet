@@ -64,6 +64,7 @@ pub fn found(
 
 // A latecomer has to pass the same test. Returns whether they joined.
 pub fn Breakaway.admit(self, edit messenger: Messenger, minds: Minds, who: Neighbor) -> Bool {
+  require @chat < messenger.chats.size
   claim if result {
     minds.of(who).grievances.has(@grievance) and minds.of(who).trust_in(@founder) >= 60
   }

@@ -2,8 +2,8 @@
 // reaches.
 import random
 import ./breakaways { Breakaway }
-import ./meaning { ChatId, Meaning, MessageId }
-import ./messenger { Chat, Messenger, Time }
+import ./meaning { ChatId, Grievance, Meaning, MessageId }
+import ./messenger { Chat, Messenger, Time, changes_only_members_of, keeps_history }
 import ./mind { Minds }
 import ./people { Neighbor, Person }
 import ./reactions
@@ -14,14 +14,31 @@ pub const morning = 8 * 60 + 30
 // A message that's waiting for your answer.
 pub data Question { id: MessageId, chat: ChatId, asker: Neighbor, meaning: Meaning }
 
-pub data Club {
-  messenger: Messenger,
-  minds: Minds,
-  time: Time,
-  luck: random.Rng,
-  questions: List<Question> = [],
-  breakaways: List<Breakaway> = [],
-  first_fresh: MessageId = 0,  // Nobody has yet had the chance to forward this or a later message.
+// Other files can read the chats and the breakaways, but only the methods here can change them.
+pub type Club {
+  pub readonly messenger: Messenger,
+  pub readonly breakaways: List<Breakaway> = [],
+  pub minds: Minds,
+  pub time: Time,
+  pub luck: random.Rng,
+  pub questions: List<Question> = [],
+  pub first_fresh: MessageId = 0,  // Nobody has had the chance to forward this or a later message.
+}
+  claim @messenger.chats.get(main_chat)?.kind == :club
+  claim every method { keeps_history(old @messenger, @messenger) }
+  // Founding and admitting, which have claims of their own, are the only ways into a breakaway.
+  claim every method except [found, admit] {
+    adds_to_no_breakaway(old @messenger.chats, @messenger.chats)
+  }
+
+spec fn adds_to_no_breakaway(was: [Chat], now: [Chat]) -> Bool {
+  every id, chat in now {
+    if chat.kind == :breakaway {
+      id < was.size
+        and was[id].kind == :breakaway
+        and every member in chat.members { was[id].members.has(member) }
+    }
+  }
 }
 
 pub fn Club.new(seed: Int) -> Club {
@@ -34,11 +51,19 @@ pub fn Club.new(seed: Int) -> Club {
 }
 
 pub fn Club.neighbors_in(self, chat: ChatId) -> List<Neighbor> {
+  claim every who: Neighbor {
+    result.has(who) == @messenger.chats[chat].members.has(:neighbor(who))
+  }
+
   @messenger.chats[chat].members.filter_map(member => member.as_neighbor())
 }
 
 pub fn Club.chat_with(edit self, who: Neighbor) -> ChatId {
   @messenger.direct_chat(:you, :neighbor(who))
+}
+
+pub fn Club.chat_between(edit self, one: Neighbor, other: Neighbor) -> ChatId {
+  @messenger.direct_chat(:neighbor(one), :neighbor(other))
 }
 
 pub fn Club.say(edit self, chat: ChatId, sender: Person, text: Str, meaning: Meaning = :chatter) {
@@ -87,14 +112,73 @@ pub fn Club.add(edit self, chat: ChatId, guest: Neighbor) {
 
 pub fn Club.remove(edit self, chat: ChatId, who: Neighbor) {
   @say(chat, :you, "{who.label}, I'm taking you off this chat.", :removed(who))
-  @messenger.leave(chat, :neighbor(who))
+  @leave(chat, who)
 }
 
+pub fn Club.leave(edit self, chat: ChatId, who: Neighbor) { @messenger.leave(chat, :neighbor(who)) }
+
 fn Club.bring_in(edit self, chat: ChatId, guest: Neighbor) {
+  require @messenger.chats[chat].kind == :side
+
   for member in @neighbors_in(chat) {
     @minds.of(member).draw_close_to(guest)
     @minds.of(guest).draw_close_to(member)
   }
 
   @messenger.join(chat, :neighbor(guest))
+}
+
+// Those who aren't in any breakaway.
+pub fn Club.unattached(self) -> List<Neighbor> {
+  Neighbor.all.filter(
+    who => not @breakaways.any(it => @messenger.is_member(it.chat, :neighbor(who)))
+  )
+}
+
+// Returns the new chat, if enough people would follow.
+pub fn Club.found(edit self, founder: Neighbor, grievance: Grievance, name: Str) -> ChatId? {
+  spec was = old self
+  claim if result is some(chat) {
+    chat == was.messenger.chats.size
+      and @messenger.chats == was.messenger.chats + [@messenger.chats[chat]]
+      and @breakaways.last() is some(made)
+      and @breakaways == was.breakaways + [made]
+      and (made.chat, made.founder, made.grievance) == (chat, founder, grievance)
+      and every member in @messenger.chats[chat].members {
+        member is :neighbor(who) and has_cause(was.minds, who, made)
+      }
+  } else {
+    @messenger.chats == was.messenger.chats and @breakaways == was.breakaways
+  }
+
+  made = try breakaways.found(edit @messenger, @minds, founder, grievance, @unattached(), name)
+  @breakaways.push(made)
+  made.chat
+}
+
+// Returns whether they joined.
+pub fn Club.admit(edit self, breakaway: Breakaway, who: Neighbor) -> Bool {
+  require @breakaways.has(breakaway)
+  spec was = old self
+  claim if result {
+    has_cause(was.minds, who, breakaway)
+      and changes_only_members_of(breakaway.chat, was.messenger.chats, @messenger.chats)
+      and every member in @messenger.chats[breakaway.chat].members {
+        member == :neighbor(who) or was.messenger.chats[breakaway.chat].members.has(member)
+      }
+  } else {
+    @messenger.chats == was.messenger.chats
+  }
+
+  breakaway.admit(edit @messenger, @minds, who)
+}
+
+spec fn has_cause(minds: Minds, who: Neighbor, breakaway: Breakaway) -> Bool {
+  minds.of(who).grievances.has(breakaway.grievance)
+    and minds.of(who).trust_in(breakaway.founder) >= 60
+}
+
+// Forgets the breakaways that everyone has left.
+pub fn Club.disband_empty(edit self) {
+  @breakaways = @breakaways.filter(it => not @messenger.chats[it.chat].members.is_empty())
 }

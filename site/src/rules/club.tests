@@ -15,7 +15,7 @@ test "a jab hurts nobody until it's forwarded, and then only once" {
   club.say(chat, :you, "Mei is bossy", :jab(:mei))
   expect (club.trust(:kat), club.trust(:mei)) == (66, 48)
 
-  onward = club.messenger.direct_chat(:neighbor(:kat), :neighbor(:mei))
+  onward = club.chat_between(:kat, :mei)
   club.forward(onward, :neighbor(:kat), 0)
   club.forward(onward, :neighbor(:kat), 0)
   expect club.trust(:mei) == 26 and club.minds.of(:mei).grievances == [:mocked(:mei)]
@@ -27,7 +27,7 @@ test "a side chat flatters its members, and stings an outsider who sees it until
   chat = club.open_side_chat("Us", [:dot, :lou])
   expect club.trust(:dot) == 68 and club.minds.of(:dot).trust_in(:lou) == 72
 
-  club.forward(club.messenger.direct_chat(:neighbor(:dot), :neighbor(:lupe)), :neighbor(:dot), 0)
+  club.forward(club.chat_between(:dot, :lupe), :neighbor(:dot), 0)
   expect club.trust(:lupe) == 48 and club.minds.of(:lupe).grievances == [:left_out(chat)]
   club.add(chat, :lupe)
   expect club.minds.of(:lupe).grievances == []

@@ -65,7 +65,7 @@ fn listener_for(club: Club, teller: Neighbor, message: Message) -> Neighbor? {
 fn pass_on(edit club: Club, teller: Neighbor, listener: Neighbor, id: MessageId) {
   held = club.minds.of(listener).grievances.size
   evidence = club.messenger.message_count()
-  chat = club.messenger.direct_chat(:neighbor(teller), :neighbor(listener))
+  chat = club.chat_between(teller, listener)
   club.forward(chat, :neighbor(teller), id)
   club.say(
     chat,

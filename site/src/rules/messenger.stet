@@ -65,7 +65,7 @@ pub spec fn is_just_between(chat: Chat, one: Person, other: Person) -> Bool {
     and every who: Person { chat.members.has(who) == (who == one or who == other) }
 }
 
-spec fn keeps_history(was: Messenger, now: Messenger) -> Bool {
+pub spec fn keeps_history(was: Messenger, now: Messenger) -> Bool {
   was.log.size <= now.log.size and every id in 0..was.log.size { now.log[id] == was.log[id] }
 }
 

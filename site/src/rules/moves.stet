@@ -62,6 +62,30 @@ pub fn known_grievances(club: Club) -> List<Grievance> {
 }
 
 pub fn is_allowed(club: Club, move: Move) -> Bool {
+  spec chats = club.messenger.chats
+
+  // You can write only in a chat that you're in, and forward only what you've received.
+  claim if result and move is :say(:group(chat), _) | :forward(_, :group(chat)) {
+    chat < chats.size and chats[chat].members.has(:you)
+  }
+
+  claim if result and move is :forward(id, _) { club.messenger.message_for(:you, id) is not none }
+
+  // You choose who's in your side chats, and in no other chat.
+  claim if move is :add(chat, who) {
+    result
+      == (chat < chats.size
+        and chats[chat].kind == :side
+        and not chats[chat].members.has(:neighbor(who)))
+  }
+
+  claim if move is :remove(chat, who) {
+    result
+      == (chat < chats.size
+        and chats[chat].kind == :side
+        and chats[chat].members.has(:neighbor(who)))
+  }
+
   match move {
     :answer(id, choice) => {
       question = club.questions.first_where(it => it.id == id) else return false

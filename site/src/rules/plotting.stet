@@ -20,9 +20,8 @@ table chat_name(circle: Circle) -> Str {
 }
 
 pub fn overnight(edit club: Club) {
-  for breakaway in replace(edit club.breakaways, []) {
-    if thin_out(edit club, breakaway) { club.breakaways.push(breakaway) }
-  }
+  for breakaway in copy club.breakaways { thin_out(edit club, breakaway) }
+  club.disband_empty()
 
   for breakaway in copy club.breakaways { recruit(edit club, breakaway) }
   for who in Neighbor.all.sorted_by(who => club.minds.of(who).goodwill()) {
@@ -33,33 +32,24 @@ pub fn overnight(edit club: Club) {
   for breakaway in copy club.breakaways { campaign(edit club, breakaway) }
 }
 
-fn unattached(club: Club) -> List<Neighbor> {
-  Neighbor.all.filter(
-    who => not club.breakaways.any(it => club.messenger.is_member(it.chat, :neighbor(who)))
-  )
-}
-
 // Those who still have their hearts in it. That's nobody if the founder hasn't, or is left alone.
 pub fn faithful(club: Club, breakaway: Breakaway) -> List<Neighbor> {
   kept = club.neighbors_in(breakaway.chat).filter(who => breakaway.keeps(club.minds, who))
   if kept.has(breakaway.founder) and kept.size > 1 { kept } else { [] }
 }
 
-// Returns whether anyone is left.
-fn thin_out(edit club: Club, breakaway: Breakaway) -> Bool {
+fn thin_out(edit club: Club, breakaway: Breakaway) {
   staying = faithful(club, breakaway)
   for who in club.neighbors_in(breakaway.chat) {
     if staying.has(who) { continue }
     club.say(breakaway.chat, :neighbor(who), "{who.label} left", :notice)
-    club.messenger.leave(breakaway.chat, :neighbor(who))
+    club.leave(breakaway.chat, who)
   }
-
-  not staying.is_empty()
 }
 
 fn recruit(edit club: Club, breakaway: Breakaway) {
-  for who in unattached(club) {
-    if breakaway.admit(edit club.messenger, club.minds, who) {
+  for who in club.unattached() {
+    if club.admit(breakaway, who) {
       club.say(breakaway.chat, :neighbor(who), "{who.label} joined", :notice)
     }
   }
@@ -68,12 +58,9 @@ fn recruit(edit club: Club, breakaway: Breakaway) {
 fn try_founding(edit club: Club, founder: Neighbor) {
   if club.breakaways.size >= most_breakaways { return }
   if founder.nature != :proud or club.minds.of(founder).goodwill() >= breaking_point { return }
-  (free, name) = (unattached(club), chat_name(founder.circle))
   for grievance in copy club.minds.of(founder).grievances {
-    made = breakaways.found(edit club.messenger, club.minds, founder, grievance, free, name)
-      else continue
-    club.say(made.chat, :neighbor(founder), "{founder.label} started this chat", :notice)
-    return club.breakaways.push(made)
+    chat = club.found(founder, grievance, chat_name(founder.circle)) else continue
+    return club.say(chat, :neighbor(founder), "{founder.label} started this chat", :notice)
   }
 }
 
@@ -86,7 +73,7 @@ fn campaign(edit club: Club, breakaway: Breakaway) {
 
   members = club.neighbors_in(breakaway.chat)
   second_the_speech(edit club, breakaway)
-  for outsider in unattached(club) {
+  for outsider in club.unattached() {
     if founder.cares_about(outsider) {
       canvass(edit club, founder, outsider, speech)
     } else if outsider.close_friends().first_where(friend => members.has(friend)) is some(friend) {
@@ -105,7 +92,7 @@ fn second_the_speech(edit club: Club, breakaway: Breakaway) {
 
 fn canvass(edit club: Club, member: Neighbor, outsider: Neighbor, speech: MessageId) {
   copied = club.messenger.message_count()
-  chat = club.messenger.direct_chat(:neighbor(member), :neighbor(outsider))
+  chat = club.chat_between(member, outsider)
   club.forward(chat, :neighbor(member), speech)
   if outsider.nature == :loyal and club.minds.of(outsider).trust_in_you >= 50 {
     tip_off(edit club, outsider, copied)

@@ -29,7 +29,7 @@ pub fn compare_notes(edit club: Club) {
   day = club.time.day
   for who in Neighbor.all.filter(it => Int(it) % last_day == day - 1) {
     friend = who.close_friends()[0]
-    chat = club.messenger.direct_chat(:neighbor(who), :neighbor(friend))
+    chat = club.chat_between(who, friend)
     club.say(chat, :neighbor(who), opinion(club.minds.of(who).mood(), day <= last_day / 2))
     club.say(chat, :neighbor(friend), second_opinion(club.minds.of(friend).mood()))
   }
