@@ -63,7 +63,7 @@ view Help(on.close) {
       </p>
       <p>
         <b>"Grievances gather. "</b>
-        "A proud neighbor may start a chat with those who trust them and share one. If it still has {lasting_size} people on the last night, the club splits. If {majority} trust one neighbor, and more than they trust you, it has a new leader."
+        "A proud neighbor may start a chat with those who trust them and share one. If {lasting_size} of them, with the founder, still feel that way on the last night, the club splits. But if {majority} others trust one neighbor, and more than they trust you, it has a new leader instead."
       </p>
       <button class="primary" on.click={on.close()}>"Got it"</button>
     </div>

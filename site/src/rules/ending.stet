@@ -27,7 +27,8 @@ pub fn finale(club: Club) -> (Ending, Lineup) {
     return (:new_leader(favorite), behind(club, favorite))
   }
 
-  if evening.rival_troupes(club).first() is some(largest)
+  // One night's lead doesn't keep someone whose heart is still in a breakaway.
+  if evening.rival_troupes(club, leader: none).first() is some(largest)
       and largest.neighbors().size >= lasting_size
       and largest.leader is :neighbor(rival) {
     return (:two_rivals(rival), evening.line_up(club, [largest]))

@@ -1,4 +1,5 @@
 import ./club { main_chat }
+import ./people { Person }
 import ./plotting
 
 test "it takes sixteen other neighbors to make a new leader" {
@@ -21,4 +22,24 @@ test "a breakaway of six becomes a rival, and one of five doesn't last" {
 
   club.say(club.chat_with(:dot), :you, "Sorry", :apology(:mocked(:mei)))
   expect finale(club).0 == :one_troupe and finale(club).1.rivals == []
+}
+
+test "a stand-in leads the last night, unless they leave with the rival" {
+  (stand_in, leader) = each((Neighbor.lou, Person.neighbor(:lou)), (:dot, :you), (:mei, :you))
+  var club = Club(1)
+  club.say(club.chat_with(stand_in), :you, "You lead", :handover(stand_in))
+  club.say(main_chat, :you, "Mei is bossy", :jab(:mei))
+  expect club.found(:mei, :mocked(:mei), "Us") is not none
+
+  (ending, lineup) = finale(club)
+  expect ending == :two_rivals(:mei) and lineup.rivals.map(it => it.neighbors().size) == [6]
+  expect lineup.main.leader == leader
+}
+
+test "a new leader takes the whole club, even if it has a breakaway of six" {
+  var club = Club(1)
+  club.say(main_chat, :you, "Mei is bossy", :jab(:mei))
+  plotting.overnight(edit club)
+  for who in Neighbor.all { club.minds.of(who).warm_to(:olek, 50) }
+  expect finale(club).0 == :new_leader(:olek) and finale(club).1.rivals == []
 }

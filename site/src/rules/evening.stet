@@ -52,9 +52,8 @@ pub fn wants_to_come(club: Club, who: Neighbor) -> Bool {
   keenness(club, who) + (if has_company { friend_pull } else { 0 }) >= willing
 }
 
-// The breakaways that dance apart tonight, the largest first.
-pub fn rival_troupes(club: Club) -> List<Troupe> {
-  leader = stand_in(club)
+// The breakaways that dance apart, the largest first. They do without whoever leads the club.
+pub fn rival_troupes(club: Club, leader: Neighbor?) -> List<Troupe> {
   var troupes = List<Troupe>()
   for breakaway in club.breakaways {
     founder = breakaway.founder
@@ -68,8 +67,13 @@ pub fn rival_troupes(club: Club) -> List<Troupe> {
 }
 
 pub fn line_up(club: Club, take rivals: List<Troupe>) -> Lineup {
-  leader = if stand_in(club) is some(who) { Person.neighbor(who) } else { :you }
   apart = rivals.flat_map(troupe => troupe.neighbors())
+  leader = if stand_in(club) is some(who) and not apart.has(who) {
+    Person.neighbor(who)
+  } else {
+    :you
+  }
+
   dancers = Neighbor.all.filter(
     who => leader != :neighbor(who) and not apart.has(who) and wants_to_come(club, who)
   )
@@ -79,7 +83,7 @@ pub fn line_up(club: Club, take rivals: List<Troupe>) -> Lineup {
 }
 
 // The lineup, if everyone went down right now.
-pub fn tonight(club: Club) -> Lineup { line_up(club, rival_troupes(club)) }
+pub fn tonight(club: Club) -> Lineup { line_up(club, rival_troupes(club, stand_in(club))) }
 
 // Whoever trusts the leader most steps up first, and brings the person they trust most.
 pub fn form_up(minds: Minds, leader: Person, people: [Neighbor]) -> Troupe {

@@ -56,6 +56,21 @@ test "each ending can be reached" {
   expect ending_for(:silent, 1) is some(:new_leader(who)) and who.nature == :shy
 }
 
+test "a breakaway of ten splits the club, even if its founder was asked to lead the last night" {
+  let_grace_lead = Turn.send(:say(:direct(:grace), :handover(:grace)))
+  var season = Season(1), luck = random.new(1)
+
+  // Only the first offer of the lead settles her grievances, so this uses that up.
+  expect season.play(let_grace_lead)
+  while season.day() < 8 { expect season.play(next_turn(:careful, season, edit luck)) }
+  expect season.play(:send(:say(:group(main_chat), :jab(:grace))))
+  for _ in 0..2 { expect season.play(:go_dancing) and season.play(:sleep) }
+  expect season.play(let_grace_lead) and season.play(:go_dancing)
+
+  expect season.club.breakaways.map(it => plotting.faithful(season.club, it).size) == [10]
+  expect season.phase == :over(:two_rivals(:grace))
+}
+
 test "the rules hold after every turn of a whole season" {
   set_time_limit(120s)
   player = each(Player.hasty, :reckless)
