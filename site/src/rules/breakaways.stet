@@ -37,6 +37,8 @@ pub fn found(
       and made.grievance == grievance
       and made.chat == old messenger.chats.size
       and messenger.chats.size == made.chat + 1
+      and messenger.chats == old messenger.chats + [messenger.chats[made.chat]]
+      and messenger.chats[made.chat].kind == :breakaway
   } else {
     messenger.chats == old messenger.chats
   }
@@ -44,6 +46,7 @@ pub fn found(
   claim if result is some(made) {
     every member in messenger.chats[made.chat].members {
       member is :neighbor(who)
+        and free.has(who)
         and minds.of(who).grievances.has(grievance)
         and minds.of(who).trust_in(founder) >= 60
     }

@@ -25,11 +25,30 @@ pub type Club {
   pub first_fresh: MessageId = 0,  // Nobody has had the chance to forward this or a later message.
 }
   claim @messenger.chats.get(main_chat)?.kind == :club
+  // Each breakaway has a chat of its own, and nobody is in two.
+  claim every it in @breakaways {
+    it.chat < @messenger.chats.size and @messenger.chats[it.chat].kind == :breakaway
+  }
+  claim @breakaways.all_distinct(it => it.chat)
+  claim every one in @breakaways {
+    every other in @breakaways {
+      one.chat == other.chat
+        or share_nobody(@messenger.chats[one.chat], @messenger.chats[other.chat])
+    }
+  }
+  // Nobody is left behind in a breakaway that has been forgotten.
+  claim every id, chat in @messenger.chats {
+    chat.kind != :breakaway or chat.members.is_empty() or any it in @breakaways { it.chat == id }
+  }
   claim every method { keeps_history(old @messenger, @messenger) }
   // Founding and admitting, which have claims of their own, are the only ways into a breakaway.
   claim every method except [found, admit] {
     adds_to_no_breakaway(old @messenger.chats, @messenger.chats)
   }
+
+spec fn share_nobody(one: Chat, other: Chat) -> Bool {
+  every member in one.members { not other.members.has(member) }
+}
 
 spec fn adds_to_no_breakaway(was: [Chat], now: [Chat]) -> Bool {
   every id, chat in now {
@@ -130,9 +149,15 @@ fn Club.bring_in(edit self, chat: ChatId, guest: Neighbor) {
 
 // Those who aren't in any breakaway.
 pub fn Club.unattached(self) -> List<Neighbor> {
-  Neighbor.all.filter(
-    who => not @breakaways.any(it => @messenger.is_member(it.chat, :neighbor(who)))
-  )
+  claim every who in result {
+    every it in @breakaways { not @messenger.chats[it.chat].members.has(:neighbor(who)) }
+  }
+
+  Neighbor.all.filter(who => @is_unattached(who))
+}
+
+fn Club.is_unattached(self, who: Neighbor) -> Bool {
+  not @breakaways.any(it => @messenger.is_member(it.chat, :neighbor(who)))
 }
 
 // Returns the new chat, if enough people would follow.
@@ -170,7 +195,7 @@ pub fn Club.admit(edit self, breakaway: Breakaway, who: Neighbor) -> Bool {
     @messenger.chats == was.messenger.chats
   }
 
-  breakaway.admit(edit @messenger, @minds, who)
+  @is_unattached(who) and breakaway.admit(edit @messenger, @minds, who)
 }
 
 spec fn has_cause(minds: Minds, who: Neighbor, breakaway: Breakaway) -> Bool {

@@ -109,6 +109,7 @@ pub fn Mind.mood(self) -> Mood {
 }
 
 pub type Minds { each: List<Mind> }
+  claim @each.size == 30
 
 pub fn Minds.new() -> Minds { Minds { each: Neighbor.all.map(who => Mind(who)) } }
 
