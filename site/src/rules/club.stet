@@ -74,6 +74,8 @@ pub fn Club.neighbors_in(self, chat: ChatId) -> List<Neighbor> {
     result.has(who) == @messenger.chats[chat].members.has(:neighbor(who))
   }
 
+  claim result.all_distinct(who => who)
+
   @messenger.chats[chat].members.filter_map(member => member.as_neighbor())
 }
 

@@ -1,8 +1,9 @@
 // Who comes down to the lot, whom they follow, and whom they stand beside.
+import ./breakaways { Breakaway }
 import ./club { Club }
 import ./mind { Minds }
 import ./people { Neighbor, Person }
-import ./plotting
+import ./plotting { still_follows }
 
 // The goodwill that it takes to come down, and how much less will do with a reason to.
 const willing = 42
@@ -13,23 +14,68 @@ const friend_pull = 8
 // on.
 pub data Troupe { leader: Person, dancers: List<Person> }
 
+pub spec fn is_in(troupe: Troupe, person: Person) -> Bool {
+  troupe.leader == person or troupe.dancers.has(person)
+}
+
+spec fn has_nobody_twice(troupe: Troupe) -> Bool {
+  troupe.dancers.all_distinct(dancer => dancer) and not troupe.dancers.has(troupe.leader)
+}
+
+spec fn are_apart(one: Troupe, other: Troupe) -> Bool {
+  every person: Person { not (is_in(one, person) and is_in(other, person)) }
+}
+
+spec fn are_proper_rivals(rivals: [Troupe]) -> Bool {
+  every i, troupe in rivals {
+    has_nobody_twice(troupe)
+      and not is_in(troupe, :you)
+      and every j, other in rivals { i == j or are_apart(troupe, other) }
+  }
+}
+
 pub fn Troupe.neighbors(self) -> List<Neighbor> {
   ([@leader] + @dancers).filter_map(person => person.as_neighbor())
+}
+
+fn Troupe.has(self, who: Neighbor) -> Bool {
+  @leader == :neighbor(who) or @dancers.has(:neighbor(who))
+}
+
+fn dances_in(troupes: [Troupe], who: Neighbor) -> Bool {
+  claim result == any troupe in troupes { is_in(troupe, :neighbor(who)) }
+
+  troupes.any(troupe => troupe.has(who))
 }
 
 // The club itself, and then any that have broken away from it.
 pub data Lineup { main: Troupe, rivals: List<Troupe> }
 
+// You dance with the club, and nobody has two places in the lot, whether in one troupe or in two.
+pub spec fn is_proper(lineup: Lineup) -> Bool {
+  has_nobody_twice(lineup.main)
+    and is_in(lineup.main, :you)
+    and are_proper_rivals(lineup.rivals)
+    and every troupe in lineup.rivals { are_apart(lineup.main, troupe) }
+}
+
+// Whoever has no place in the lot is at home, so each of the thirty is in exactly one place.
 pub fn Lineup.at_home(self) -> List<Neighbor> {
-  present = @main.neighbors() + @rivals.flat_map(troupe => troupe.neighbors())
-  Neighbor.all.filter(who => not present.has(who))
+  claim result.all_distinct(who => who)
+  claim every who: Neighbor {
+    result.has(who)
+      == not (is_in(@main, :neighbor(who))
+        or any troupe in @rivals { is_in(troupe, :neighbor(who)) })
+  }
+
+  Neighbor.all.filter(who => @whereabouts(who) == :at_home)
 }
 
 pub type Whereabouts = with_the_club | apart | at_home
 
 pub fn Lineup.whereabouts(self, who: Neighbor) -> Whereabouts {
-  if @main.neighbors().has(who) { return :with_the_club }
-  if @at_home().has(who) { :at_home } else { :apart }
+  if @main.has(who) { return :with_the_club }
+  if dances_in(@rivals, who) { :apart } else { :at_home }
 }
 
 // The neighbor whom you've asked to lead tonight.
@@ -52,44 +98,97 @@ pub fn wants_to_come(club: Club, who: Neighbor) -> Bool {
   keenness(club, who) + (if has_company { friend_pull } else { 0 }) >= willing
 }
 
+pub spec fn is_drawn_from(troupe: Troupe, club: Club, breakaway: Breakaway) -> Bool {
+  troupe.leader == :neighbor(breakaway.founder) and every person: Person {
+    if is_in(troupe, person) {
+      person is :neighbor(who) and still_follows(club, breakaway, who)
+    }
+  }
+}
+
+pub spec fn are_drawn_from_breakaways(rivals: [Troupe], club: Club) -> Bool {
+  every troupe in rivals {
+    any breakaway in club.breakaways { is_drawn_from(troupe, club, breakaway) }
+  }
+}
+
 // The breakaways that dance apart, the largest first. They do without whoever leads the club.
 pub fn rival_troupes(club: Club, leader: Neighbor?) -> List<Troupe> {
+  claim are_proper_rivals(result)
+  claim are_drawn_from_breakaways(result, club)
+
   var troupes = List<Troupe>()
-  for breakaway in club.breakaways {
-    founder = breakaway.founder
-    followers = plotting.faithful(club, breakaway).filter(who => who != founder and who != leader)
-    if founder != leader and not followers.is_empty() {
-      troupes.push(form_up(club.minds, :neighbor(founder), followers))
+  for at, breakaway in club.breakaways {
+    invariant every troupe in troupes {
+      any done in 0..at { is_drawn_from(troupe, club, club.breakaways[done]) }
     }
+
+    invariant are_proper_rivals(troupes)
+
+    if troupe_of(club, breakaway, leader) is some(troupe) { troupes.push(troupe) }
   }
 
   troupes.sorted_by(troupe => -troupe.dancers.size)
 }
 
+fn troupe_of(club: Club, breakaway: Breakaway, leader: Neighbor?) -> Troupe? {
+  claim if result is some(troupe) {
+    has_nobody_twice(troupe) and is_drawn_from(troupe, club, breakaway)
+  }
+
+  founder = breakaway.founder
+  followers = plotting.faithful(club, breakaway).filter(who => who != founder and who != leader)
+  if founder == leader or followers.is_empty() { return none }
+  form_up(club.minds, :neighbor(founder), followers)
+}
+
 pub fn line_up(club: Club, take rivals: List<Troupe>) -> Lineup {
-  apart = rivals.flat_map(troupe => troupe.neighbors())
-  leader = if stand_in(club) is some(who) and not apart.has(who) {
+  claim result.rivals == rivals
+  claim if are_proper_rivals(rivals) { is_proper(result) }
+
+  leader = if stand_in(club) is some(who) and not dances_in(rivals, who) {
     Person.neighbor(who)
   } else {
     :you
   }
 
   dancers = Neighbor.all.filter(
-    who => leader != :neighbor(who) and not apart.has(who) and wants_to_come(club, who)
+    who => leader != :neighbor(who) and not dances_in(rivals, who) and wants_to_come(club, who)
   )
+  prove dancers.all_distinct(who => who)
+  prove every who in dancers { leader != :neighbor(who) and not dances_in(rivals, who) }
   var main = form_up(club.minds, leader, dancers)
   if leader != :you { main.dancers.push(:you) }
   Lineup { main, rivals }
 }
 
 // The lineup, if everyone went down right now.
-pub fn tonight(club: Club) -> Lineup { line_up(club, rival_troupes(club, stand_in(club))) }
+pub fn tonight(club: Club) -> Lineup {
+  claim is_proper(result) and are_drawn_from_breakaways(result.rivals, club)
+
+  line_up(club, rival_troupes(club, stand_in(club)))
+}
 
 // Whoever trusts the leader most steps up first, and brings the person they trust most.
 pub fn form_up(minds: Minds, leader: Person, people: [Neighbor]) -> Troupe {
+  claim result.leader == leader and not result.dancers.has(:you)
+  claim every who: Neighbor { result.dancers.has(:neighbor(who)) == people.has(who) }
+  claim if people.all_distinct(who => who) { result.dancers.all_distinct(dancer => dancer) }
+
   var waiting = people.sorted_by(who => -trust_in(minds, who, leader))
   var dancers = List<Person>()
   while not waiting.is_empty() {
+    invariant not dancers.has(:you)
+    invariant every who: Neighbor {
+      people.has(who) == (waiting.has(who) or dancers.has(:neighbor(who)))
+    }
+
+    invariant if people.all_distinct(who => who) {
+      waiting.all_distinct(who => who)
+        and dancers.all_distinct(dancer => dancer)
+        and every who in waiting { not dancers.has(:neighbor(who)) }
+    }
+
     first = waiting.remove(0)
     dancers.push(:neighbor(first))
     partner = waiting.min_by(other => -minds.of(first).trust_in(other)) else break

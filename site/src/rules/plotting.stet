@@ -32,8 +32,29 @@ pub fn overnight(edit club: Club) {
   for breakaway in copy club.breakaways { campaign(edit club, breakaway) }
 }
 
+// They're in its chat, still have its grievance, and trust its founder at least as much as you.
+pub spec fn still_follows(club: Club, breakaway: Breakaway, who: Neighbor) -> Bool {
+  mind = club.minds.of(who)
+  breakaway.chat < club.messenger.chats.size
+    and club.messenger.chats[breakaway.chat].members.has(:neighbor(who))
+    and mind.grievances.has(breakaway.grievance)
+    and mind.trust_in(breakaway.founder) >= 60
+    and mind.trust_in(breakaway.founder) >= mind.trust_in_you
+}
+
 // Those who still have their hearts in it. That's nobody if the founder hasn't, or is left alone.
 pub fn faithful(club: Club, breakaway: Breakaway) -> List<Neighbor> {
+  claim result.all_distinct(who => who)
+  claim every who in result { still_follows(club, breakaway, who) }
+  claim result.is_empty() or result.has(breakaway.founder)
+  claim every who: Neighbor {
+    if who != breakaway.founder
+        and still_follows(club, breakaway, who)
+        and still_follows(club, breakaway, breakaway.founder) {
+      result.has(who)
+    }
+  }
+
   kept = club.neighbors_in(breakaway.chat).filter(who => breakaway.keeps(club.minds, who))
   if kept.has(breakaway.founder) and kept.size > 1 { kept } else { [] }
 }
