@@ -205,6 +205,13 @@ test "a breakaway is drawn apart, and an earlier night can be brought back" {
   expect tab.texts(css(".countdown")) == ["8 nights left"]
 }
 
+test "the instructions give the numbers that the endings are proved for" {
+  tab = open_tab("/")
+  tab.click("How to play")
+  expect tab.screen().contains("If 6 of them, with the founder, still feel that way on the last")
+  expect tab.screen().contains("But if 16 others trust one neighbor, and more than they trust you")
+}
+
 test "each ending's words match its drawing" {
   (player, headline, leaders) = each(
     (players.Player.careful, "One troupe", "You"),

@@ -1,9 +1,10 @@
 // How the season closes.
 import ./breakaways { trusting }
 import ./club { Club }
-import ./evening { Lineup }
+import ./evening { Lineup, are_drawn_from_breakaways, is_proper }
 import ./mind { Minds }
 import ./people { Neighbor }
+import ./plotting { strength }
 
 pub const majority = 16
 
@@ -12,8 +13,43 @@ pub const lasting_size = 6
 
 pub type Ending = one_troupe | two_rivals(rival: Neighbor) | new_leader(Neighbor)
 
+// What the page's instructions promise. The numbers are written out, so that a slip in a constant
+// above can't change the promise too.
+pub spec fn is_as_promised(ending: Ending, club: Club) -> Bool {
+  has_new_leader = any who: Neighbor { backing(club.minds, who) >= 16 }
+  match ending {
+    :new_leader(leader) => backing(club.minds, leader) >= 16
+      and every other: Neighbor { backing(club.minds, other) <= backing(club.minds, leader) }
+    :two_rivals(rival) => not has_new_leader and any it in club.breakaways {
+      it.founder == rival
+        and strength(club, it) >= 6
+        and every other in club.breakaways { strength(club, other) <= strength(club, it) }
+    }
+    :one_troupe => not has_new_leader and every it in club.breakaways { strength(club, it) < 6 }
+  }
+}
+
+spec fn backing(minds: Minds, candidate: Neighbor) -> Int {
+  Neighbor.all.count(who => {
+    mind = minds.of(who)
+    who != candidate
+      and mind.trust_in(candidate) >= 60
+      and mind.trust_in(candidate) > mind.trust_in_you
+  })
+}
+
+pub spec fn shows(lineup: Lineup, ending: Ending) -> Bool {
+  match ending {
+    :one_troupe => lineup.rivals.is_empty()
+    :two_rivals(rival) => lineup.rivals.size == 1 and lineup.rivals[0].leader == :neighbor(rival)
+    :new_leader(leader) => lineup.rivals.is_empty() and lineup.main.leader == :neighbor(leader)
+  }
+}
+
 // The others who trust this neighbor, and more than they trust you.
 pub fn supporters(minds: Minds, candidate: Neighbor) -> List<Neighbor> {
+  claim result.size == backing(minds, candidate)
+
   Neighbor.all.filter(who => {
     trust = minds.of(who).trust_in(candidate)
     who != candidate and trust >= trusting and trust > minds.of(who).trust_in_you
@@ -22,14 +58,23 @@ pub fn supporters(minds: Minds, candidate: Neighbor) -> List<Neighbor> {
 
 // The ending, and the last night's lineup, which shows it.
 pub fn finale(club: Club) -> (Ending, Lineup) {
+  claim is_as_promised(result.0, club)
+  claim shows(result.1, result.0)
+  claim is_proper(result.1) and are_drawn_from_breakaways(result.1.rivals, club)
+
   favorite = Neighbor.all.max_by(who => supporters(club.minds, who).size) else panic("no neighbors")
+  prove every who in Neighbor.all { backing(club.minds, who) <= backing(club.minds, favorite) }
+  prove every who: Neighbor { backing(club.minds, who) <= backing(club.minds, favorite) } by {
+    prove Neighbor.all[Int(who)] == who
+  }
+
   if supporters(club.minds, favorite).size >= majority {
     return (:new_leader(favorite), behind(club, favorite))
   }
 
   // One night's lead doesn't keep someone whose heart is still in a breakaway.
   if evening.rival_troupes(club, leader: none).first() is some(largest)
-      and largest.neighbors().size >= lasting_size
+      and largest.dancers.size + 1 >= lasting_size
       and largest.leader is :neighbor(rival) {
     return (:two_rivals(rival), evening.line_up(club, [largest]))
   }
@@ -39,10 +84,13 @@ pub fn finale(club: Club) -> (Ending, Lineup) {
 
 // Everyone falls in behind the new leader, with you at the back.
 fn behind(club: Club, leader: Neighbor) -> Lineup {
+  claim is_proper(result) and shows(result, :new_leader(leader))
+
   backers = supporters(club.minds, leader)
   dancers = Neighbor.all.filter(
     who => who != leader and (backers.has(who) or evening.wants_to_come(club, who))
   )
+  prove dancers.all_distinct(who => who)
   var main = evening.form_up(club.minds, :neighbor(leader), dancers)
   main.dancers.push(:you)
   Lineup { main, rivals: [] }

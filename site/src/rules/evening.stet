@@ -3,7 +3,7 @@ import ./breakaways { Breakaway }
 import ./club { Club }
 import ./mind { Minds }
 import ./people { Neighbor, Person }
-import ./plotting { still_follows }
+import ./plotting { still_follows, strength }
 
 // The goodwill that it takes to come down, and how much less will do with a reason to.
 const willing = 42
@@ -106,6 +106,10 @@ pub spec fn is_drawn_from(troupe: Troupe, club: Club, breakaway: Breakaway) -> B
   }
 }
 
+pub spec fn is_all_of(troupe: Troupe, club: Club, breakaway: Breakaway) -> Bool {
+  is_drawn_from(troupe, club, breakaway) and troupe.dancers.size + 1 == strength(club, breakaway)
+}
+
 pub spec fn are_drawn_from_breakaways(rivals: [Troupe], club: Club) -> Bool {
   every troupe in rivals {
     any breakaway in club.breakaways { is_drawn_from(troupe, club, breakaway) }
@@ -117,6 +121,17 @@ pub fn rival_troupes(club: Club, leader: Neighbor?) -> List<Troupe> {
   claim are_proper_rivals(result)
   claim are_drawn_from_breakaways(result, club)
 
+  // If nobody is borrowed to lead the club, the first is the whole of the strongest breakaway.
+  claim if leader is none and result.first() is some(largest) {
+    any breakaway in club.breakaways { is_all_of(largest, club, breakaway) }
+  }
+
+  claim every breakaway in club.breakaways {
+    if leader is none and strength(club, breakaway) > 1 {
+      result.first() is some(largest) and largest.dancers.size + 1 >= strength(club, breakaway)
+    }
+  }
+
   var troupes = List<Troupe>()
   for at, breakaway in club.breakaways {
     invariant every troupe in troupes {
@@ -124,6 +139,19 @@ pub fn rival_troupes(club: Club, leader: Neighbor?) -> List<Troupe> {
     }
 
     invariant are_proper_rivals(troupes)
+    invariant if leader is none {
+      every troupe in troupes {
+        any it in club.breakaways { is_all_of(troupe, club, it) }
+      }
+    }
+
+    invariant every done in 0..at {
+      if leader is none and strength(club, club.breakaways[done]) > 1 {
+        any troupe in troupes {
+          troupe.dancers.size + 1 == strength(club, club.breakaways[done])
+        }
+      }
+    }
 
     if troupe_of(club, breakaway, leader) is some(troupe) { troupes.push(troupe) }
   }
@@ -136,10 +164,41 @@ fn troupe_of(club: Club, breakaway: Breakaway, leader: Neighbor?) -> Troupe? {
     has_nobody_twice(troupe) and is_drawn_from(troupe, club, breakaway)
   }
 
+  claim if leader is none {
+    if result is some(troupe) {
+      is_all_of(troupe, club, breakaway)
+    } else {
+      strength(club, breakaway) <= 1
+    }
+  }
+
   founder = breakaway.founder
   followers = plotting.faithful(club, breakaway).filter(who => who != founder and who != leader)
+  prove if leader is none and still_follows(club, breakaway, founder) {
+    strength(club, breakaway) == followers.size + 1
+  } by {
+    headcount(followers + [founder], who => still_follows(club, breakaway, who))
+  }
+
   if founder == leader or followers.is_empty() { return none }
   form_up(club.minds, :neighbor(founder), followers)
+}
+
+proof fn headcount(people: [Neighbor], is_listed: fn(Neighbor) -> Bool) {
+  require people.all_distinct(who => who)
+  require every who: Neighbor { people.has(who) == is_listed(who) }
+  claim Neighbor.all.count(is_listed) == people.size
+
+  listed = Neighbor.all.filter(is_listed)
+  prove Neighbor.all.all_distinct(who => who)
+  filter_adds_no_repeats(Neighbor.all, is_listed)
+  pigeonhole(people, who => who, listed)
+  pigeonhole(listed, who => who, people)
+}
+
+proof fn filter_adds_no_repeats(people: [Neighbor], is_kept: fn(Neighbor) -> Bool) {
+  require people.all_distinct(who => who)
+  claim people.filter(is_kept).all_distinct(who => who)
 }
 
 pub fn line_up(club: Club, take rivals: List<Troupe>) -> Lineup {
@@ -173,7 +232,9 @@ pub fn tonight(club: Club) -> Lineup {
 pub fn form_up(minds: Minds, leader: Person, people: [Neighbor]) -> Troupe {
   claim result.leader == leader and not result.dancers.has(:you)
   claim every who: Neighbor { result.dancers.has(:neighbor(who)) == people.has(who) }
-  claim if people.all_distinct(who => who) { result.dancers.all_distinct(dancer => dancer) }
+  claim if people.all_distinct(who => who) {
+    result.dancers.all_distinct(dancer => dancer) and result.dancers.size == people.size
+  }
 
   var waiting = people.sorted_by(who => -trust_in(minds, who, leader))
   var dancers = List<Person>()
@@ -185,6 +246,7 @@ pub fn form_up(minds: Minds, leader: Person, people: [Neighbor]) -> Troupe {
 
     invariant if people.all_distinct(who => who) {
       waiting.all_distinct(who => who)
+        and waiting.size + dancers.size == people.size
         and dancers.all_distinct(dancer => dancer)
         and every who in waiting { not dancers.has(:neighbor(who)) }
     }
@@ -193,7 +255,7 @@ pub fn form_up(minds: Minds, leader: Person, people: [Neighbor]) -> Troupe {
     dancers.push(:neighbor(first))
     partner = waiting.min_by(other => -minds.of(first).trust_in(other)) else break
     dancers.push(:neighbor(partner))
-    waiting.retain(other => other != partner)
+    waiting.remove(waiting.find(partner) else panic("the partner was waiting"))
   }
 
   Troupe { leader, dancers }

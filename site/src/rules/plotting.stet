@@ -42,6 +42,12 @@ pub spec fn still_follows(club: Club, breakaway: Breakaway, who: Neighbor) -> Bo
     and mind.trust_in(breakaway.founder) >= mind.trust_in_you
 }
 
+// How many still follow the founder, who is one of them. It's nobody if the founder has given up.
+pub spec fn strength(club: Club, breakaway: Breakaway) -> Int {
+  if not still_follows(club, breakaway, breakaway.founder) { return 0 }
+  Neighbor.all.count(who => still_follows(club, breakaway, who))
+}
+
 // Those who still have their hearts in it. That's nobody if the founder hasn't, or is left alone.
 pub fn faithful(club: Club, breakaway: Breakaway) -> List<Neighbor> {
   claim result.all_distinct(who => who)

@@ -1,8 +1,8 @@
 // A season of ten days, and the moves that play it. The same seed and moves give the same season.
 import json { Json }
 import ./club { Club, main_chat, morning }
-import ./ending { Ending }
-import ./evening { Lineup }
+import ./ending { Ending, is_as_promised, shows }
+import ./evening { Lineup, is_proper }
 import ./favors { favor_of }
 import ./grapevine
 import ./issues { issue_of }
@@ -34,6 +34,12 @@ pub type Season {
   pub readonly evenings: List<Evening> = [],
   understudy: Neighbor,
 }
+  claim every night in @evenings { is_proper(night.lineup) }
+  claim if @phase is :over(outcome) {
+    is_as_promised(outcome, @club)
+      and @evenings.last() is some(night)
+      and shows(night.lineup, outcome)
+  }
 
 pub fn Season.new(seed: Int) -> Season {
   var club = Club(seed)
@@ -64,6 +70,11 @@ pub fn Season.allows(self, turn: Turn) -> Bool {
 
 // Returns false, and changes nothing, if the turn isn't allowed.
 pub fn Season.play(edit self, turn: Turn) -> Bool {
+  claim result or identical(self, old self)
+
+  // So no move can make use of what you read on a borrowed phone.
+  claim if old @phase is :over(_) { not result }
+
   if not @allows(turn) { return false }
   match turn {
     :send(move) => @send(move)
@@ -75,6 +86,8 @@ pub fn Season.play(edit self, turn: Turn) -> Bool {
 }
 
 fn Season.send(edit self, move: Move) {
+  proved require @phase == :daytime
+
   @battery -= 1
   @club.time.minute += minutes_a_move
   moves.make(edit @club, move)
@@ -84,6 +97,8 @@ fn Season.send(edit self, move: Move) {
 }
 
 fn Season.go_dancing(edit self) {
+  proved require @phase == :daytime
+
   @club.time.minute = dusk
   noticed = slights.notice(edit @club, @understudy)
   grapevine.spread(edit @club)
@@ -91,19 +106,20 @@ fn Season.go_dancing(edit self) {
 
   var lineup = evening.tonight(@club)
   evening.dance(edit @club.minds, lineup)
-  @phase = :night
+  var phase = Phase.night
   if @day() == last_day {
     (outcome, last_lineup) = ending.finale(@club)
-    (@phase, lineup) = (:over(outcome), last_lineup)
+    (phase, lineup) = (:over(outcome), last_lineup)
   }
 
-  @evenings.push(Evening { day: @day(), lineup, slights: noticed, moods: @faces_in(lineup) })
+  @evenings.push(Evening { day: @day(), lineup, slights: noticed, moods: @faces_in(lineup, phase) })
+  @phase = phase
 }
 
 // A face shows what someone thinks of you, until they have a leader whom they chose themselves.
-fn Season.faces_in(self, lineup: Lineup) -> List<Mood> {
+fn Season.faces_in(self, lineup: Lineup, phase: Phase) -> List<Mood> {
   var moods = @club.minds.moods()
-  if @phase is :over(:new_leader(_)) {
+  if phase is :over(:new_leader(_)) {
     for who in lineup.main.neighbors() { moods[Int(who)] = :devoted }
   }
 
@@ -122,6 +138,8 @@ fn Season.sleep(edit self) {
 }
 
 fn Season.open_morning(edit self) {
+  proved require @phase == :daytime
+
   day = @day()
   favor = favor_of(day)
   chat = @club.chat_with(favor.asker)
