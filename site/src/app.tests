@@ -1,5 +1,6 @@
-import test_tabs { becomes_true, css, open_tab, role, wait }
-import ./rules/people { Neighbor }
+import test_tabs { BrowserTab, becomes_true, css, open_tab, role, wait }
+import ./rules/messenger { Message }
+import ./rules/people { Neighbor, Person }
 import ./rules/players { turns_of }
 import ./rules/season { Turn }
 import ./steps { choose, open_chat, pick, resume, visit, wait_for_replies }
@@ -151,12 +152,28 @@ test "forwarding a private remark to the club shows it word for word, and its au
   tab = open_tab("/")
   open_chat(tab, "Lupe")
   tab.click("Forward “{remark}”")
-  expect tab.is_disabled("Forward")
+  expect tab.is_disabled("Forward") and tab.texts(css("blockquote p")) == [remark]
   tab.click("Parking Lot Dancers")
   tab.click("Forward")
   expect tab.texts(css(".own cite")) == ["Forwarded · Lupe wrote"]
   expect tab.texts(css(".own blockquote p")) == [remark]
   expect tab.texts(css(".window:has(.gloom)")) == ["Dot", "Lupe", "Inez"]
+}
+
+test "the list of chats previews a forward word for word" {
+  question = "Just between us, what do you make of her?"
+  tab = open_tab("/")
+  open_chat(tab, "Lupe")
+  tab.click("Forward “{question}”")
+  pick(tab, "Omar")
+  tab.click("Forward")
+  tab.click("Back")
+  expect tab.texts(css(".chat-row b")) == ["Omar", "Parking Lot Dancers", "Lupe"]
+  expect tab.texts(css(".chat-row small")) == [
+    "Forwarded: {question}",
+    "Mei: We have opened with Jasmine Flower for eleven years. I assume that isn't changing?",
+    question,
+  ]
 }
 
 test "the evening's recap and its drawing both show what a side chat did" {
@@ -247,6 +264,59 @@ test "a borrowed phone has only what its owner was there for" {
   tab.click("Back")
   tab.click("Your chats")
   expect not tab.texts(css(".chat-row b")).has("Mrs. Lan's Way 🌸")
+}
+
+test "every chat on a phone shows just what its owner received there, word for word" {
+  set_time_limit(180s)
+  owner = each(Person.you, :neighbor(:dot))
+  turns = turns_of(:reckless, 1)
+  service = season.replay(1, turns).club.messenger
+  received = service.inbox(owner)
+
+  // This season has a long forward on both phones, which would show if one were cut short.
+  expect received.any(it => it.copy_of is not none and it.words.text.size > 90)
+
+  tab = resume(turns)
+  if owner == :you { tab.click("Your chats") } else { pick(tab, owner.label()) }
+  latest_first = Set.of(received.reversed().map(it => it.chat)).keys()
+  expect tab.count(css(".chat-row")) == latest_first.size
+  for row, chat in latest_first {
+    messages = received.filter(it => it.chat == chat)
+    expect tab.texts(css(".chat-row small"))[row].ends_with(messages[messages.size - 1].words.text)
+    tab.click(css(".chats li:nth-child({row + 1}) .chat-row"))
+    check_bubbles(tab, messages.filter(it => it.words.meaning != :notice))
+    tab.click("Back")
+  }
+}
+
+fn check_bubbles(tab: BrowserTab, messages: [Message]) {
+  forwards = messages.filter(it => it.copy_of is not none)
+  expect tab.texts(css(".bubble p")) == messages.map(it => it.words.text)
+  expect tab.texts(css("blockquote p")) == forwards.map(it => it.words.text)
+  expect tab.texts(css("cite")) == forwards.map(it => "Forwarded · {it.words.author.label()} wrote")
+}
+
+test "a forward in a group names who sent it, apart from who wrote it" {
+  var turns: List<Turn> = [:go_dancing, :sleep, :go_dancing, :sleep]
+  favor = season.replay(1, turns).club.questions[0]
+  turns += [Turn.send(:answer(favor.id, 0)), :go_dancing, :sleep]
+  issue = season.replay(1, turns).club.questions[1]
+  turns.push(:send(:answer(issue.id, 1)))
+
+  tab = resume(turns)
+  open_chat(tab, "Parking Lot Dancers")
+  expect tab.texts(css(".bubble:has(blockquote) .sender")).map(it => it.starts_with("Rico"))
+    == [true]
+  expect tab.texts(css("cite")) == ["Forwarded · You wrote"]
+  expect tab.texts(css("blockquote p")) == ["The smooth patch is yours, Rico. I promise."]
+}
+
+test "until the season is over, pressing a neighbor shows their profile and not their phone" {
+  turns = turns_of(:silent, 1)
+  turns_left = each(1, 2)  // That's the last day, and the night before it.
+  tab = resume(turns[..turns.size - turns_left])
+  tab.click(css("[data-who=mei]"))
+  expect tab.texts(css(".title-bar h2")) == ["Mei"] and tab.count(css(".chat-row")) == 0
 }
 
 test "a borrowed phone is handed back when another tab starts a new season" {

@@ -15,8 +15,25 @@ pub data Thread {
 
 // The one with the latest message comes first.
 pub fn threads_of(messenger: Messenger, owner: Person) -> List<Thread> {
+  // The threads have all of the owner's messages and no others, each in its own chat and in order.
+  spec received = messenger.inbox(owner)
+  claim every thread in result {
+    thread.messages == received.filter(it => it.chat == thread.chat)
+  }
+
+  claim every message in received {
+    any thread in result { thread.chat == message.chat }
+  }
+
+  inbox = messenger.inbox(owner)
   var found = Map<ChatId, Thread>()
-  for message in messenger.inbox(owner) {
+  for at, message in inbox {
+    invariant every id, thread in found {
+      thread.chat == id and thread.messages == inbox[..at].filter(it => it.chat == id)
+    }
+
+    invariant every earlier in inbox[..at] { found.has(earlier.chat) }
+
     chat = messenger.chats[message.chat]
     other = if chat.kind == :direct { chat.members.first_where(it => it != owner) } else { none }
     empty = Thread {
@@ -38,6 +55,10 @@ pub fn Thread.place(self) -> Place {
 }
 
 pub fn Thread.preview(self) -> Text {
+  claim if @messages.last() is some(latest) and latest.copy_of is not none {
+    result == "Forwarded: {latest.words.text}"
+  }
+
   last = @messages.last() else return ""
   if last.copy_of is not none { return "Forwarded: {last.words.text}" }
   if last.words.meaning == :notice or last.sender == @other { return last.words.text }

@@ -112,6 +112,13 @@ pub fn Club.forward(edit self, chat: ChatId, sender: Person, source: MessageId) 
 }
 
 fn Club.let_everyone_read(edit self, id: MessageId) {
+  // Nobody reacts to a message that isn't on their own phone.
+  claim before reactions.react(_, who, seen, _) {
+    any Messenger.message_for(_, asker, _) returned found {
+      asker == :neighbor(who) and found == seen
+    }
+  }
+
   for reader in Neighbor.all {
     message = @messenger.message_for(:neighbor(reader), id) else continue
     reactions.react(edit @minds.of(reader), reader, message, @messenger.chats)
