@@ -1,4 +1,5 @@
-// Chats that neighbors start without you. `found` and `admit` are the only ways into one.
+// Chats that neighbors start without you. `found` and `admit` are the only ways into one, which is
+// proved in club.stet.
 import ./meaning { ChatId, Grievance }
 import ./messenger { Chat, Messenger }
 import ./mind { Minds }

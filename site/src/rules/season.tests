@@ -79,12 +79,65 @@ test "the rules hold after every turn of a whole season" {
   while season.phase is not :over(_) {
     before = copy season
     expect season.play(next_turn(player, before, edit luck))
-    check_deliveries(before.club, season.club)
-    check_breakaways(before.club, season.club)
+    check_turn(before, season)
   }
 
   check_phones(season.club)
+  expect season.evenings.map(night => Int(night.day)) == [1, 2, 3, 4, 5, 6, 7, 8, 9, 10]
   for night in season.evenings { check_lineup(night.lineup) }
+}
+
+// A save that was edited, or made by an older version, can hold any turn at all.
+test "the rules hold whatever turns a save asks for" (turns: List<Turn>) {
+  set_time_limit(120s)
+  var season = with_a_breakaway()
+  for turn in turns {
+    before = copy season
+    if season.play(turn) { check_turn(before, season) }
+  }
+
+  check_phones(season.club)
+}
+
+test "a move that's aimed at any chat of a real season keeps the rules" {
+  before = with_a_breakaway()
+  for chat in 0..=before.club.messenger.chats.size {
+    for move in [
+      Move.add(chat, :lou),
+      :remove(chat, :mei),
+      :say(:group(chat), :check_in),
+      :forward(0, :group(chat)),
+    ] {
+      var season = copy before
+      if not season.play(:send(move)) { continue }
+      expect belongs(before.club, chat, :you)
+      check_turn(before, season)
+    }
+  }
+}
+
+fn with_a_breakaway() -> Season {
+  season = replay(1, [:send(:start_chat("Us", [:edna, :omar])), :go_dancing, :sleep])
+  expect not season.club.breakaways.is_empty()
+  season
+}
+
+fn check_turn(before: Season, after: Season) {
+  expect after.club.messenger.message_count() >= before.club.messenger.message_count()
+  check_deliveries(before.club, after.club)
+  check_breakaways(before.club, after.club)
+  if after.evenings.get(before.evenings.size) is some(night) {
+    check_rivals(after.club, night.lineup)
+  }
+}
+
+fn check_rivals(club: Club, lineup: Lineup) {
+  for troupe in lineup.rivals {
+    expect club.breakaways.any(
+      it => troupe.leader == :neighbor(it.founder)
+        and troupe.dancers.all(dancer => belongs(club, it.chat, dancer))
+    )
+  }
 }
 
 fn belongs(club: Club, chat: ChatId, who: Person) -> Bool {
