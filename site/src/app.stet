@@ -2,8 +2,20 @@ import widgets/tooltips { Tooltips }
 import ./masthead { Masthead }
 import ./phone/phone { Phone }
 import ./rules/club { Club }
+import ./rules/messenger { Messenger }
 import ./rules/reactions
 import ./stage { Stage }
+
+// Club's claims about who gets into a breakaway cover its methods. These rule out going around
+// them.
+claim never uses Messenger.join except [Club.bring_in, Club.admit]
+
+claim never uses Messenger.open except [
+  Club.new,
+  Club.open_side_chat,
+  Club.found,
+  Messenger.direct_chat,
+]
 
 // A message reaches a neighbor's mind by one route, which is proved to check that they have it.
 claim never uses reactions.react except [Club.let_everyone_read]

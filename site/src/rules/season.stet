@@ -70,6 +70,8 @@ pub fn Season.allows(self, turn: Turn) -> Bool {
 
 // Returns false, and changes nothing, if the turn isn't allowed.
 pub fn Season.play(edit self, turn: Turn) -> Bool {
+  claim result == old @allows(turn)
+  claim if result and turn is :send(move) { moves.is_allowed(old @club, move) }
   claim result or identical(self, old self)
 
   // So no move can make use of what you read on a borrowed phone.
