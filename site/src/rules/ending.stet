@@ -63,7 +63,6 @@ pub fn finale(club: Club) -> (Ending, Lineup) {
   claim is_proper(result.1) and are_drawn_from_breakaways(result.1.rivals, club)
 
   favorite = Neighbor.all.max_by(who => supporters(club.minds, who).size) else panic("no neighbors")
-  prove every who in Neighbor.all { backing(club.minds, who) <= backing(club.minds, favorite) }
   prove every who: Neighbor { backing(club.minds, who) <= backing(club.minds, favorite) } by {
     prove Neighbor.all[Int(who)] == who
   }

@@ -5,6 +5,8 @@ import ./mind { Minds }
 import ./people { Neighbor, Person }
 import ./plotting { still_follows, strength }
 
+part proofs/evening
+
 // The goodwill that it takes to come down, and how much less will do with a reason to.
 const willing = 42
 const invitation_pull = 25
@@ -184,23 +186,6 @@ fn troupe_of(club: Club, breakaway: Breakaway, leader: Neighbor?) -> Troupe? {
   form_up(club.minds, :neighbor(founder), followers)
 }
 
-proof fn headcount(people: [Neighbor], is_listed: fn(Neighbor) -> Bool) {
-  require people.all_distinct(who => who)
-  require every who: Neighbor { people.has(who) == is_listed(who) }
-  claim Neighbor.all.count(is_listed) == people.size
-
-  listed = Neighbor.all.filter(is_listed)
-  prove Neighbor.all.all_distinct(who => who)
-  filter_adds_no_repeats(Neighbor.all, is_listed)
-  pigeonhole(people, who => who, listed)
-  pigeonhole(listed, who => who, people)
-}
-
-proof fn filter_adds_no_repeats(people: [Neighbor], is_kept: fn(Neighbor) -> Bool) {
-  require people.all_distinct(who => who)
-  claim people.filter(is_kept).all_distinct(who => who)
-}
-
 pub fn line_up(club: Club, take rivals: List<Troupe>) -> Lineup {
   claim result.rivals == rivals
   claim if are_proper_rivals(rivals) { is_proper(result) }
@@ -239,7 +224,6 @@ pub fn form_up(minds: Minds, leader: Person, people: [Neighbor]) -> Troupe {
   var waiting = people.sorted_by(who => -trust_in(minds, who, leader))
   var dancers = List<Person>()
   while not waiting.is_empty() {
-    invariant not dancers.has(:you)
     invariant every who: Neighbor {
       people.has(who) == (waiting.has(who) or dancers.has(:neighbor(who)))
     }
