@@ -6,8 +6,7 @@ import ./rules/messenger { Messenger }
 import ./rules/reactions
 import ./stage { Stage }
 
-// Club's claims about who gets into a breakaway cover its methods. These rule out going around
-// them.
+// Club's claims about who gets into a breakaway cover only its methods. These cover the rest.
 claim never uses Messenger.join except [Club.bring_in, Club.admit]
 
 claim never uses Messenger.open except [

@@ -3,7 +3,9 @@
 import random
 import ./breakaways { Breakaway }
 import ./meaning { ChatId, Grievance, Meaning, MessageId }
-import ./messenger { Chat, Messenger, Time, changes_only_members_of, keeps_history }
+import ./messenger {
+  Chat, Messenger, Time, changes_only_members_of, is_just_between, keeps_history,
+}
 import ./mind { Minds }
 import ./people { Neighbor, Person }
 import ./reactions
@@ -80,14 +82,22 @@ pub fn Club.neighbors_in(self, chat: ChatId) -> List<Neighbor> {
 }
 
 pub fn Club.chat_with(edit self, who: Neighbor) -> ChatId {
+  claim is_just_between(@messenger.chats[result], :you, :neighbor(who))
+
   @messenger.direct_chat(:you, :neighbor(who))
 }
 
 pub fn Club.chat_between(edit self, one: Neighbor, other: Neighbor) -> ChatId {
+  claim is_just_between(@messenger.chats[result], :neighbor(one), :neighbor(other))
+
   @messenger.direct_chat(:neighbor(one), :neighbor(other))
 }
 
 pub fn Club.say(edit self, chat: ChatId, sender: Person, text: Str, meaning: Meaning = :chatter) {
+  claim @messenger.message_for(sender, old @messenger.message_count()) is some(sent)
+    and (sent.chat, sent.sender, sent.words.author) == (chat, sender, sender)
+    and sent.words.text == text
+
   id = @messenger.message_count()
 
   // allow(slow-guard): a chat has at most 31 members.
@@ -101,6 +111,10 @@ pub fn Club.ask(edit self, chat: ChatId, asker: Neighbor, text: Str, meaning: Me
 }
 
 pub fn Club.forward(edit self, chat: ChatId, sender: Person, source: MessageId) {
+  claim @messenger.message_for(sender, old @messenger.message_count()) is some(sent)
+    and (sent.chat, sent.sender) == (chat, sender)
+    and sent.copy_of == source
+
   id = @messenger.message_count()
 
   // allow(slow-guard): a chat has at most 31 members.
@@ -178,12 +192,16 @@ pub fn Club.found(edit self, founder: Neighbor, grievance: Grievance, name: Str)
       and @breakaways.last() is some(made)
       and @breakaways == was.breakaways + [made]
       and (made.chat, made.founder, made.grievance) == (chat, founder, grievance)
+      and @messenger.chats[chat].members.size >= 3
+      and @messenger.chats[chat].members.has(:neighbor(founder))
       and every member in @messenger.chats[chat].members {
         member is :neighbor(who) and has_cause(was.minds, who, made)
       }
   } else {
     @messenger.chats == was.messenger.chats and @breakaways == was.breakaways
   }
+
+  claim identical(@minds, was.minds)
 
   made = try breakaways.found(edit @messenger, @minds, founder, grievance, @unattached(), name)
   @breakaways.push(made)
@@ -203,6 +221,8 @@ pub fn Club.admit(edit self, breakaway: Breakaway, who: Neighbor) -> Bool {
   } else {
     @messenger.chats == was.messenger.chats
   }
+
+  claim identical(@minds, was.minds) and @breakaways == was.breakaways
 
   @is_unattached(who) and breakaway.admit(edit @messenger, @minds, who)
 }
