@@ -14,33 +14,50 @@ Your battery lasts five messages a day. Spend them on the day's questions, or on
 Neighbors notice what you leave unanswered, forward what you said to their friends, and start chats without you. When the season is over, you can borrow anyone's phone and read what you missed. The season is saved in the browser as you play.
 
 ## The rules that it keeps
+The proofs stop at the views, so what the page draws is only tested. They also don't say that the game never panics.
+
 **People see only messages that were sent while they belonged to a chat, or copies that were forwarded.**
-- Proved: a message goes to exactly those who are in its chat when it's sent. Nothing later changes the message or who has it. The messenger gives a person all the messages that went to them, and no others.
-- Only tested: that the phone asks for the right person's messages and draws them, and that neighbors react only to words that are on their own phones.
+- Proved: a message is from the person who sent it, and goes to exactly those who are in its chat at that moment. Nothing that's done to the messenger later changes the message or who has it.
+- Proved: a person's inbox has all the messages that went to them and no others, once each and in order. So do the conversations that it's sorted into. A neighbor is only given a message to react to if it went to them.
+- Proved: a private chat holds just its two people, for good. You can't make a remark in a chat that you aren't in, or forward to one.
+- Checked on every call: that whoever sends a message is in its chat, which also covers your answers and the neighbors' messages, and that nobody tries to join or leave a private chat. A failed check is a panic.
+- Only tested: that the page asks for the right person's messages and draws them, by reading back every chat on two phones. So is that a phone can't be borrowed early, that only those who got a question resent your silence, and that no turn swaps in an earlier copy of the club.
 
 **Forwarded text is never altered.**
-- Proved: every forward has the same text and author as an earlier message, which the forwarder had received.
-- Only tested: that the page draws that text.
+- Proved: every forward has the same text and author as an earlier message that the forwarder had received, and as the one that its author first sent. Its preview in the list of chats is "Forwarded: " and then that text.
+- Only tested: that the page draws that text, in a chat, in the list and on the screen for forwarding.
 
 **A breakaway chat forms only among people who share a grievance and already trust its founder.**
-- Proved: when a breakaway is founded, it has at least three members, including the founder and never you. All of them hold the same grievance, and trust the founder at least 60 out of 100. The same goes for anyone who's admitted later. Founding and admitting can't change what anyone feels.
-- Only tested, after every turn of forty scripted seasons: that there's no other way into such a chat, and that the grievance and the trust were there before that turn. That breakaways do form, and fall apart, is only tested too.
+- Proved: when a breakaway is founded, it has at least three different members, including the founder. All of them hold the same grievance at that moment, and trust the founder at least 60 out of 100. The same goes for anyone who's admitted later. Founding and admitting can't change what anyone feels.
+- Proved: there's no other way into a breakaway. Nobody is in two, and you're never in one. Every other chat has you in it, or just two people. You can add and remove people only in your side chats.
+- Only tested, after every turn of forty scripted seasons and of generated ones: that the grievance and the trust were there before that turn began. That breakaways do form, grow and fall apart is only tested too.
 
-Everything else is only tested: how feelings change, who forwards what, who shows up, where they stand, and which ending you get.
+**Each evening, each of the thirty is in exactly one place.**
+- Proved, for every night that a season records: each neighbor has one place in one troupe, or else is at home, and you're with the club.
+- Proved, when a lineup is worked out: a rival troupe is led by a breakaway's founder, and has only members of that breakaway who still follow it. That means that they still hold its grievance, and trust its founder at least 60 and at least as much as they trust you.
+- Only tested: that the first nine nights record the rivals that were worked out, and that the drawing and the head counts match the lineup.
+
+**The ending is the one that the instructions promise.**
+- Proved, for any season that's over: if 16 others trust one neighbor at least 60, and more than they trust you, the neighbor with the most such backers is the new leader. Otherwise, if 6 people still follow a breakaway, including its founder, the founder of the largest is your rival. Otherwise there's one troupe. The last lineup has that leader, that one rival, or no rival.
+- Only tested: that the instructions give those numbers, that a season ends on its tenth night, that each ending can be reached, and that the page announces the right one.
+
+Everything else is only tested: how feelings change, who forwards what, who wants to come, and whom they stand beside.
 
 ## Where the brief was silent
 - An outsider can learn that a side chat exists, and its name, by seeing it light up a friend's phone. They see none of its messages that way.
 - Someone who's removed from a chat keeps the messages that they already had.
 - Two friends can write to each other without a grievance. That isn't a breakaway, and it's how forwards travel.
 - Borrowing a phone is an epilogue. It can't be done while there's a move left to make, and it shows just what that neighbor received.
+- Asking someone to lead the last night doesn't prevent a split, unless it wins them back. If they leave with the rival, you lead those who stay.
 - A save is a seed and a list of turns. So changing the story or the numbers changes how a saved season replays, and a turn that's no longer allowed is skipped.
 
 ## The code
 | In site/src | What it has |
 |-|-|
-| rules/ | The game, with no vars or views. The proofs are in messenger.stet and breakaways.stet, the story is in issues.stet and favors.stet, and season.stet ties it all together |
+| rules/ | The game, with no vars or views. The main claims are in messenger.stet, club.stet, breakaways.stet, evening.stet and ending.stet. The story is in issues.stet and favors.stet, and season.stet ties it all together |
 | phone/ | The phone's screens, whose styles are in site/phone.css |
 | scene/ | The drawing |
 | game.stet | The saved season |
+| app.stet | The page, and the claims that keep all of its code from going around the rules |
 
 The page uses Stet's look, icons, tabs, dialogs, tooltips, MultiSelect and zoomable. It leaves out `avatar`, since the faces have to show moods, and toasts, since the phone has its own unread badges. The choices of what to say are plain buttons and not a menu, so that they're always in view.
