@@ -336,6 +336,13 @@ test "a new season has to be confirmed" {
   expect tab.texts(css(".countdown")) == ["10 nights left"]
 }
 
+test "so does playing again, since a finished season still has phones to read" {
+  tab = resume(turns_of(:careful, 1))
+  tab.click("Play again")
+  tab.reload()
+  expect tab.texts(css("h2")) == ["One troupe"]
+}
+
 test "the page and its instructions fit a small phone" {
   tab = open_tab("/")
   tab.resize(360, 700)
