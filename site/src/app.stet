@@ -1,4 +1,6 @@
+import widgets/dialog
 import widgets/tooltips { Tooltips }
+import ./game
 import ./masthead { Masthead }
 import ./phone/phone { Phone }
 import ./rules/club { Club }
@@ -18,6 +20,9 @@ claim never uses Messenger.open except [
 
 // A message reaches a neighbor's mind by one route, which is proved to check that they have it.
 claim never uses reactions.react except [Club.let_everyone_read]
+
+// A season is never forgotten unless the player has agreed to that.
+claim before game.start_over() { dialog.confirm returned true }
 
 view Page() {
   <main class="dark">
