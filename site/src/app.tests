@@ -238,6 +238,7 @@ test "each ending's words match its drawing" {
   tab = resume(turns_of(player, 1))
   expect tab.texts(css("h2")) == [headline] and tab.texts(css(".leader")).join(" ") == leaders
   tab.click("Play again")
+  tab.click("Start over")
   expect tab.texts(css(".countdown")) == ["10 nights left"]
 }
 
@@ -322,7 +323,9 @@ test "until the season is over, pressing a neighbor shows their profile and not 
 test "a borrowed phone is handed back when another tab starts a new season" {
   tab = resume(turns_of(:silent, 1))
   pick(tab, "Mei")
-  open_tab("/").click("Play again")
+  other = open_tab("/")
+  other.click("Play again")
+  other.click("Start over")
   expect tab.texts(css(".chat-row b")) == ["Parking Lot Dancers", "Lupe"]
 }
 

@@ -1,6 +1,7 @@
 // The season that's being played. It's saved as its seed and its turns, which are replayed.
 import json { Json }
 import storage
+import widgets/dialog
 import ./rules/meaning { ChatId, MessageId }
 import ./rules/season { Turn }
 
@@ -28,4 +29,17 @@ pub fn mark_read(chat: ChatId, through: MessageId) {
   @store.change(saved => saved.first_unread[chat] = through + 1)
 }
 
-pub fn start_over() { @store.set(Saved { seed: Random.below(1_000_000) }) }
+pub action ask_to_start_over() {
+  skip if running
+
+  if await dialog.confirm(
+    "Start a new season?",
+    detail: "This one will be forgotten.",
+    accept: "Start over",
+    is_destructive: true,
+  ) {
+    start_over()
+  }
+}
+
+fn start_over() { @store.set(Saved { seed: Random.below(1_000_000) }) }

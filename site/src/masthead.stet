@@ -9,19 +9,6 @@ import ./rules/slights { patience_days }
 pub view Masthead() {
   var is_helping = false
 
-  action start_over() {
-    skip if running
-
-    if await dialog.confirm(
-      "Start a new season?",
-      detail: "This one will be forgotten.",
-      accept: "Start over",
-      is_destructive: true,
-    ) {
-      game.start_over()
-    }
-  }
-
   <header class="masthead">
     <h1>"The Parking Lot " <span>"Group Chat"</span></h1>
     <button class="ghost small" aria-label="How to play" on.click={@is_helping = true}>
@@ -32,7 +19,7 @@ pub view Masthead() {
       aria-label="New season"
       data-tip="New season"
       disabled={game.turn_count == 0}
-      on.click={start_over()}
+      on.click={game.ask_to_start_over()}
     >
       <Icon name={icons.rotate_ccw}/>
     </button>

@@ -48,7 +48,7 @@ pub view Finale(ending: Ending) {
   </div>
   <footer class="actions side-by-side">
     <button on.click={nav.open(:phone_of(:you))}>"Your chats"</button>
-    <button class="primary" on.click={game.start_over()}>"Play again"</button>
+    <button class="primary" on.click={game.ask_to_start_over()}>"Play again"</button>
   </footer>
 }
 
