@@ -3,7 +3,7 @@ import ./rules/messenger { Message }
 import ./rules/people { Neighbor, Person }
 import ./rules/players { turns_of }
 import ./rules/season { Turn }
-import ./steps { choose, open_chat, pick, resume, visit, wait_for_replies }
+import ./steps { choose, open_chat, pick, resume, save_of, visit, wait_for_replies }
 
 with test_tabs
 
@@ -377,6 +377,13 @@ test "two tabs share one season, so a question can't be answered in both" {
   choose(one, "Nice try, Lupe.")
   expect becomes_true(2s, () => other.texts(css(".charge")) == ["4 messages left"])
   expect other.count(css(".choice")) == 0
+}
+
+test "a tab that slept through a new season doesn't end that season's first day" {
+  tab = resume([:go_dancing, :sleep])
+  tab.store(:local, "season", save_of([], seed: 7), is_heard: false)
+  tab.click("Go down to the lot")
+  expect tab.texts(css(".countdown")) == ["10 nights left"]
 }
 
 test "a profile doesn't name a grievance until you've been told it" {

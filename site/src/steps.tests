@@ -21,10 +21,14 @@ pub fn visit(tab: BrowserTab, name: Str) {
   pick(tab, name)
 }
 
+pub fn save_of(turns: List<Turn>, seed: Int = 1) -> Text {
+  "\{\"seed\": {seed}, \"turns\": {json.encode(turns)}}"
+}
+
 // Opens the page on a season in which these turns have been played.
 pub fn resume(turns: List<Turn>, seed: Int = 1) -> BrowserTab {
   tab = open_tab("/")
-  tab.store(:local, "season", "\{\"seed\": {seed}, \"turns\": {json.encode(turns)}}")
+  tab.store(:local, "season", save_of(turns, seed: seed))
   tab.reload()
   tab
 }
