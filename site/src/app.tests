@@ -386,6 +386,25 @@ test "a tab that slept through a new season doesn't end that season's first day"
   expect tab.texts(css(".countdown")) == ["10 nights left"]
 }
 
+test "a turn is played just when the save is at the point where the turn was chosen" {
+  set_time_limit(120s)
+  days: List<Turn> = [:go_dancing, :sleep, :go_dancing, :sleep]
+  (seed, played) = (each(1, 7), each(0, 2, 4))
+  tab = resume(days[..2])
+  visit(tab, "Lou")
+  tab.click("Message Lou")
+  tab.click("Check in")
+  tab.store(:local, "season", save_of(days[..played], seed: seed), is_heard: false)
+  tab.click(css(".choice"))
+
+  left = if (seed, played) == (1, 2) { 4 } else { 5 }
+  for _ in 0..2 {
+    expect tab.texts(css(".charge")) == ["{left} messages left"]
+    expect tab.texts(css(".countdown")) == ["{10 - played / 2} nights left"]
+    tab.reload()
+  }
+}
+
 test "a profile doesn't name a grievance until you've been told it" {
   tab = resume([:go_dancing, :sleep])
   visit(tab, "Lupe")
