@@ -386,6 +386,14 @@ test "a tab that slept through a new season doesn't end that season's first day"
   expect tab.texts(css(".countdown")) == ["10 nights left"]
 }
 
+test "nor does it mark that season's messages as read" {
+  tab = resume([:go_dancing, :sleep])
+  tab.store(:local, "season", save_of([], seed: 7), is_heard: false)
+  open_chat(tab, "Parking Lot Dancers")
+  tab.reload()
+  expect tab.texts(css(".chat-row .unread")) == ["4", "2"]
+}
+
 test "a turn is played just when the save is at the point where the turn was chosen" {
   set_time_limit(120s)
   days: List<Turn> = [:go_dancing, :sleep, :go_dancing, :sleep]

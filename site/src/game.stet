@@ -18,15 +18,20 @@ pub live turn_count = @turns.size
 pub live first_unread = @store.value.first_unread
 pub live current = season.replay(@seed, @turns)
 
-// Returns whether the turn was allowed.
+// Returns whether the turn was played. A tab that has missed another's save just catches up.
 pub fn play(turn: Turn) -> Bool {
   if not @current.allows(turn) { return false }
-  @store.change(saved => saved.turns.push(turn))
-  true
+  shown = @store.value
+  @store.change(saved => {
+    if saved.seed != shown.seed or saved.turns != shown.turns { return false }
+    saved.turns.push(turn)
+    true
+  })
 }
 
 pub fn mark_read(chat: ChatId, through: MessageId) {
-  @store.change(saved => saved.first_unread[chat] = through + 1)
+  shown = @store.value
+  @store.change(saved => if saved.seed == shown.seed { saved.first_unread[chat] = through + 1 })
 }
 
 pub action ask_to_start_over() {
