@@ -1,7 +1,7 @@
 import random
 import ./meaning { ChatId }
 import ./people { Person }
-import ./players { Player, ending_for, next_turn }
+import ./players { Player, ending_for, next_turn, turns_of }
 
 fn Season.answer(edit self, is_public: Bool, choice: Size) -> Bool {
   question =
@@ -85,6 +85,20 @@ test "the rules hold after every turn of a whole season" {
   check_phones(season.club)
   expect season.evenings.map(night => Int(night.day)) == [1, 2, 3, 4, 5, 6, 7, 8, 9, 10]
   for night in season.evenings { check_lineup(night.lineup) }
+}
+
+// These turns as they'd have been saved by a version that sent one more message after `kept` of
+// them.
+fn renumbered(turns: [Turn], kept: Size) -> List<Turn> {
+  turns[..kept] + turns[kept..].map(turn => match turn {
+    :send(:answer(id, choice)) => Turn.send(:answer(id + 1, choice))
+    else => turn
+  })
+}
+
+test "a player who answered everyone isn't accused of silence by a later version" {
+  season = replay(1, renumbered(turns_of(:careful, 1), 10))
+  expect not season.evenings.any(night => night.slights.any(it => it is :unanswered(_)))
 }
 
 // A save that was edited, or made by an older version, can hold any turn at all.
