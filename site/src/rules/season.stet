@@ -32,6 +32,7 @@ pub type Season {
   pub readonly phase: Phase = :daytime,
   pub readonly battery: Battery = full_battery,
   pub readonly evenings: List<Evening> = [],
+  pub readonly turns: List<Turn> = [],  // Those that have been played.
   understudy: Neighbor,
 }
   claim every night in @evenings { is_proper(night.lineup) }
@@ -51,6 +52,11 @@ pub fn Season.new(seed: Int) -> Season {
 }
 
 pub fn replay(seed: Int, turns: [Turn]) -> Season {
+  // The season is one that the player really went through, and goes as far as the rules allow.
+  spec played = result.turns.size
+  claim played <= turns.size and result.turns == turns[..played]
+  claim played == turns.size or not result.allows(turns[played])
+
   var season = Season(seed)
   for turn in turns { _ = season.play(turn) }
   season
@@ -72,7 +78,7 @@ pub fn Season.allows(self, turn: Turn) -> Bool {
 pub fn Season.play(edit self, turn: Turn) -> Bool {
   claim result == old @allows(turn)
   claim if result and turn is :send(move) { moves.is_allowed(old @club, move) }
-  claim result or identical(self, old self)
+  claim if result { @turns == old @turns + [turn] } else { identical(self, old self) }
 
   // So no move can make use of what you read on a borrowed phone.
   claim if old @phase is :over(_) { not result }
@@ -84,6 +90,7 @@ pub fn Season.play(edit self, turn: Turn) -> Bool {
     :sleep => @sleep()
   }
 
+  @turns.push(turn)
   true
 }
 
