@@ -49,7 +49,7 @@ Everything else is only tested: how feelings change, who forwards what, who want
 - Two friends can write to each other without a grievance. That isn't a breakaway, and it's how forwards travel.
 - Borrowing a phone is an epilogue. It can't be done while there's a move left to make, and it shows just what that neighbor received.
 - Asking someone to lead the last night doesn't prevent a split, unless it wins them back. If they leave with the rival, you lead those who stay.
-- A save is a seed and a list of turns. So changing the story or the numbers changes how a saved season replays, and a turn that's no longer allowed is skipped.
+- A save is a seed and a list of turns. So changing the story or the numbers changes how a saved season replays. If a turn is no longer allowed, the season picks up just before it, and the page says so.
 
 ## The code
 | In site/src | What it has |

@@ -27,6 +27,7 @@
 .status-bar time { flex: 1 }
 .battery { width: 2rem; fill: #2f9e55 }
 .battery.low { fill: #d92d3a; color: #d92d3a }
+.phone > .alert { margin: 0.2rem 0.8rem 0.4rem }
 
 /* What the screens share */
 .scroller { flex: 1; min-height: 0; overflow-y: auto; scrollbar-width: thin }

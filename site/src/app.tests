@@ -346,6 +346,42 @@ test "so does playing again, since a finished season still has phones to read" {
   expect tab.texts(css("h2")) == ["One troupe"]
 }
 
+test "a save that no longer replays says so, and is kept whole until you play on" {
+  set_time_limit(120s)
+  tab = resume([:go_dancing, :sleep, :go_dancing, :sleep])
+  open_chat(tab, "Parking Lot Dancers")
+  save = tab.stored(:local, "season") else panic("nothing was saved")
+  tab.store(:local, "season", save.replace(`"sleep","go_dancing"`, `"sleep","sleep","go_dancing"`))
+  tab.reload()
+  open_chat(tab, "Walter")
+  tab.reload()
+  expect tab.texts(role(:alert))
+    == ["The game has changed since you saved, so your season picks up from day 2."]
+  expect tab.texts(css(".countdown")) == ["9 nights left"]
+
+  for label in ["Go down to the lot", "Go to bed"] { tab.click(label) }
+  tab.reload()
+  expect tab.count(role(:alert)) == 0 and tab.texts(css(".countdown")) == ["8 nights left"]
+
+  // That's one message from dusk and three from the morning, which are new to this season.
+  expect tab.texts(css(".chat-row .unread"))[0] == "4"
+}
+
+test "a save that can't be read says so" {
+  tab = open_tab("/")
+  tab.store(:local, "season", `{"seed": 1, "turns": ["nap"]}`)
+  tab.reload()
+  expect tab.texts(role(:alert)) == ["Your saved season couldn't be read, so this is a new one."]
+}
+
+test "the season goes on when the browser has no room to save it" {
+  tab = open_tab("/")
+  tab.set_storage_full(true)
+  for label in ["Go down to the lot", "Go to bed"] { tab.click(label) }
+  expect tab.texts(css(".countdown")) == ["9 nights left"]
+  expect tab.screen().contains("Your changes couldn't be saved on this device.")
+}
+
 test "the page and its instructions fit a small phone" {
   tab = open_tab("/")
   tab.resize(360, 700)

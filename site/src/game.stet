@@ -14,16 +14,29 @@ live store = storage.slot("season", Saved { seed: @first_seed })
 pub live seed = @store.value.seed
 live turns = @store.value.turns
 
-pub live turn_count = @turns.size
 pub live first_unread = @store.value.first_unread
 pub live current = season.replay(@seed, @turns)
+pub live turn_count = @current.turns.size
+
+// What the player has to be told, if this isn't all of the season that they saved.
+pub live warning: Text? = if @store.is_unreadable {
+  "Your saved season couldn't be read, so this is a new one."
+} else if @turn_count < @turns.size {
+  "The game has changed since you saved, so your season picks up from day {@current.day()}."
+} else {
+  none
+}
 
 // Returns whether the turn was played. A tab that has missed another's save just catches up.
 pub fn play(turn: Turn) -> Bool {
   if not @current.allows(turn) { return false }
-  shown = @store.value
+  (shown, played, sent) = (@store.value, @turn_count, @current.club.messenger.message_count())
   @store.change(saved => {
     if saved.seed != shown.seed or saved.turns != shown.turns { return false }
+
+    // Playing on gives up any turns that couldn't be replayed, and the messages that they led to.
+    saved.turns.truncate(played)
+    for _, edit first in saved.first_unread { first = min(first, sent) }
     saved.turns.push(turn)
     true
   })

@@ -38,6 +38,7 @@ pub view Phone() {
     tabindex="-1"
   >
     <StatusBar/>
+    if game.warning is some(text) { <p class="alert warning" role="alert">{text}</p> }
     match nav.screen {
       :home if game.current.phase == :night => <Tonight/>
       :home if game.current.phase is :over(ending) => <Finale ending={ending}/>

@@ -51,6 +51,7 @@ pub fn Season.new(seed: Int) -> Season {
   season
 }
 
+// Stops at a turn that isn't allowed, since the later ones were chosen in the light of it.
 pub fn replay(seed: Int, turns: [Turn]) -> Season {
   // The season is one that the player really went through, and goes as far as the rules allow.
   spec played = result.turns.size
@@ -58,7 +59,12 @@ pub fn replay(seed: Int, turns: [Turn]) -> Season {
   claim played == turns.size or not result.allows(turns[played])
 
   var season = Season(seed)
-  for turn in turns { _ = season.play(turn) }
+  for at, turn in turns {
+    invariant season.turns == turns[..at]
+
+    if not season.play(turn) { break }
+  }
+
   season
 }
 
