@@ -40,6 +40,16 @@ test "an answer is sent once, costs a message, and clouds the windows of the hou
   expect tab.is_visible("Lupe will notice if you don't answer.")
 }
 
+test "pressing an answer twice doesn't make a promise to the same neighbor's other question" {
+  tab = resume([:go_dancing, :sleep, :go_dancing, :sleep, :send(:say(:direct(:kat), :jab(:rico)))])
+  open_chat(tab, "Rico")
+  tab.press_in(css(".choice:first-child"), "enter")
+  tab.press("enter")
+  wait_for_replies(tab)
+  expect tab.texts(css(".own p")) == ["I'm sorry for what I said about you. It was cheap."]
+  expect tab.texts(css(".choice span"))[0] == "The smooth patch is yours, Rico. I promise."
+}
+
 test "replies that you leave before seeing stay unread" {
   tab = open_tab("/")
   open_chat(tab, "Parking Lot Dancers")
