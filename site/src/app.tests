@@ -3,7 +3,7 @@ import ./rules/messenger { Message }
 import ./rules/people { Neighbor, Person }
 import ./rules/players { turns_of }
 import ./rules/season { Turn }
-import ./steps { choose, open_chat, pick, resume, save_of, visit, wait_for_replies }
+import ./steps { choose, open_chat, pick, resume, save_of, saved_turns, visit, wait_for_replies }
 
 with test_tabs
 
@@ -48,6 +48,41 @@ test "pressing an answer twice doesn't make a promise to the same neighbor's oth
   wait_for_replies(tab)
   expect tab.texts(css(".own p")) == ["I'm sorry for what I said about you. It was cheap."]
   expect tab.texts(css(".choice span"))[0] == "The smooth patch is yours, Rico. I promise."
+}
+
+test "every control that plays a turn plays just one when it's pressed twice" {
+  set_time_limit(180s)
+  by_keyboard = each(false, true)
+  tab = resume([:send(:say(:direct(:kat), :jab(:pearl)))])
+
+  // Vera tells Pearl about the new chat, which gives Pearl a second question.
+  routes: List<List<Text>> = [
+    ["New side chat", css(".face", text: "Vera"), css(".face", text: "Lou"), "Start the chat"],
+    [css(".chat-row b", text: "Pearl"), css(".choice:last-child")],
+    [css(".chat-row b", text: "Inner Circle"), "Members", css(".face", text: "Gus"), "Add Gus"],
+    [
+      css(".chat-row b", text: "Lupe"),
+      css(".message:last-child .forward"),
+      css(".face", text: "Lou"),
+      "Forward",
+    ],
+    ["Go down to the lot"],
+    ["Go to bed"],
+    [css(".chat-row b", text: "Walter"), "Check in", css(".choice")],
+  ]
+  for done, route in routes {
+    control = route[route.size - 1]
+    for step in route[..route.size - 1] { tab.click(step) }
+    if by_keyboard {
+      tab.press_in(control, "enter")
+      tab.press("enter")
+    } else {
+      tab.double_click(control)
+    }
+
+    expect (control, saved_turns(tab).size) == (control, done + 2)
+    tab.reload()
+  }
 }
 
 test "replies that you leave before seeing stay unread" {

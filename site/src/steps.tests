@@ -1,5 +1,5 @@
 // Steps that the page's tests share.
-import json
+import json { Json }
 import test_tabs { BrowserTab, css, open_tab, wait }
 import ./rules/season { Turn }
 
@@ -21,8 +21,13 @@ pub fn visit(tab: BrowserTab, name: Str) {
   pick(tab, name)
 }
 
-pub fn save_of(turns: List<Turn>, seed: Int = 1) -> Text {
-  "\{\"seed\": {seed}, \"turns\": {json.encode(turns)}}"
+data Save { seed: Int, turns: List<Turn> }
+Save is Json
+
+pub fn save_of(turns: List<Turn>, seed: Int = 1) -> Text { json.encode(Save { seed, turns }) }
+
+pub fn saved_turns(tab: BrowserTab) -> List<Turn> {
+  json.decode<Save>(tab.stored(:local, "season") else panic("nothing was saved")).turns
 }
 
 // Opens the page on a season in which these turns have been played.
