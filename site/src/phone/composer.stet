@@ -16,7 +16,7 @@ pub view Composer(place: Place, chat: ChatId?) {
       <Remark place={place} intent={chosen} on.done={@intent = none}/>
     } else if game.current.can_send() {
       if game.current.club.questions.last_where(it => it.chat == chat) is some(question) {
-        <Answers place={place} question={question}/>
+        <Answers key={question.id} place={place} question={question}/>
       }
       <Intents place={place} on.pick={@intent = value}/>
     } else {
