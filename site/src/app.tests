@@ -365,6 +365,13 @@ test "until the season is over, pressing a neighbor shows their profile and not 
   expect tab.texts(css(".title-bar h2")) == ["Mei"] and tab.count(css(".chat-row")) == 0
 }
 
+test "the keyboard can find out why someone stayed home" {
+  tab = resume([:go_dancing])
+  tab.press_in("Neighbors", "enter")
+  tab.press_in(role(:button, "Mei"), "enter")
+  expect tab.texts(css(".trust b")) == ["34 · Sore"]
+}
+
 test "a borrowed phone is handed back when another tab starts a new season" {
   tab = resume(turns_of(:silent, 1))
   pick(tab, "Mei")
