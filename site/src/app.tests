@@ -372,6 +372,24 @@ test "the keyboard can find out why someone stayed home" {
   expect tab.texts(css(".trust b")) == ["34 · Sore"]
 }
 
+test "by day, by night and at the end, the keyboard opens whatever a click on the drawing does" {
+  set_time_limit(120s)
+  turns = turns_of(:silent, 1)
+  tab = resume(turns[..each(2, 3, turns.size)])
+
+  // On the second night, one is with the club, one dances apart and one is at home.
+  for who in [Neighbor.lou, :mei, :grace] {
+    tab.click(css("[data-who={who.name}]"))
+    by_mouse = tab.texts(css(".phone"))
+    tab.press_in("Back", "enter")
+    if tab.is_visible("Neighbors") { tab.press_in("Neighbors", "enter") }
+    expect tab.texts(css("button.face")) == Neighbor.all.map(it => Text(it.label))
+    tab.press_in(role(:button, who.label), "enter")
+    expect tab.texts(css(".phone")) == by_mouse
+    tab.press_in("Back", "enter")
+  }
+}
+
 test "a borrowed phone is handed back when another tab starts a new season" {
   tab = resume(turns_of(:silent, 1))
   pick(tab, "Mei")
