@@ -2,7 +2,10 @@
 import ../game
 import ../rules/issues { issue_of }
 import ../rules/meaning { last_day }
+import ../rules/people { Neighbor }
 import ../rules/season { Evening }
+import ./nav
+import ./parts { Faces }
 import ./recap
 
 pub view Tonight() {
@@ -14,6 +17,10 @@ pub view Tonight() {
       <h2 tabindex="-1" autofocus>{issue_of(tonight.day).title}</h2>
     </hgroup>
     <Recap tonight={tonight}/>
+    <details>
+      <summary>"Neighbors"</summary>
+      <Faces people={Neighbor.all} on.pick={nav.pick(value)}/>
+    </details>
   </div>
   <footer class="actions">
     <button class="primary" on.click={_ = game.play(:sleep)}>"Go to bed"</button>
