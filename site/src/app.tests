@@ -462,6 +462,13 @@ test "the page and its instructions fit a small phone" {
   expect not tab.overflows_horizontally(css(".composer"))
 }
 
+test "a long name for a chat stays clear of its Members button" {
+  name = "TheParkingLotSnackCommittee"
+  tab = resume([:send(:start_chat(name, [:dot, :lou]))])
+  open_chat(tab, name)
+  expect not tab.overflows_horizontally(css(".title-bar hgroup"))
+}
+
 test "pressing things at random breaks nothing" {
   set_time_limit(180s)
   resume(turns_of(:reckless, 1)[..21]).run_random_steps(60)
