@@ -469,6 +469,34 @@ test "a long name for a chat stays clear of its Members button" {
   expect not tab.overflows_horizontally(css(".title-bar hgroup"))
 }
 
+test "every screen that shows a chat's name has room for the widest one on a small phone" {
+  set_time_limit(120s)
+  name = "W".repeat(30)
+  tab = resume([:send(:start_chat(name, [:vera, :lou]))])
+  tab.resize(360, 700)
+  for step in [
+    "Chats",
+    css(".chat-row b", text: name),
+    css(".own .forward"),
+    css("[data-who=pearl]"),
+    "Message Pearl",
+  ] {
+    tab.click(step)
+    check_fits(tab, name)
+  }
+
+  tab.reload()
+  tab.click("Go down to the lot")
+  check_fits(tab, name)
+}
+
+fn check_fits(tab: BrowserTab, text: Str) {
+  expect tab.has_text(css(".phone"), text)
+  expect not tab.overflows_horizontally(
+    css("html, .phone > *, .phone hgroup, .phone button, .gist")
+  )
+}
+
 test "pressing things at random breaks nothing" {
   set_time_limit(180s)
   resume(turns_of(:reckless, 1)[..21]).run_random_steps(60)
