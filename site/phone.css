@@ -10,6 +10,7 @@
   background: #fffdf9;
   color: #2a2033;
   font-size: 0.9rem;
+  overflow-wrap: anywhere;
   box-shadow: 0 0 0 2px #4c4468, 0 1.5rem 4rem #000a;
   --soft: #6c6176;
   --line: #ece4dc;
@@ -63,7 +64,7 @@
 .message { display: flex; align-items: end; gap: 0.3rem; max-width: 100% }
 .message:last-of-type { animation: pop 0.2s }
 .message.own { flex-direction: row-reverse; align-self: end }
-.bubble { display: flow-root; padding: 0.4rem 0.65rem; border-radius: 1rem 1rem 1rem 0.25rem; background: white; line-height: 1.3; box-shadow: 0 1px 1px #0002; overflow-wrap: anywhere }
+.bubble { display: flow-root; padding: 0.4rem 0.65rem; border-radius: 1rem 1rem 1rem 0.25rem; background: white; line-height: 1.3; box-shadow: 0 1px 1px #0002 }
 .own .bubble { border-radius: 1rem 1rem 0.25rem; background: var(--mine) }
 .bubble > p { display: inline }
 .bubble time { float: right; margin: 0.35rem 0 0 0.6rem; font-size: 0.65rem; color: var(--soft) }
@@ -73,6 +74,7 @@
 .phone cite { font-size: 0.72rem; font-style: normal; font-weight: 700; color: #a32556 }
 .forward { flex: none; align-self: center; color: var(--soft) }
 .destinations { --gap: 0.3rem }
+.destinations button { max-width: 100%; white-space: normal }
 .divider { align-self: center; padding: 0.1rem 0.7rem; border-radius: 1rem; background: #fff9; font-size: 0.72rem; color: var(--soft) }
 .typing { padding-left: 0.4rem; font-size: 0.78rem; font-style: italic; color: var(--soft) }
 
@@ -96,7 +98,7 @@
 .phone [role="tab"] { font-size: 1.05rem; font-weight: 700 }
 .phone [role="tabpanel"] { margin: 0; padding: 0; outline-offset: -2px }
 .faces { display: grid; grid-template-columns: repeat(6, minmax(0, 1fr)); gap: 2px; --portrait: 2.6rem }
-.face { display: grid; justify-items: center; gap: 0.1rem; padding: 0.25rem 0 0.15rem; border-radius: 0.6rem; font-size: 0.74rem }
+.face { display: grid; justify-items: center; gap: 0.1rem; padding: 0.25rem 0 0.15rem; border-radius: 0.6rem; font-size: 0.74rem; white-space: nowrap }
 .face:hover { background: var(--paper) }
 :is(.face, .destinations button)[aria-pressed="true"] { background: var(--mine); box-shadow: inset 0 0 0 2px #d9a916; font-weight: 700 }
 .introduction { display: flex; align-items: center; gap: 1rem; font-size: 1rem; line-height: 1.3; --portrait: 6rem }
@@ -122,7 +124,7 @@
 .turnout .together { color: var(--lamp) }
 .turnout .apart { color: var(--neon) }
 .recap { display: grid; gap: 0.4rem }
-.recap li { display: flex; gap: 0.6rem; padding: 0.55rem 0.8rem; border-radius: 0.9rem; background: #ffffff1c; line-height: 1.35; overflow-wrap: anywhere }
+.recap li { display: flex; gap: 0.6rem; padding: 0.55rem 0.8rem; border-radius: 0.9rem; background: #ffffff1c; line-height: 1.35 }
 .recap span { flex: none }
 .epilogue { font: italic 1.05rem / 1.4 Georgia, serif; text-align: center }
 .unseen { margin-block: -0.7rem -0.4rem; font-size: 0.85rem }
