@@ -71,6 +71,20 @@ test "a breakaway of ten splits the club, even if its founder was asked to lead 
   expect season.phase == :over(:two_rivals(:grace))
 }
 
+test "Grace doesn't say that she'll be there on the last night, and then stay home" {
+  turns = turns_of(:hasty, 1)
+  var season = replay(1, turns[..turns.size - 1])
+  expect season.invite(:grace) == "Not tonight. It's going to take more than that."
+  expect season.play(:go_dancing) and season.evenings[9].lineup.at_home().has(:grace)
+}
+
+// Returns their reply.
+fn Season.invite(edit self, who: Neighbor) -> Text? {
+  reply = @club.messenger.message_count() + 1
+  expect @play(:send(:say(:direct(who), :invitation)))
+  @club.messenger.message_for(:you, reply)?.words.text
+}
+
 test "the rules hold after every turn of a whole season" {
   set_time_limit(120s)
   player = each(Player.hasty, :reckless)
