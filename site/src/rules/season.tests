@@ -2,6 +2,7 @@ import random
 import ./meaning { ChatId }
 import ./people { Person }
 import ./players { Player, ending_for, next_turn, turns_of }
+import ./wording
 
 fn Season.answer(edit self, is_public: Bool, choice: Size) -> Bool {
   question =
@@ -76,6 +77,30 @@ test "Grace doesn't say that she'll be there on the last night, and then stay ho
   var season = replay(1, turns[..turns.size - 1])
   expect season.invite(:grace) == "Not tonight. It's going to take more than that."
   expect season.play(:go_dancing) and season.evenings[9].lineup.at_home().has(:grace)
+}
+
+test "on every day of a season, whoever you invite last does what they told you" {
+  set_time_limit(120s)
+  seed = each(0..4)
+  var season = Season(seed), luck = random.new(seed)
+  for day in 1..=last_day {
+    // Silence and gossip would change minds at dusk, after the reply.
+    for question in copy season.club.questions {
+      lines = moves.answers(season.club, question)
+      dull = lines.filter(it => it.meaning is not (:jab(_) | :praise(_)))
+      choice = lines.find(dull[luck.below(dull.size)]) else panic("it came from there")
+      expect season.play(:send(:answer(question.id, choice)))
+    }
+
+    for who in Neighbor.all {
+      var trial = copy season
+      reply = trial.invite(who)
+      expect trial.play(:go_dancing)
+      expect reply == wording.rsvp(trial.evenings[day - 1].lineup.whereabouts(who), who.nature)
+    }
+
+    expect season.play(:go_dancing) and season.play(:sleep) == (day < last_day)
+  }
 }
 
 // Returns their reply.
