@@ -4,6 +4,8 @@ import ./game
 import ./masthead { Masthead }
 import ./phone/phone { Phone }
 import ./rules/club { Club }
+import ./rules/ending
+import ./rules/evening
 import ./rules/messenger { Messenger }
 import ./rules/reactions
 import ./stage { Stage }
@@ -20,6 +22,10 @@ claim never uses Messenger.open except [
 
 // A message reaches a neighbor's mind by one route, which is proved to check that they have it.
 claim never uses reactions.react except [Club.let_everyone_read]
+
+// The last night has rules of its own, so any forecast has to come from the code that plays a
+// night.
+claim never uses evening.tonight except [ending.play_night]
 
 // A season is never forgotten unless the player has agreed to that.
 claim before game.start_over() { dialog.confirm returned true }

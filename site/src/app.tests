@@ -365,6 +365,13 @@ test "until the season is over, pressing a neighbor shows their profile and not 
   expect tab.texts(css(".title-bar h2")) == ["Mei"] and tab.count(css(".chat-row")) == 0
 }
 
+test "on the last day, a profile gives the plan for the last night" {
+  turns = turns_of(:hasty, 1)
+  tab = resume(turns[..turns.size - 1])
+  visit(tab, "Grace")
+  expect tab.texts(css(".plan")) == ["Means to stay home tonight, as things stand."]
+}
+
 test "the keyboard can find out why someone stayed home" {
   tab = resume([:go_dancing])
   tab.press_in("Neighbors", "enter")

@@ -1,5 +1,6 @@
 // What you know about one neighbor.
 import ../game
+import ../rules/ending
 import ../rules/evening { Whereabouts }
 import ../rules/mind { Mind }
 import ../rules/moves { known_grievances }
@@ -41,7 +42,7 @@ pub view Profile(who: Neighbor) {
       <b>"{@feelings.trust_in_you} · {@feelings.mood().label}"</b>
     </div>
     if game.current.phase == :daytime {
-      <p class="hint plan">{plan(evening.tonight(game.current.club).whereabouts(who))}</p>
+      <p class="hint plan">{plan(ending.forecast(game.current.club).whereabouts(who))}</p>
     }
     <h3>"Grievances"</h3>
     <Grievances feelings={@feelings}/>

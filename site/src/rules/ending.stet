@@ -2,6 +2,7 @@
 import ./breakaways { trusting }
 import ./club { Club }
 import ./evening { Lineup, are_drawn_from_breakaways, is_proper }
+import ./meaning { last_day }
 import ./mind { Minds }
 import ./people { Neighbor }
 import ./plotting { strength }
@@ -55,6 +56,26 @@ pub fn supporters(minds: Minds, candidate: Neighbor) -> List<Neighbor> {
     who != candidate and trust >= trusting and trust > minds.of(who).trust_in_you
   })
 }
+
+// Returns the lineup to draw, and the ending if it's the last night, whose dance counts toward it.
+pub fn play_night(edit club: Club) -> (Ending?, Lineup) {
+  claim is_proper(result.1)
+  claim (result.0 is not none) == (club.time.day == 10)
+  claim if result.0 is some(ending) {
+    is_as_promised(ending, club) and shows(result.1, ending)
+  } else {
+    are_drawn_from_breakaways(result.1.rivals, old club)
+  }
+
+  lineup = evening.tonight(club)
+  evening.dance(edit club.minds, lineup)
+  if club.time.day < last_day { return (none, lineup) }
+  (ending, last_lineup) = finale(club)
+  (ending, last_lineup)
+}
+
+// The lineup that would be drawn, if everyone went down right now.
+pub fn forecast(take club: Club) -> Lineup { play_night(edit club).1 }
 
 // The ending, and the last night's lineup, which shows it.
 pub fn finale(club: Club) -> (Ending, Lineup) {

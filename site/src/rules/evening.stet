@@ -206,7 +206,7 @@ pub fn line_up(club: Club, take rivals: List<Troupe>) -> Lineup {
   Lineup { main, rivals }
 }
 
-// The lineup, if everyone went down right now.
+// How the lot lines up on an ordinary night.
 pub fn tonight(club: Club) -> Lineup {
   claim is_proper(result) and are_drawn_from_breakaways(result.rivals, club)
 

@@ -1,5 +1,6 @@
 // What the neighbors write back, which is how you learn what a message of yours has done.
 import ./club { Club }
+import ./ending
 import ./evening { Whereabouts }
 import ./meaning { ChatId, Grievance, Meaning }
 import ./mind { Minds }
@@ -34,7 +35,7 @@ pub fn write_back(edit club: Club, chat: ChatId, meaning: Meaning, before: [Stan
 
 // One reader speaks for each answer that there is.
 fn rsvp(edit club: Club, chat: ChatId, readers: [Neighbor]) {
-  lineup = evening.tonight(club)
+  lineup = ending.forecast(club)
   for plan in Whereabouts.all {
     reader = readers.first_where(it => lineup.whereabouts(it) == plan) else continue
     club.say(chat, :neighbor(reader), wording.rsvp(plan, reader.nature))

@@ -119,14 +119,8 @@ fn Season.go_dancing(edit self) {
   grapevine.spread(edit @club)
   small_talk.compare_notes(edit @club)
 
-  var lineup = evening.tonight(@club)
-  evening.dance(edit @club.minds, lineup)
-  var phase = Phase.night
-  if @day() == last_day {
-    (outcome, last_lineup) = ending.finale(@club)
-    (phase, lineup) = (:over(outcome), last_lineup)
-  }
-
+  (outcome, lineup) = ending.play_night(edit @club)
+  phase: Phase = if outcome is some(it) { :over(it) } else { :night }
   @evenings.push(Evening { day: @day(), lineup, slights: noticed, moods: @faces_in(lineup, phase) })
   @phase = phase
 }
