@@ -73,3 +73,20 @@ test "someone who would follow two founders stays with the first" {
   expect club.neighbors_in(1).has(:priya) and second.keeps(club.minds, :priya)
   expect not club.admit(second, :priya) and not club.neighbors_in(2).has(:priya)
 }
+
+test "an apology for one leak doesn't cover the next" {
+  var club = Club(1)
+  chat = club.chat_with(:mei)
+  for secret in ["I want the solo", "My hip is bad"] { club.say(chat, :neighbor(:mei), secret) }
+  club.forward(main_chat, :you, 0)
+  club.say(chat, :you, "Sorry", :apology(:leaked(:mei)))
+  club.forward(main_chat, :you, 1)
+  expect club.minds.of(:mei).grievances == [:leaked(:mei)]
+}
+
+test "showing someone their own words isn't a leak" {
+  var club = Club(1)
+  club.say(club.open_side_chat("Us", [:mei, :omar]), :neighbor(:mei), "My hip is bad")
+  club.forward(club.chat_with(:mei), :you, 1)
+  expect club.minds.of(:mei).grievances == []
+}

@@ -41,3 +41,11 @@ test "a private message that you show to a gossip gets back to its author" {
   spread(edit club)
   expect club.minds.of(:mei).grievances == [:leaked(:mei)]
 }
+
+test "so does one from a side chat" {
+  var club = Club(1)
+  club.say(club.open_side_chat("Us", [:mei, :omar]), :neighbor(:mei), "My hip is bad")
+  club.forward(club.chat_with(:kat), :you, 1)
+  spread(edit club)
+  expect club.minds.of(:mei).grievances == [:leaked(:mei)]
+}
