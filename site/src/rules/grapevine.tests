@@ -1,3 +1,6 @@
+import ./club { main_chat }
+import ./meaning { ChatId }
+
 test "a jab that's told to a gossip comes back to you from its target, word for word" (seed: u8) {
   var club = Club(seed)
   club.say(club.chat_with(:kat), :you, "Mei is bossy", :jab(:mei))
@@ -48,4 +51,32 @@ test "so does one from a side chat" {
   club.forward(club.chat_with(:kat), :you, 1)
   spread(edit club)
   expect club.minds.of(:mei).grievances == [:leaked(:mei)]
+}
+
+test "an author is hurt once for each message that they find in the hands of an outsider" {
+  var club = Club(1)
+  with_mei = club.chat_with(:mei)
+  hers: List<ChatId> = [
+    main_chat,
+    with_mei,
+    club.open_side_chat("Us", [:mei, :omar]),
+    club.open_side_chat("Others", [:mei, :hana]),
+  ]
+
+  // Kat passes everything on, and Omar and Hana nothing.
+  (with_kat, with_omar) = (club.chat_with(:kat), club.chat_with(:omar))
+  from = hers[each(0..4)]
+  to = (hers + [with_kat, with_omar])[each(0..6)]
+  gets_out = club.neighbors_in(to).any(who => not club.neighbors_in(from).has(who))
+  finds_out = to != with_omar
+
+  for _ in 0..2 {
+    (secret, trust) = (club.messenger.message_count(), club.minds.of(:mei).trust_in_you)
+    club.say(from, :neighbor(:mei), "My hip is bad")
+    for _ in 0..2 {
+      club.forward(to, :you, secret)
+      spread(edit club)
+      expect trust - club.minds.of(:mei).trust_in_you == if gets_out and finds_out { 20 } else { 0 }
+    }
+  }
 }
