@@ -52,7 +52,7 @@ fn listener_for(club: Club, teller: Neighbor, message: Message) -> Neighbor? {
     knows = if words.author == :you {
       mind.has_heard(words)
     } else {
-      mind.has_ever_held(:leaked(who))
+      mind.known_leaks.has(words.origin)
     }
 
     if not knows { return who }

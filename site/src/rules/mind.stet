@@ -1,5 +1,5 @@
 // What one neighbor thinks: whom they trust, and what they hold against you.
-import ./meaning { Grievance }
+import ./meaning { Grievance, MessageId }
 import ./messenger { Words }
 import ./people { Neighbor }
 
@@ -16,6 +16,7 @@ pub type Mind {
   apologies: Int = 0,
   pub is_invited: Bool = false,  // You've asked them, in person, to come tonight.
   pub heard: List<Words> = [],
+  pub known_leaks: List<MessageId> = [],  // Private messages that they know you passed on.
 }
 
 pub fn Mind.new(who: Neighbor) -> Mind {

@@ -1,7 +1,7 @@
 // How one message changes the mind of one neighbor who has received it.
 import ./favors { favor_of }
 import ./issues { issue_of }
-import ./meaning { ChatId, Day, Grievance, Meaning }
+import ./meaning { ChatId, Day, Grievance, Meaning, MessageId }
 import ./messenger { Chat, Message }
 import ./mind { Mind }
 import ./people { Neighbor }
@@ -19,7 +19,9 @@ data Reading {
 
 pub fn react(edit mind: Mind, reader: Neighbor, message: Message, chats: [Chat]) {
   words = message.words
-  if leaked_author(message, chats) is some(author) { notice_leak(edit mind, reader, author) }
+  if leaked_author(message, chats) is some(author) {
+    notice_leak(edit mind, reader, author, words.origin)
+  }
 
   // The same words only count once, however many people forward them.
   if mind.has_heard(words) { return }
@@ -57,22 +59,21 @@ pub fn feel_left_out(edit mind: Mind, who: Neighbor, chat: ChatId) {
   mind.resent(:left_out(chat), sting(who, 8))
 }
 
-// Whose private words this shows that you passed on. Words from a chat of two can only have got
-// out through you, whoever has forwarded them since.
+// Whose words this shows in the hands of someone outside the chat of yours that they were said in.
+// They can only have got out through you, whoever has forwarded them since.
 pub fn leaked_author(message: Message, chats: [Chat]) -> Neighbor? {
-  source = chats[message.words.chat]
-  if message.chat == message.words.chat or source.kind == :club { return none }
-  was_between_you = source.kind == :direct and source.members.has(:you)
-  if was_between_you or (message.sender == :you and source.kind == :side) {
-    message.words.author.as_neighbor()
-  } else {
-    none
-  }
+  author = message.words.author
+  insiders = chats[message.words.chat].members
+  if message.chat == message.words.chat or not insiders.has(:you) { return none }
+  has_outsider = chats[message.chat].members.any(who => who != author and not insiders.has(who))
+  if has_outsider { author.as_neighbor() } else { none }
 }
 
-fn notice_leak(edit mind: Mind, reader: Neighbor, author: Neighbor) {
+fn notice_leak(edit mind: Mind, reader: Neighbor, author: Neighbor, origin: MessageId) {
+  if mind.known_leaks.has(origin) { return }
+  mind.known_leaks.push(origin)
   if reader == author or reader.close_friends().has(author) {
-    mind.resent(:leaked(author), sting(reader, if reader == author { 20 } else { 8 }))
+    mind.resent_afresh(:leaked(author), sting(reader, if reader == author { 20 } else { 8 }))
   }
 }
 
