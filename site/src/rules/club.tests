@@ -63,6 +63,14 @@ test "a plot can't make a side chat's own member feel left out of it" {
   expect Neighbor.all.filter(who => club.minds.of(who).holds(:left_out(chat))) == [:gus]
 }
 
+test "nor can it make Dot upset about the opening song that she wanted" {
+  var club = Club(1)
+  club.say(main_chat, :you, "Jasmine Flower first, same as ever.", :ruling(1, 0))
+  club.minds.of(:dot).warm_to_you(-40)
+  club.say(main_chat, :neighbor(:rico), "That song!", :plot(:overruled(1)))
+  expect club.minds.of(:dot).grievances == []
+}
+
 test "someone who would follow two founders stays with the first" {
   var club = Club(1)
   for who in [Neighbor.mei, :priya] { club.say(main_chat, :you, "Bossy", :jab(who)) }
