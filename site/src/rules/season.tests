@@ -1,5 +1,5 @@
 import random
-import ./meaning { ChatId }
+import ./meaning { ChatId, Grievance, Meaning }
 import ./people { Person }
 import ./players { Player, ending_for, next_turn, turns_of }
 import ./wording
@@ -179,6 +179,7 @@ fn check_turn(before: Season, after: Season) {
   expect after.club.messenger.message_count() >= before.club.messenger.message_count()
   check_deliveries(before.club, after.club)
   check_breakaways(before.club, after.club)
+  check_grievances(after.club)
   if after.evenings.get(before.evenings.size) is some(night) {
     check_rivals(after.club, night.lineup)
   }
@@ -219,6 +220,38 @@ fn check_breakaways(before: Club, after: Club) {
       mind = before.minds.of(member.as_neighbor() else panic("you're in a breakaway"))
       expect mind.grievances.has(breakaway.grievance) and mind.trust_in(breakaway.founder) >= 60
     }
+  }
+}
+
+// Each grievance is about something that you really did, and that didn't go its holder's way.
+fn check_grievances(club: Club) {
+  deeds =
+    club.messenger.inbox(:you).filter(it => it.words.author == :you).map(it => it.words.meaning)
+  for who in Neighbor.all {
+    unfounded = club.minds.of(who).grievances.filter(it => not has_grounds(club, deeds, who, it))
+    expect unfounded == []
+  }
+}
+
+fn has_grounds(club: Club, deeds: [Meaning], who: Neighbor, grievance: Grievance) -> Bool {
+  match grievance {
+    :overruled(day) => deeds.any(
+      it => it is :ruling(ruled, choice)
+        and ruled == day
+        and not issue_of(day).rulings[choice].pleases.has(who.circle)
+    )
+    :broken_promise(day) => deeds.any(
+      it => it is :promise(due, choice) and due == day and not deeds.has(:ruling(day, choice))
+    )
+    :ignored(asker) => club.minds.of(asker).heard.any(
+      it => it.author == :neighbor(asker) and it.meaning is :issue(_) | :favor(_) | :complaint(_)
+    )
+    :mocked(target) => deeds.has(:jab(target))
+    :leaked(author) => club.messenger.inbox(:you)
+      .any(it => it.sender == :you and it.words.author == :neighbor(author))
+    :removed(member) => deeds.has(:removed(member))
+    :favored(leader) => deeds.has(:handover(leader)) and leader != who
+    :left_out(chat) => moves.is_side_chat(club, chat) and not belongs(club, chat, :neighbor(who))
   }
 }
 
