@@ -277,7 +277,7 @@ test "the instructions give the numbers that the endings are proved for" {
 test "each ending's words match its drawing" {
   (player, headline, leaders) = each(
     (players.Player.careful, "One troupe", "You"),
-    (:hasty, "Two rivals", "You Mei"),
+    (:hasty, "Two rivals", "You Grace"),
     (:kingmaker, "Walter's club", "Walter"),
   )
   tab = resume(turns_of(player, 1))
@@ -368,7 +368,7 @@ test "until the season is over, pressing a neighbor shows their profile and not 
 test "on the last day, a profile gives the plan for the last night" {
   turns = turns_of(:hasty, 1)
   tab = resume(turns[..turns.size - 1])
-  visit(tab, "Grace")
+  visit(tab, "Priya")
   expect tab.texts(css(".plan")) == ["Means to stay home tonight, as things stand."]
 }
 

@@ -209,6 +209,7 @@ fn react_to_neighbor(
     // Nobody can be talked into resenting their own good fortune.
     :plot(:left_out(chat)) if chats[chat].members.has(:neighbor(reader)) => {}
     :plot(:favored(who)) if who == reader => {}
+    :plot(:overruled(day)) if got_their_way(mind, reader, day) => {}
     // A plot wins over those who already doubt you, and puts off everyone else.
     :plot(grievance) if mind.holds(grievance) or mind.goodwill() < 45 => {
       mind.resent(grievance, 2)
@@ -217,4 +218,12 @@ fn react_to_neighbor(
     :plot(_) => mind.warm_to(author, -10)
     else => {}
   }
+}
+
+fn got_their_way(mind: Mind, who: Neighbor, day: Day) -> Bool {
+  mind.heard.any(
+    heard => heard.meaning is :ruling(ruled, choice)
+      and ruled == day
+      and issue_of(day).rulings[choice].pleases.has(who.circle)
+  )
 }

@@ -72,11 +72,11 @@ test "a breakaway of ten splits the club, even if its founder was asked to lead 
   expect season.phase == :over(:two_rivals(:grace))
 }
 
-test "Grace doesn't say that she'll be there on the last night, and then stay home" {
+test "Priya doesn't say that she'll be there on the last night, and then stay home" {
   turns = turns_of(:hasty, 1)
   var season = replay(1, turns[..turns.size - 1])
-  expect season.invite(:grace) == "Not tonight. It's going to take more than that."
-  expect season.play(:go_dancing) and season.evenings[9].lineup.at_home().has(:grace)
+  expect season.invite(:priya) == "Not tonight. It's going to take more than that."
+  expect season.play(:go_dancing) and season.evenings[9].lineup.at_home().has(:priya)
 }
 
 test "on every day of a season, whoever you invite last does what they told you" {
