@@ -33,6 +33,14 @@ test "a side chat flatters its members, and stings an outsider who sees it until
   expect club.minds.of(:lupe).grievances == []
 }
 
+test "Lupe's first side chat means as much after she has been left out of one" {
+  var club = Club(1)
+  _ = club.open_side_chat("Us", [:dot, :lou])
+  club.forward(club.chat_between(:dot, :lupe), :neighbor(:dot), 0)
+  _ = club.open_side_chat("Others", [:lupe, :gus])
+  expect club.trust(:lupe) == 56 - 8 + 12
+}
+
 test "someone who's removed is told so, and hears nothing after that" {
   var club = Club(1)
   chat = club.open_side_chat("Us", [:dot, :lou])
