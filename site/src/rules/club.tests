@@ -41,6 +41,44 @@ test "Lupe's first side chat means as much after she has been left out of one" {
   expect club.trust(:lupe) == 56 - 8 + 12
 }
 
+type Part = founding_member | added_later | left_out
+type Parts = List<(Part, Bool)> where it.size <= 8
+
+test "a welcome is worth less just for the earlier ones, whatever has been forwarded" (
+  parts: Parts,
+) {
+  var club = Club(1), welcomes = 0
+  for (role, is_told) in parts {
+    opening = club.messenger.message_count()
+    club.reset_trust(:lupe)
+    guests: List<Neighbor> = if role == :founding_member {
+      [:dot, :lou, :lupe]
+    } else {
+      [:dot, :lou]
+    }
+
+    chat = club.open_side_chat("Us", guests)
+    var gain = club.trust(:lupe) - 50
+    if is_told {
+      club.forward(club.chat_between(:dot, :lupe), :neighbor(:dot), opening)
+    }
+
+    if role == :added_later {
+      club.reset_trust(:lupe)
+      club.add(chat, :lupe)
+      gain = club.trust(:lupe) - 50
+    }
+
+    if role != :left_out { welcomes += 1 }
+    expect gain == if role == :left_out { 0 } else { 11 / welcomes }
+  }
+}
+
+fn Club.reset_trust(edit self, who: Neighbor) {
+  change = 50 - @trust(who)
+  @minds.of(who).warm_to_you(change)
+}
+
 test "someone who's removed is told so, and hears nothing after that" {
   var club = Club(1)
   chat = club.open_side_chat("Us", [:dot, :lou])
