@@ -15,6 +15,7 @@ pub type Mind {
   settled: List<Grievance> = [],
   apologies: Int = 0,
   pub is_invited: Bool = false,  // You've asked them, in person, to come tonight.
+  pub welcomes: Int = 0,         // How often you've asked them into a side chat.
   pub heard: List<Words> = [],
   pub known_leaks: List<MessageId> = [],  // Private messages that they know you passed on.
 }

@@ -116,9 +116,8 @@ fn Reading.in_person(self, gain: Int) -> Int {
 // The smaller the chat, and the fewer they've been asked into before, the more it means.
 fn feel_included(edit mind: Mind, reading: Reading, chat: ChatId) {
   if not reading.is_firsthand { return }
-  welcomes =
-    mind.heard.count(heard => heard.meaning == :opened or heard.meaning == :added(reading.reader))
-  mind.warm_to_you(max(1, (14 - reading.crowd) / welcomes))
+  mind.welcomes += 1
+  mind.warm_to_you(max(1, (14 - reading.crowd) / mind.welcomes))
   mind.settle(:left_out(chat))
 }
 
