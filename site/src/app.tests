@@ -117,6 +117,18 @@ test "a profile shows a grievance until you apologize for it" {
     and tab.texts(css(".grievances li")) == ["None."]
 }
 
+test "a second offer of the lead doesn't promise to win Grace over" {
+  tab = resume([
+    :send(:say(:direct(:grace), :handover(:grace))),
+    :go_dancing,
+    :sleep,
+    :send(:say(:direct(:grace), :jab(:grace))),
+  ])
+  open_chat(tab, "Grace")
+  tab.click("Let lead")
+  expect not tab.has_text(css(".choice"), "Wins Grace over")
+}
+
 test "a dig that's told to Lupe comes back from Mei, unaltered" {
   tab = open_tab("/")
   open_chat(tab, "Lupe")
