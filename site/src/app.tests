@@ -129,6 +129,24 @@ test "a second offer of the lead doesn't promise to win Grace over" {
   expect not tab.has_text(css(".choice"), "Wins Grace over")
 }
 
+test "an offer of the lead says that it wins someone over just when it does" {
+  set_time_limit(120s)
+  (first_to_lead, is_an_answer) = (each(Neighbor.lou, :walter), each(false, true))
+  tab = resume([
+    :send(:say(:group(0), :handover(first_to_lead))),
+    :go_dancing,
+    :sleep,
+    :send(:say(:direct(:walter), :jab(:walter))),
+  ])
+  open_chat(tab, "Walter")
+  if not is_an_answer { tab.click("Let lead") }
+  offer = css(".choice", showing: "leading tonight")
+  is_promised = tab.has_text(offer, "Wins Walter over")
+  tab.click(offer)
+  expect is_promised
+    == season.replay(1, saved_turns(tab)).club.minds.of(:walter).grievances.is_empty()
+}
+
 test "a dig that's told to Lupe comes back from Mei, unaltered" {
   tab = open_tab("/")
   open_chat(tab, "Lupe")
