@@ -39,7 +39,7 @@ view Answers(place: Place, question: Question) {
       turn = Turn.send(:answer(question.id, choice))
       is_allowed = game.current.allows(turn)
       hint = if is_allowed {
-        hints.effect(line.meaning, @readers)
+        hints.effect(line.meaning, @readers, game.current.club.minds)
       } else {
         "Someone is already leading tonight."
       }

@@ -1,10 +1,11 @@
 // What you can expect of a message before you send it.
 import ../rules/issues { issue_of }
 import ../rules/meaning { Meaning }
+import ../rules/mind { Minds }
 import ../rules/people { Circle, Neighbor, names }
 import ../rules/reactions { intimate_size }
 
-pub fn effect(meaning: Meaning, readers: [Neighbor]) -> Text {
+pub fn effect(meaning: Meaning, readers: [Neighbor], minds: Minds) -> Text {
   is_crowd = readers.size > intimate_size
   match meaning {
     :ruling(day, choice) => {
@@ -21,6 +22,8 @@ pub fn effect(meaning: Meaning, readers: [Neighbor]) -> Text {
     :praise(who) if readers.has(who) => "Wins {who.label}'s trust, though less each time."
     :praise(who) => "Wins {who.label}'s trust, if someone passes it on."
     :jab(who) => jab_effect(who, readers)
+    :handover(who) if minds.of(who).heard.any(it => it.meaning == meaning) =>
+      "{who.label} has led before, so this won't settle any grievance."
     :handover(who) => "Wins {who.label} over, and the dancers may get a taste for it."
     :apology(_) if is_crowd => "Looks weak to bystanders. Each person accepts only two."
     :apology(_) => "Each person accepts only two apologies a season."
@@ -37,5 +40,5 @@ fn jab_effect(target: Neighbor, readers: [Neighbor]) -> Text {
   "Wins trust at {target.label}'s expense, but may be forwarded."
 }
 
-expect effect(:ruling(3, 1), []) == "Pleases Back Bench and Salseros. Upsets Strollers."
-expect effect(:jab(:mei), [:kat, :priya]) == "Will offend Priya."
+expect effect(:ruling(3, 1), [], Minds()) == "Pleases Back Bench and Salseros. Upsets Strollers."
+expect effect(:jab(:mei), [:kat, :priya], Minds()) == "Will offend Priya."

@@ -72,7 +72,11 @@ pub view Remark(place: Place, intent: Intent, on.done) {
     for i, meaning in @drafts key i {
       <Choice
         text={moves.line_for(game.current.club, place, meaning).text}
-        hint={hints.effect(meaning, moves.readers(game.current.club, place))}
+        hint={hints.effect(
+          meaning,
+          moves.readers(game.current.club, place),
+          game.current.club.minds,
+        )}
         on.click={if game.play(:send(:say(place, meaning))) { on.done() }}
       />
     }
