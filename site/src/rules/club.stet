@@ -141,18 +141,39 @@ fn Club.let_everyone_read(edit self, id: MessageId) {
 
 // Sharing a side chat also brings its members closer to each other.
 pub fn Club.open_side_chat(edit self, name: Str, guests: [Neighbor]) -> ChatId {
+  claim every who: Neighbor {
+    @messenger.chats[result].members.has(:neighbor(who)) == guests.has(who)
+  }
+
   chat = @messenger.open(Chat { name, kind: :side, members: [:you] })
-  for guest in guests { @bring_in(chat, guest) }
+  for at, guest in guests {
+    invariant chat < @messenger.chats.size and every who: Neighbor {
+      @messenger.chats[chat].members.has(:neighbor(who)) == guests[..at].has(who)
+    }
+
+    @bring_in(chat, guest)
+  }
+
   @say(chat, :you, "Just us in here. You're the ones I can really talk to.", :opened)
   chat
 }
 
 pub fn Club.add(edit self, chat: ChatId, guest: Neighbor) {
+  claim every who: Person {
+    @messenger.is_member(chat, who)
+      == (who == :neighbor(guest) or old @messenger.is_member(chat, who))
+  }
+
   @bring_in(chat, guest)
   @say(chat, :you, "I've added {guest.label}, who should have been here all along.", :added(guest))
 }
 
 pub fn Club.remove(edit self, chat: ChatId, who: Neighbor) {
+  claim every other: Person {
+    @messenger.is_member(chat, other)
+      == (other != :neighbor(who) and old @messenger.is_member(chat, other))
+  }
+
   @say(chat, :you, "{who.label}, I'm taking you off this chat.", :removed(who))
   @leave(chat, who)
 }

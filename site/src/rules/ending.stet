@@ -1,7 +1,7 @@
 // How the season closes.
 import ./breakaways { trusting }
 import ./club { Club }
-import ./evening { Lineup, are_drawn_from_breakaways, is_proper }
+import ./evening { Lineup, are_drawn_from_breakaways, is_all_of, is_proper }
 import ./meaning { last_day }
 import ./mind { Minds }
 import ./people { Neighbor }
@@ -82,6 +82,9 @@ pub fn finale(club: Club) -> (Ending, Lineup) {
   claim is_as_promised(result.0, club)
   claim shows(result.1, result.0)
   claim is_proper(result.1) and are_drawn_from_breakaways(result.1.rivals, club)
+  claim every troupe in result.1.rivals {
+    any it in club.breakaways { is_all_of(troupe, club, it) }
+  }
 
   favorite = Neighbor.all.max_by(who => supporters(club.minds, who).size) else panic("no neighbors")
   prove every who: Neighbor { backing(club.minds, who) <= backing(club.minds, favorite) } by {

@@ -20,6 +20,10 @@ table chat_name(circle: Circle) -> Str {
 }
 
 pub fn overnight(edit club: Club) {
+  // Nobody joins on the strength of a speech that was made the same night.
+  claim before Club.admit(_, _, _) { campaign never called }
+  claim before Club.found(_, _, _, _) { campaign never called }
+
   for breakaway in copy club.breakaways { thin_out(edit club, breakaway) }
   club.disband_empty()
 

@@ -7,6 +7,7 @@ import ./favors { favor_of }
 import ./grapevine
 import ./issues { issue_of }
 import ./meaning { Day, last_day }
+import ./messenger { keeps_history }
 import ./mind { Mood }
 import ./moves { Move }
 import ./people { Neighbor }
@@ -36,6 +37,8 @@ pub type Season {
   understudy: Neighbor,
 }
   claim every night in @evenings { is_proper(night.lineup) }
+  // No turn takes back a message, or changes who has it.
+  claim every method { keeps_history(old @club.messenger, @club.messenger) }
   claim if @phase is :over(outcome) {
     is_as_promised(outcome, @club)
       and @evenings.last() is some(night)
