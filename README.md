@@ -8,8 +8,16 @@ A game in a web page. Thirty neighbors dance in a parking lot that will be repav
 
 It's written in Stet, whose pages are experimental. It has only been tried in Chromium.
 
+## Questions for the owner
+1. **Should a saved season survive an update exactly?** A save is a seed and a list of turns. After a change to the rules it may go back to an earlier day, which the page says. Or it may replay with other feelings, another ending or another message forwarded, which the page can't detect. The alternative is to save the whole club, which makes all of its types saved ones.
+2. **Should one big side chat decide the ending?** Sharing a chat of any size takes strangers' trust in each other from 40 to 72. So a careful player who starts one chat of twenty gets a new leader, who need never have led. The alternative is to bring people closer only in chats of up to eight.
+3. **Does every side chat have to change who shows up?** Each one changes feelings, and attendance follows from those. But on a calm first day, only 178 of the 435 possible chats of two change it that night, and a chat of all thirty excludes nobody. The alternative is that someone who's left out always stays home.
+4. **May the player borrow phones once the season is over?** That's the one time when they read messages that weren't sent to them. The alternative is to show just how many they missed.
+5. **Should asking a founder to lead the last night reunite the club?** It does only if that wins them back, which it may not if they've led before. Otherwise they can accept, and still leave with their followers.
+6. **Should the player choose which of a neighbor's questions to answer?** A chat offers answers to its latest, and then to the one before. The alternative is to list them all.
+
 ## How to play
-Your battery lasts five messages a day. Spend them on the day's questions, or on checking in, inviting, praising, gossiping, apologizing, forwarding and starting side chats. Each draft says what it's likely to do. Click a window to see what you know about a neighbor. When you're ready, go down to the lot.
+Your battery lasts five messages a day. Spend them on the day's questions, or on checking in, inviting, praising, gossiping, apologizing, forwarding and starting side chats. Each draft says what it's likely to do. Click a window, or a face under Neighbors, to see what you know about someone. When you're ready, go down to the lot.
 
 Neighbors notice what you leave unanswered, forward what you said to their friends, and start chats without you. When the season is over, you can borrow anyone's phone and read what you missed. The season is saved in the browser as you play.
 
@@ -17,20 +25,20 @@ Neighbors notice what you leave unanswered, forward what you said to their frien
 The proofs stop at the views, so what the page draws is only tested. They also don't say that the game never panics.
 
 **People see only messages that were sent while they belonged to a chat, or copies that were forwarded.**
-- Proved: a message is from the person who sent it, and goes to exactly those who are in its chat at that moment. Nothing that's done to the messenger later changes the message or who has it.
+- Proved: a message is from the person who sent it, and goes to exactly those who are in its chat at that moment. No later turn, and nothing else that's done to the messenger, changes the message or who has it.
 - Proved: a person's inbox has all the messages that went to them and no others, once each and in order. So do the conversations that it's sorted into. A neighbor is only given a message to react to if it went to them.
-- Proved: a private chat holds just its two people, for good. You can't make a remark in a chat that you aren't in, or forward to one.
+- Proved: a private chat holds just its two people, for good. You can't make a remark in a chat that you aren't in, or forward to one. A new side chat has just the guests that it's given, and adding or removing someone changes just their place in it.
 - Checked on every call: that whoever sends a message is in its chat, which also covers your answers and the neighbors' messages, and that nobody tries to join or leave a private chat. A failed check is a panic.
-- Only tested: that the page asks for the right person's messages and draws them, by reading back every chat on two phones. So is that a phone can't be borrowed early, that only those who got a question resent your silence, and that no turn swaps in an earlier copy of the club.
+- Only tested: that the page asks for the right person's messages and draws them, by reading back every chat on two phones. So is that the page passes on the people whom you chose, that a phone can't be borrowed early, and that only those who got a question resent your silence.
 
 **Forwarded text is never altered.**
 - Proved: every forward has the same text and author as an earlier message that the forwarder had received, and as the one that its author first sent. Its preview in the list of chats is "Forwarded: " and then that text.
 - Only tested: that the page draws that text, in a chat, in the list and on the screen for forwarding.
 
 **A breakaway chat forms only among people who share a grievance and already trust its founder.**
-- Proved: when a breakaway is founded, it has at least three different members, including the founder. All of them hold the same grievance at that moment, and trust the founder at least 60 out of 100. The same goes for anyone who's admitted later. Founding and admitting can't change what anyone feels.
+- Proved: when a breakaway is founded, it has at least three different members, including the founder. All of them hold the same grievance at that moment, and trust the founder at least 60 out of 100. The same goes for anyone who's admitted later. Founding and admitting can't change what anyone feels, and each night they come before any founder's speech.
 - Proved: there's no other way into a breakaway. Nobody is in two, and you're never in one. Every other chat has you in it, or just two people. You can add and remove people only in your side chats.
-- Only tested, after every turn of forty scripted seasons and of generated ones: that the grievance and the trust were there before that turn began. That breakaways do form, grow and fall apart is only tested too.
+- Only tested, after every turn of forty scripted seasons and of generated ones: that the grievance and the trust were there before that turn began, and that each grievance has grounds in the season's messages. That breakaways do form, grow and fall apart is only tested too.
 
 **Each evening, each of the thirty is in exactly one place.**
 - Proved, for every night that a season records: each neighbor has one place in one troupe, or else is at home, and you're with the club.
@@ -38,14 +46,20 @@ The proofs stop at the views, so what the page draws is only tested. They also d
 - Only tested: that the first nine nights record the rivals that were worked out, and that the drawing and the head counts match the lineup.
 
 **The ending is the one that the instructions promise.**
-- Proved, for any season that's over: if 16 others trust one neighbor at least 60, and more than they trust you, the neighbor with the most such backers is the new leader. Otherwise, if 6 people still follow a breakaway, including its founder, the founder of the largest is your rival. Otherwise there's one troupe. The last lineup has that leader, that one rival, or no rival.
-- Only tested: that the instructions give those numbers, that a season ends on its tenth night, that each ending can be reached, and that the page announces the right one.
+- Proved, for any season that's over: if 16 others trust one neighbor at least 60, and more than they trust you, the neighbor with the most such backers is the new leader. Otherwise, if 6 people still follow a breakaway, including its founder, the founder of the largest is your rival. Otherwise there's one troupe. The last lineup has that leader, that one rival with all who still follow them, or no rival. Playing a night gives an ending just when it's the tenth.
+- Only tested: that the instructions give those numbers, that the nights run from one to ten, that each ending can be reached, and that the page announces the right one.
 
-Everything else is only tested: how feelings change, who forwards what, who wants to come, and whom they stand beside.
+**A season isn't thrown away without a word.**
+- Proved: starting over is always confirmed first. A replay plays a save's turns in order and skips none, up to the first that isn't allowed.
+- Only tested: that turns are saved, that a tab which is out of date plays nothing, and that the page says when a save is cut short or can't be read.
+
+Everything else is only tested: how feelings change, who forwards what, who wants to come, that they do what they told you, and whom they stand beside.
 
 ## Where the brief was silent
 - An outsider can learn that a side chat exists, and its name, by seeing it light up a friend's phone. They see none of its messages that way.
 - Someone who's removed from a chat keeps the messages that they already had.
+- A forward is a leak if it goes to another chat, where there's someone who isn't in the one that it came from. Its author and their close friends resent each such message once, when they see it there.
+- A neighbor's plan for tonight is as things stand. Silences, gossip and side chats that are noticed at dusk can still change it.
 - Two friends can write to each other without a grievance. That isn't a breakaway, and it's how forwards travel.
 - Borrowing a phone is an epilogue. It can't be done while there's a move left to make, and it shows just what that neighbor received.
 - Asking someone to lead the last night doesn't prevent a split, unless it wins them back. If they leave with the rival, you lead those who stay.

@@ -23,11 +23,10 @@ claim never uses Messenger.open except [
 // A message reaches a neighbor's mind by one route, which is proved to check that they have it.
 claim never uses reactions.react except [Club.let_everyone_read]
 
-// The last night has rules of its own, so any forecast has to come from the code that plays a
-// night.
+// The last night has rules of its own, so forecasts have to come from the code that plays a night.
 claim never uses evening.tonight except [ending.play_night]
 
-// A season is never forgotten unless the player has agreed to that.
+// No handler starts a new season unless the player has agreed to lose this one.
 claim before game.start_over() { dialog.confirm returned true }
 
 view Page() {

@@ -56,7 +56,7 @@ pub fn Season.new(seed: Int) -> Season {
 
 // Stops at a turn that isn't allowed, since the later ones were chosen in the light of it.
 pub fn replay(seed: Int, turns: [Turn]) -> Season {
-  // The season is one that the player really went through, and goes as far as the rules allow.
+  // No turn is skipped, and the season goes as far as the rules allow.
   spec played = result.turns.size
   claim played <= turns.size and result.turns == turns[..played]
   claim played == turns.size or not result.allows(turns[played])
