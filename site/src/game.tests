@@ -1,4 +1,4 @@
-import test_tabs { BrowserTab, css, open_tab, role }
+import test_tabs { BrowserTab, css, open_tab, role, wait }
 import ./steps { choose, open_chat }
 
 with test_tabs
@@ -32,4 +32,55 @@ test "an old save says that the rules have changed, until you play a turn" {
 test "an old save with no turns gets no notice" {
   tab = open_save(old_save_with_no_turns)
   expect tab.count(role(:alert)) == 0 and tab.texts(css(".chat-row .unread")) == ["2"]
+}
+
+type Step = reload | read_a_chat | play_a_turn | start_over | update | update_that_cuts_short
+
+// Each step is taken in one of two tabs.
+type Steps = List<(Step, Bool)> where it.size <= 10
+
+test "every tab has the notice just while the last turn is from other rules" (steps: Steps) {
+  set_time_limit(180s)
+  tabs = [open_save(old_save_on_day_two), open_tab("/")]
+  var played = 2, is_from_other_rules = true, is_cut_short = false
+  for (step, is_in_second) in steps {
+    tab = tabs[if is_in_second { 1 } else { 0 }]
+    match step {
+      :reload => tab.reload()
+      :read_a_chat => if played % 2 == 0 {
+        open_chat(tab, "Parking Lot Dancers")
+        tab.click("Back")
+      }
+      :play_a_turn => {
+        tab.click(if played % 2 == 0 { "Go down to the lot" } else { "Go to bed" })
+        (played, is_from_other_rules, is_cut_short) = (played + 1, false, false)
+      }
+      :start_over => if played > 0 {
+        for label in ["New season", "Start over"] { tab.click(label) }
+        (played, is_from_other_rules, is_cut_short) = (0, false, false)
+      }
+      :update | :update_that_cuts_short => {
+        var history = alternating_turns(played)
+        is_cut_short = step == :update_that_cuts_short
+        if is_cut_short { history.push(:send(:remove(0, :mei))) }
+        tab.store(:local, "season", `{"seed":1,"turns":` + json.encode(history) + "\}")
+        is_from_other_rules = played > 0
+      }
+    }
+
+    wait(1s)
+    notices: List<Text> = if is_cut_short {
+      ["The game has changed since you saved, so your season picks up from day {1 + played / 2}."]
+    } else if is_from_other_rules {
+      [rules_notice]
+    } else {
+      []
+    }
+
+    for shown in tabs { expect shown.texts(role(:alert)) == notices }
+  }
+}
+
+fn alternating_turns(count: Size) -> List<Turn> {
+  List.filled_by(count, at => if at % 2 == 0 { Turn.go_dancing } else { :sleep })
 }
