@@ -9,12 +9,11 @@ A game in a web page. Thirty neighbors dance in a parking lot that will be repav
 It's written in Stet, whose pages are experimental. It has only been tried in Chromium.
 
 ## Questions for the owner
-1. **Should a saved season survive an update exactly?** A save is a seed and a list of turns. After a change to the rules it may go back to an earlier day, which the page says. Or it may replay with other feelings, another ending or another message forwarded, which the page can't detect. The alternative is to save the whole club, which makes all of its types saved ones.
-2. **Should one big side chat decide the ending?** Sharing a chat of any size takes strangers' trust in each other from 40 to 72. So a careful player who starts one chat of twenty gets a new leader, who need never have led. The alternative is to bring people closer only in chats of up to eight.
-3. **Does every side chat have to change who shows up?** Each one changes feelings, and attendance follows from those. But on a calm first day, only 178 of the 435 possible chats of two change it that night, and a chat of all thirty excludes nobody. The alternative is that someone who's left out always stays home.
-4. **May the player borrow phones once the season is over?** That's the one time when they read messages that weren't sent to them. The alternative is to show just how many they missed.
-5. **Should asking a founder to lead the last night reunite the club?** It does only if that wins them back, which it may not if they've led before. Otherwise they can accept, and still leave with their followers.
-6. **Should the player choose which of a neighbor's questions to answer?** A chat offers answers to its latest, and then to the one before. The alternative is to list them all.
+1. **Should one big side chat decide the ending?** Sharing a chat of any size takes strangers' trust in each other from 40 to 72. So a careful player who starts one chat of twenty gets a new leader, who need never have led. The alternative is to bring people closer only in chats of up to eight.
+2. **Does every side chat have to change who shows up?** Each one changes feelings, and attendance follows from those. But on a calm first day, only 178 of the 435 possible chats of two change it that night, and a chat of all thirty excludes nobody. The alternative is that someone who's left out always stays home.
+3. **May the player borrow phones once the season is over?** That's the one time when they read messages that weren't sent to them. The alternative is to show just how many they missed.
+4. **Should asking a founder to lead the last night reunite the club?** It does only if that wins them back, which it may not if they've led before. Otherwise they can accept, and still leave with their followers.
+5. **Should the player choose which of a neighbor's questions to answer?** A chat offers answers to its latest, and then to the one before. The alternative is to list them all.
 
 ## How to play
 Your battery lasts five messages a day. Spend them on the day's questions, or on checking in, inviting, praising, gossiping, apologizing, forwarding and starting side chats. Each draft says what it's likely to do. Click a window, or a face under Neighbors, to see what you know about someone. When you're ready, go down to the lot.
@@ -53,6 +52,10 @@ The proofs stop at the views, so what the page draws is only tested. They also d
 - Proved: starting over is always confirmed first. A replay plays a save's turns in order and skips none, up to the first that isn't allowed.
 - Only tested: that turns are saved, that a tab which is out of date plays nothing, and that the page says when a save is cut short or can't be read.
 
+**A season that was saved under other rules never opens without telling you.**
+- If a save has any turns, and the last was played under other rules, the phone says that the rules have changed, whether or not the season came out differently. That includes every save that's too old to name its rules. The notice stays until you play a turn or start a new season. A save that's cut short, or can't be read, gets just its own notice.
+- Only tested: all of that, in two tabs at once.
+
 Everything else is only tested: how feelings change, who forwards what, who wants to come, that they do what they told you, and whom they stand beside.
 
 ## Where the brief was silent
@@ -63,7 +66,7 @@ Everything else is only tested: how feelings change, who forwards what, who want
 - Two friends can write to each other without a grievance. That isn't a breakaway, and it's how forwards travel.
 - Borrowing a phone is an epilogue. It can't be done while there's a move left to make, and it shows just what that neighbor received.
 - Asking someone to lead the last night doesn't prevent a split, unless it wins them back. If they leave with the rival, you lead those who stay.
-- A save is a seed and a list of turns. So changing the story or the numbers changes how a saved season replays. If a turn is no longer allowed, the season picks up just before it, and the page says so.
+- A save is a seed and a list of turns. So changing the story or the numbers changes how a saved season replays, and it needn't come out the same. If a turn is no longer allowed, the season picks up just before it, and the page says so.
 
 ## The code
 | In site/src | What it has |
@@ -72,6 +75,7 @@ Everything else is only tested: how feelings change, who forwards what, who want
 | phone/ | The phone's screens, whose styles are in site/phone.css |
 | scene/ | The drawing |
 | game.stet | The saved season |
+| rulebook.stet | The fingerprint of rules/, by which a save names its rules |
 | app.stet | The page, and the claims that keep all of its code from going around the rules |
 
 The page uses Stet's look, icons, tabs, dialogs, tooltips, MultiSelect and zoomable. It leaves out `avatar`, since the faces have to show moods, and toasts, since the phone has its own unread badges. The choices of what to say are plain buttons and not a menu, so that they're always in view.

@@ -2,10 +2,17 @@
 import json { Json }
 import storage
 import widgets/dialog
+import ./rulebook
 import ./rules/meaning { ChatId, MessageId }
 import ./rules/season { Turn }
 
-data Saved { seed: Int, turns: List<Turn> = [], first_unread: Map<ChatId, MessageId> = Map() }
+data Saved {
+  seed: Int,
+  turns: List<Turn> = [],
+  first_unread: Map<ChatId, MessageId> = Map(),
+  rules: Text? = none,  // The fingerprint of those that the last turn was played under.
+}
+
 Saved is Json
 
 var first_seed = Random.below(1_000_000)
@@ -18,11 +25,13 @@ pub live first_unread = @store.value.first_unread
 pub live current = season.replay(@seed, @turns)
 pub live turn_count = @current.turns.size
 
-// What the player has to be told, if this isn't all of the season that they saved.
+// What the player has to be told, if this may not be the season that they saved.
 pub live warning: Text? = if @store.is_unreadable {
   "Your saved season couldn't be read, so this is a new one."
 } else if @turn_count < @turns.size {
   "The game has changed since you saved, so your season picks up from day {@current.day()}."
+} else if not @turns.is_empty() and @store.value.rules != rulebook.fingerprint {
+  "The rules have changed since you saved, so this season may not be just as you left it."
 } else {
   none
 }
@@ -38,6 +47,7 @@ pub fn play(turn: Turn) -> Bool {
     saved.turns.truncate(played)
     for _, edit first in saved.first_unread { first = min(first, sent) }
     saved.turns.push(turn)
+    saved.rules = rulebook.fingerprint
     true
   })
 }

@@ -1,5 +1,6 @@
+import random
 import test_tabs { BrowserTab, css, open_tab, role, wait }
-import ./steps { choose, open_chat }
+import ./steps { choose, open_chat, save_of }
 
 with test_tabs
 
@@ -34,17 +35,23 @@ test "an old save with no turns gets no notice" {
   expect tab.count(role(:alert)) == 0 and tab.texts(css(".chat-row .unread")) == ["2"]
 }
 
-type Step = reload | read_a_chat | play_a_turn | start_over | update | update_that_cuts_short
+type Step = reload | read_a_chat | play_a_turn | start_over | update
 
-// Each step is taken in one of two tabs.
-type Steps = List<(Step, Bool)> where it.size <= 10
-
-test "every tab has the notice just while the last turn is from other rules" (steps: Steps) {
+test "every tab has the notice just while the last turn is from other rules" {
   set_time_limit(180s)
+
+  // An update leaves a save that names other rules or is too old to, and may cut it short.
+  (draw, names_rules, cuts) =
+    each((0, false, false), (1, true, false), (2, false, true), (3, true, true))
+  var luck = random.new(draw)
+
+  // Each kind of step follows an update once, and the rest are drawn.
+  steps = Step.all.flat_map(step => [Step.update, step])
+    + List.filled_by(8, _ => Step.all[luck.below(Step.all.size)])
   tabs = [open_save(old_save_on_day_two), open_tab("/")]
   var played = 2, is_from_other_rules = true, is_cut_short = false
-  for (step, is_in_second) in steps {
-    tab = tabs[if is_in_second { 1 } else { 0 }]
+  for step in steps {
+    tab = tabs[luck.below(2)]
     match step {
       :reload => tab.reload()
       :read_a_chat => if played % 2 == 0 {
@@ -59,12 +66,12 @@ test "every tab has the notice just while the last turn is from other rules" (st
         for label in ["New season", "Start over"] { tab.click(label) }
         (played, is_from_other_rules, is_cut_short) = (0, false, false)
       }
-      :update | :update_that_cuts_short => {
+      :update => {
         var history = alternating_turns(played)
-        is_cut_short = step == :update_that_cuts_short
-        if is_cut_short { history.push(:send(:remove(0, :mei))) }
-        tab.store(:local, "season", `{"seed":1,"turns":` + json.encode(history) + "\}")
-        is_from_other_rules = played > 0
+        if cuts { history.push(:send(:remove(0, :mei))) }
+        rules: Text? = if names_rules { "0123456789abcdef" } else { none }
+        tab.store(:local, "season", save_of(history, rules: rules))
+        (is_from_other_rules, is_cut_short) = (played > 0, cuts)
       }
     }
 

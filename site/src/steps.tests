@@ -1,6 +1,7 @@
 // Steps that the page's tests share.
 import json { Json }
 import test_tabs { BrowserTab, css, open_tab, wait }
+import ./rulebook
 import ./rules/season { Turn }
 
 pub fn open_chat(tab: BrowserTab, title: Str) { tab.click(css(".chat-row b", text: title)) }
@@ -21,10 +22,12 @@ pub fn visit(tab: BrowserTab, name: Str) {
   pick(tab, name)
 }
 
-data Save { seed: Int, turns: List<Turn> }
+data Save { seed: Int, turns: List<Turn>, rules: Text? }
 Save is Json
 
-pub fn save_of(turns: List<Turn>, seed: Int = 1) -> Text { json.encode(Save { seed, turns }) }
+pub fn save_of(turns: List<Turn>, seed: Int = 1, rules: Text? = rulebook.fingerprint) -> Text {
+  json.encode(Save { seed, turns, rules })
+}
 
 pub fn saved_turns(tab: BrowserTab) -> List<Turn> {
   json.decode<Save>(tab.stored(:local, "season") else panic("nothing was saved")).turns
