@@ -54,7 +54,9 @@ The proofs stop at the views, so what the page draws is only tested. They also d
 
 **A season that was saved under other rules never opens without telling you.**
 - If a save has any turns, and the last was played under other rules, the phone says that the rules have changed, whether or not the season came out differently. That includes every save that's too old to name its rules. The notice stays until you play a turn or start a new season. A save that's cut short, or can't be read, gets just its own notice.
-- Only tested: all of that, in two tabs at once.
+- A save names its rules by a fingerprint of every file in site/src/rules/ but the tests, which is worked out as the page is built. So after an edit to the numbers or the story, older saves get the notice by themselves.
+- The limit of that check: it compares text, so an edit to just a comment or a claim there gives the notice too. And it sees nothing outside that folder, such as the phone's own wording, how game.stet replays a save, or a new version of Stet whose `random` draws other numbers. If such a change can alter a season, edit a comment in rules/ with it. A test fails if the rules import one of the project's files from outside their folder.
+- Only tested: when the notice shows, in two tabs at once, and that an edit to any of those files changes the fingerprint.
 
 Everything else is only tested: how feelings change, who forwards what, who wants to come, that they do what they told you, and whom they stand beside.
 

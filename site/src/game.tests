@@ -1,6 +1,6 @@
 import random
 import test_tabs { BrowserTab, css, open_tab, role, wait }
-import ./steps { choose, open_chat, save_of }
+import ./steps { choose, open_chat, pick, save_of, visit }
 
 with test_tabs
 
@@ -33,6 +33,21 @@ test "an old save says that the rules have changed, until you play a turn" {
 test "an old save with no turns gets no notice" {
   tab = open_save(old_save_with_no_turns)
   expect tab.count(role(:alert)) == 0 and tab.texts(css(".chat-row .unread")) == ["2"]
+}
+
+test "a season that's played under these rules comes back as it was, with no notice" {
+  tab = open_save(old_save_with_no_turns)
+  visit(tab, "Mei")
+  tab.click("Message Mei")
+  tab.click("Praise")
+  pick(tab, "Mei")
+  tab.click(css(".choice"))
+  tab.reload()
+  visit(tab, "Mei")
+  expect tab.texts(css(".trust b")) == ["60 · Content"] and tab.count(role(:alert)) == 0
+
+  // So any edit to the rules, which changes the fingerprint, gives this save the notice.
+  expect json.decode<Saved>(tab.stored(:local, "season") else "").rules == rulebook.fingerprint
 }
 
 type Step = reload | read_a_chat | play_a_turn | start_over | update
