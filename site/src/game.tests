@@ -10,12 +10,17 @@ const rules_notice =
 // Saves as the page wrote them before they said which rules they were played under.
 const old_save_with_no_turns = `{"seed":1,"turns":[],"first_unread":[[0,6]]}`
 const old_save_on_day_two = `{"seed":1,"turns":["go_dancing","sleep"],"first_unread":[]}`
+const old_save_of_priyas_club: Str = embed "old_saves/chat_of_twenty.json"
 
 fn open_save(save: Str) -> BrowserTab {
   tab = open_tab("/")
   tab.store(:local, "season", save)
   tab.reload()
   tab
+}
+
+fn saved_in(tab: BrowserTab) -> Saved {
+  json.decode<Saved>(tab.stored(:local, "season") else panic("nothing was saved"))
 }
 
 test "an old save says that the rules have changed, until you play a turn" {
@@ -28,6 +33,20 @@ test "an old save says that the rules have changed, until you play a turn" {
   expect tab.count(role(:alert)) == 0
   tab.reload()
   expect tab.count(role(:alert)) == 0 and tab.texts(css(".charge")) == ["4 messages left"]
+}
+
+test "a season that Priya won by a big chat is now one troupe, and says that it may have changed" {
+  tab = open_save(old_save_of_priyas_club)
+  expect tab.texts(css("h2")) == ["One troupe"] and tab.texts(role(:alert)) == [rules_notice]
+
+  tab.click("Your chats")
+  open_chat(tab, "Everyone")
+  expect saved_in(tab).first_unread.size == 2
+  tab.reload()
+  expect tab.texts(css("h2")) == ["One troupe"] and tab.texts(role(:alert)) == [rules_notice]
+
+  for label in ["Play again", "Start over"] { tab.click(label) }
+  expect tab.texts(css(".countdown")) == ["10 nights left"] and tab.count(role(:alert)) == 0
 }
 
 test "an old save with no turns gets no notice" {
@@ -47,7 +66,7 @@ test "a season that's played under these rules comes back as it was, with no not
   expect tab.texts(css(".trust b")) == ["60 · Content"] and tab.count(role(:alert)) == 0
 
   // So any edit to the rules, which changes the fingerprint, gives this save the notice.
-  expect json.decode<Saved>(tab.stored(:local, "season") else "").rules == rulebook.fingerprint
+  expect saved_in(tab).rules == rulebook.fingerprint
 }
 
 type Step = reload | read_a_chat | play_a_turn | start_over | update

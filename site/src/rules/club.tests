@@ -33,6 +33,48 @@ test "a side chat flatters its members, and stings an outsider who sees it until
   expect club.minds.of(:lupe).grievances == []
 }
 
+const the_eight: List<Neighbor> = [:mei, :pearl, :dot, :bao, :hana, :walter, :rico, :carmen]
+
+// The trust between Mei and each of these, which has to be the same both ways.
+fn Club.ties_to_mei(self, others: [Neighbor]) -> List<Int> {
+  expect others.all(who => @minds.of(:mei).trust_in(who) == @minds.of(who).trust_in(:mei))
+  others.map(who => Int(@minds.of(:mei).trust_in(who)))
+}
+
+test "a chat of eight brings its guests closer" {
+  var club = Club(1)
+  expect club.ties_to_mei([:rico, :dot, :pearl]) == [40, 62, 70] and club.trust(:mei) == 48
+  _ = club.open_side_chat("Us", the_eight)
+  expect club.ties_to_mei([:rico, :dot, :pearl]) == [72, 76, 78] and club.trust(:mei) == 54
+}
+
+test "a chat of nine brings nobody closer, even once it has shrunk to eight" {
+  var club = Club(1)
+  chat = club.open_side_chat("Us", the_eight + [Neighbor.lupe])
+  expect club.ties_to_mei([:rico, :dot, :pearl, :lupe]) == [40, 62, 70, 40]
+  expect club.trust(:mei) == 53
+  club.remove(chat, :lupe)
+  expect club.ties_to_mei([:rico, :dot, :pearl, :lupe]) == [40, 62, 70, 40]
+}
+
+test "an eighth member grows closer to the rest, and a ninth neither does nor undoes that" {
+  var club = Club(1)
+  chat = club.open_side_chat("Us", the_eight[..7])
+  club.add(chat, :carmen)
+  club.add(chat, :grace)
+  expect club.ties_to_mei([:carmen, :rico, :grace]) == [72, 72, 40]
+}
+
+test "a chat of all thirty changes nobody's trust in another" {
+  before = Club(1)
+  var club = copy before
+  _ = club.open_side_chat("Us", Neighbor.all)
+  for who in Neighbor.all {
+    expect Neighbor.all.map(other => club.minds.of(who).trust_in(other))
+      == Neighbor.all.map(other => before.minds.of(who).trust_in(other))
+  }
+}
+
 test "Lupe's first side chat means as much after she has been left out of one" {
   var club = Club(1)
   _ = club.open_side_chat("Us", [:dot, :lou])

@@ -57,6 +57,16 @@ test "each ending can be reached" {
   expect ending_for(:silent, 1) is some(:new_leader(who)) and who.nature == :shy
 }
 
+test "one big side chat on the last day doesn't give a careful player's club away" {
+  (guests, dancing) = each((20, 29), (30, 30))
+  var season = Season(1), luck = random.new(1)
+  while season.day() < 10 { expect season.play(next_turn(:careful, season, edit luck)) }
+  expect season.play(:send(:start_chat("Everyone", Neighbor.all[..guests])))
+  while season.phase == :daytime { expect season.play(next_turn(:careful, season, edit luck)) }
+  expect season.phase == :over(:one_troupe)
+  expect season.evenings[9].lineup.main.neighbors().size == dancing
+}
+
 test "a breakaway of ten splits the club, even if its founder was asked to lead the last night" {
   let_grace_lead = Turn.send(:say(:direct(:grace), :handover(:grace)))
   var season = Season(1), luck = random.new(1)
