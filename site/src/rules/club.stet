@@ -6,9 +6,9 @@ import ./meaning { ChatId, Grievance, Meaning, MessageId }
 import ./messenger {
   Chat, Messenger, Time, changes_only_members_of, is_just_between, keeps_history,
 }
-import ./mind { Minds }
+import ./mind { Minds, keeps_ties }
 import ./people { Neighbor, Person }
-import ./reactions
+import ./reactions { can_sway }
 
 pub const main_chat: ChatId = 0
 pub const morning = 8 * 60 + 30
@@ -97,6 +97,7 @@ pub fn Club.say(edit self, chat: ChatId, sender: Person, text: Str, meaning: Mea
   claim @messenger.message_for(sender, old @messenger.message_count()) is some(sent)
     and (sent.chat, sent.sender, sent.words.author) == (chat, sender, sender)
     and sent.words.text == text
+  claim can_sway(meaning) or keeps_ties(old @minds, @minds)
 
   id = @messenger.message_count()
 
@@ -133,17 +134,30 @@ fn Club.let_everyone_read(edit self, id: MessageId) {
     }
   }
 
+  spec is_neutral = every who: Person {
+    if (old @messenger).message_for(who, id) is some(it) { not can_sway(it.words.meaning) }
+  }
+
+  claim if is_neutral { keeps_ties(old @minds, @minds) }
+
   for reader in Neighbor.all {
+    invariant if is_neutral { keeps_ties(old @minds, @minds) }
+
     message = @messenger.message_for(:neighbor(reader), id) else continue
     reactions.react(edit @minds.of(reader), reader, message, @messenger.chats)
   }
 }
+
+// The number is written out, so that a slip in a constant can't change the promise too.
+spec fn is_crowd(chat: Chat) -> Bool { chat.members.count(member => member != :you) > 8 }
 
 // Sharing a side chat also brings its members closer to each other.
 pub fn Club.open_side_chat(edit self, name: Str, guests: [Neighbor]) -> ChatId {
   claim every who: Neighbor {
     @messenger.chats[result].members.has(:neighbor(who)) == guests.has(who)
   }
+
+  claim if is_crowd(@messenger.chats[result]) { keeps_ties(old @minds, @minds) }
 
   chat = @messenger.open(Chat { name, kind: :side, members: [:you] })
   for at, guest in guests {
@@ -163,6 +177,8 @@ pub fn Club.add(edit self, chat: ChatId, guest: Neighbor) {
     @messenger.is_member(chat, who)
       == (who == :neighbor(guest) or old @messenger.is_member(chat, who))
   }
+
+  claim if is_crowd(@messenger.chats[chat]) { keeps_ties(old @minds, @minds) }
 
   @bring_in(chat, guest)
   @say(chat, :you, "I've added {guest.label}, who should have been here all along.", :added(guest))

@@ -117,5 +117,14 @@ pub fn Minds.new() -> Minds { Minds { each: Neighbor.all.map(who => Mind(who)) }
 
 pub fn Minds.of(self, who: Neighbor) -> edit Mind { @each[Int(who)] }
 
+// No neighbor's trust in another has changed.
+pub spec fn keeps_ties(was: Minds, now: Minds) -> Bool {
+  every who: Neighbor { has_same_ties(was.of(who), now.of(who)) }
+}
+
+pub spec fn has_same_ties(was: Mind, now: Mind) -> Bool {
+  was.trust_in_others == now.trust_in_others
+}
+
 // Everyone's mood, in the order of Neighbor.all.
 pub fn Minds.moods(self) -> List<Mood> { @each.map(mind => mind.mood()) }

@@ -3,7 +3,7 @@ import ./favors { favor_of }
 import ./issues { issue_of }
 import ./meaning { ChatId, Day, Grievance, Meaning, MessageId }
 import ./messenger { Chat, Message }
-import ./mind { Mind }
+import ./mind { Mind, has_same_ties }
 import ./people { Neighbor }
 
 // In a chat with more neighbors than this, nobody feels spoken to in person.
@@ -17,7 +17,12 @@ data Reading {
   repeats: Int,  // How often the reader has had the same thing from you before.
 }
 
+// Only these can change what their reader thinks of another neighbor.
+pub spec fn can_sway(meaning: Meaning) -> Bool { meaning is :praise(_) | :jab(_) | :plot(_) }
+
 pub fn react(edit mind: Mind, reader: Neighbor, message: Message, chats: [Chat]) {
+  claim can_sway(message.words.meaning) or has_same_ties(old mind, mind)
+
   words = message.words
   if leaked_author(message, chats) is some(author) {
     notice_leak(edit mind, reader, author, words.origin)
