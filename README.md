@@ -9,14 +9,13 @@ A game in a web page. Thirty neighbors dance in a parking lot that will be repav
 It's written in Stet, whose pages are experimental. It has only been tried in Chromium.
 
 ## Questions for the owner
-1. **Should one big side chat decide the ending?** Sharing a chat of any size takes strangers' trust in each other from 40 to 72. So a careful player who starts one chat of twenty gets a new leader, who need never have led. The alternative is to bring people closer only in chats of up to eight.
-2. **Does every side chat have to change who shows up?** Each one changes feelings, and attendance follows from those. But on a calm first day, only 178 of the 435 possible chats of two change it that night, and a chat of all thirty excludes nobody. The alternative is that someone who's left out always stays home.
-3. **May the player borrow phones once the season is over?** That's the one time when they read messages that weren't sent to them. The alternative is to show just how many they missed.
-4. **Should asking a founder to lead the last night reunite the club?** It does only if that wins them back, which it may not if they've led before. Otherwise they can accept, and still leave with their followers.
-5. **Should the player choose which of a neighbor's questions to answer?** A chat offers answers to its latest, and then to the one before. The alternative is to list them all.
+1. **Does every side chat have to change who shows up?** Each one changes feelings, and attendance follows from those. But on a calm first day, only 178 of the 435 possible chats of two change it that night, and a chat of all thirty excludes nobody. The alternative is that someone who's left out always stays home.
+2. **May the player borrow phones once the season is over?** That's the one time when they read messages that weren't sent to them. The alternative is to show just how many they missed.
+3. **Should asking a founder to lead the last night reunite the club?** It does only if that wins them back, which it may not if they've led before. Otherwise they can accept, and still leave with their followers.
+4. **Should the player choose which of a neighbor's questions to answer?** A chat offers answers to its latest, and then to the one before. The alternative is to list them all.
 
 ## How to play
-Your battery lasts five messages a day. Spend them on the day's questions, or on checking in, inviting, praising, gossiping, apologizing, forwarding and starting side chats. Each draft says what it's likely to do. Click a window, or a face under Neighbors, to see what you know about someone. When you're ready, go down to the lot.
+Your battery lasts five messages a day. Spend them on the day's questions, or on checking in, inviting, praising, gossiping, apologizing, forwarding and starting side chats. Each draft says what it's likely to do. A small side chat also brings its members closer to each other. Click a window, or a face under Neighbors, to see what you know about someone. When you're ready, go down to the lot.
 
 Neighbors notice what you leave unanswered, forward what you said to their friends, and start chats without you. When the season is over, you can borrow anyone's phone and read what you missed. The season is saved in the browser as you play.
 
@@ -38,6 +37,11 @@ The proofs stop at the views, so what the page draws is only tested. They also d
 - Proved: when a breakaway is founded, it has at least three different members, including the founder. All of them hold the same grievance at that moment, and trust the founder at least 60 out of 100. The same goes for anyone who's admitted later. Founding and admitting can't change what anyone feels, and each night they come before any founder's speech.
 - Proved: there's no other way into a breakaway. Nobody is in two, and you're never in one. Every other chat has you in it, or just two people. You can add and remove people only in your side chats.
 - Only tested, after every turn of forty scripted seasons and of generated ones: that the grievance and the trust were there before that turn began, and that each grievance has grounds in the season's messages. That breakaways do form, grow and fall apart is only tested too.
+
+**Only a small side chat brings neighbors closer to each other.**
+- Small means eight neighbors at most, not counting you. Starting one brings all of its guests closer. Someone who's added grows closer to the members, and they to the newcomer, only if the chat is small with the newcomer in it. A chat that grows past eight takes back no trust, and one that shrinks to eight gives none by shrinking.
+- Proved: starting a side chat of more than eight neighbors, or adding someone so that it has more than eight, changes no neighbor's trust in another. That includes the message of yours that announces it.
+- Only tested: that the replies and the gossip in the same turn change none either, that removing someone changes none, and who grows closer in a small chat, and by how much.
 
 **Each evening, each of the thirty is in exactly one place.**
 - Proved, for every night that a season records: each neighbor has one place in one troupe, or else is at home, and you're with the club.

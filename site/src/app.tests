@@ -304,6 +304,13 @@ test "the instructions give the numbers that the endings are proved for" {
   expect tab.screen().contains("But if 16 others trust one neighbor, and more than they trust you")
 }
 
+test "the instructions say that a small chat brings its members closer" {
+  tab = open_tab("/")
+  tab.click("How to play")
+  expect tab.screen().contains("Up to 8 people can be invited or apologized to in person")
+  expect tab.screen().contains("a chat that small also brings its members closer to each other.")
+}
+
 test "each ending's words match its drawing" {
   (player, headline, leaders) = each(
     (players.Player.careful, "One troupe", "You"),

@@ -42,7 +42,7 @@ view Help(on.close) {
       </p>
       <p>
         <b>"Side chats cut both ways. "</b>
-        "Up to {intimate_size} people can be invited or apologized to in person with one message. But their friends feel left out, and after {patience_days} silent days the members feel dropped."
+        "Up to {intimate_size} people can be invited or apologized to in person with one message, and a chat that small also brings its members closer to each other. But their friends feel left out, and after {patience_days} silent days the members feel dropped."
       </p>
       <p>
         <b>"Words travel. "</b>

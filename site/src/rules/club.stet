@@ -8,7 +8,7 @@ import ./messenger {
 }
 import ./mind { Minds, keeps_ties }
 import ./people { Neighbor, Person }
-import ./reactions { can_sway }
+import ./reactions { can_sway, intimate_size }
 
 pub const main_chat: ChatId = 0
 pub const morning = 8 * 60 + 30
@@ -77,6 +77,7 @@ pub fn Club.neighbors_in(self, chat: ChatId) -> List<Neighbor> {
   }
 
   claim result.all_distinct(who => who)
+  claim result.size == @messenger.chats[chat].members.count(member => member != :you)
 
   @messenger.chats[chat].members.filter_map(member => member.as_neighbor())
 }
@@ -151,7 +152,6 @@ fn Club.let_everyone_read(edit self, id: MessageId) {
 // The number is written out, so that a slip in a constant can't change the promise too.
 spec fn is_crowd(chat: Chat) -> Bool { chat.members.count(member => member != :you) > 8 }
 
-// Sharing a side chat also brings its members closer to each other.
 pub fn Club.open_side_chat(edit self, name: Str, guests: [Neighbor]) -> ChatId {
   claim every who: Neighbor {
     @messenger.chats[result].members.has(:neighbor(who)) == guests.has(who)
@@ -160,14 +160,7 @@ pub fn Club.open_side_chat(edit self, name: Str, guests: [Neighbor]) -> ChatId {
   claim if is_crowd(@messenger.chats[result]) { keeps_ties(old @minds, @minds) }
 
   chat = @messenger.open(Chat { name, kind: :side, members: [:you] })
-  for at, guest in guests {
-    invariant chat < @messenger.chats.size and every who: Neighbor {
-      @messenger.chats[chat].members.has(:neighbor(who)) == guests[..at].has(who)
-    }
-
-    @bring_in(chat, guest)
-  }
-
+  @bring_in(chat, guests)
   @say(chat, :you, "Just us in here. You're the ones I can really talk to.", :opened)
   chat
 }
@@ -180,7 +173,7 @@ pub fn Club.add(edit self, chat: ChatId, guest: Neighbor) {
 
   claim if is_crowd(@messenger.chats[chat]) { keeps_ties(old @minds, @minds) }
 
-  @bring_in(chat, guest)
+  @bring_in(chat, [guest])
   @say(chat, :you, "I've added {guest.label}, who should have been here all along.", :added(guest))
 }
 
@@ -196,15 +189,33 @@ pub fn Club.remove(edit self, chat: ChatId, who: Neighbor) {
 
 pub fn Club.leave(edit self, chat: ChatId, who: Neighbor) { @messenger.leave(chat, :neighbor(who)) }
 
-fn Club.bring_in(edit self, chat: ChatId, guest: Neighbor) {
+// The newcomers and the members grow closer, if the chat is small once they're all in it.
+fn Club.bring_in(edit self, chat: ChatId, newcomers: [Neighbor]) {
   require @messenger.chats[chat].kind == :side
-
-  for member in @neighbors_in(chat) {
-    @minds.of(member).draw_close_to(guest)
-    @minds.of(guest).draw_close_to(member)
+  claim every who: Person {
+    @messenger.is_member(chat, who)
+      == (old @messenger.is_member(chat, who) or (who is :neighbor(it) and newcomers.has(it)))
   }
 
-  @messenger.join(chat, :neighbor(guest))
+  claim if is_crowd(@messenger.chats[chat]) { keeps_ties(old @minds, @minds) }
+
+  for at, guest in newcomers {
+    invariant chat < @messenger.chats.size and every who: Person {
+      @messenger.is_member(chat, who)
+        == (old @messenger.is_member(chat, who)
+          or (who is :neighbor(it) and newcomers[..at].has(it)))
+    }
+
+    @messenger.join(chat, :neighbor(guest))
+  }
+
+  members = @neighbors_in(chat)
+  if members.size > intimate_size { return }
+  for who in members {
+    for other in members {
+      if newcomers.has(who) or newcomers.has(other) { @minds.of(who).draw_close_to(other) }
+    }
+  }
 }
 
 // Those who aren't in any breakaway.

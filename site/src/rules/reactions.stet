@@ -6,7 +6,7 @@ import ./messenger { Chat, Message }
 import ./mind { Mind, has_same_ties }
 import ./people { Neighbor }
 
-// In a chat with more neighbors than this, nobody feels spoken to in person.
+// In a chat with more neighbors than this, nobody feels spoken to in person, or grows closer.
 pub const intimate_size = 8
 
 // One neighbor, reading one message.

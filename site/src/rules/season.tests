@@ -190,8 +190,24 @@ fn check_turn(before: Season, after: Season) {
   check_deliveries(before.club, after.club)
   check_breakaways(before.club, after.club)
   check_grievances(after.club)
+  check_crowds(before, after)
   if after.evenings.get(before.evenings.size) is some(night) {
     check_rivals(after.club, night.lineup)
+  }
+}
+
+// A crowd changes no trust between neighbors, even by the replies and gossip of the same turn.
+fn check_crowds(before: Season, after: Season) {
+  crowd = match after.turns.last() {
+    some(:send(:start_chat(_, guests))) => guests.size
+    some(:send(:add(chat, _))) => after.club.neighbors_in(chat).size
+    else => return
+  }
+
+  if crowd <= 8 { return }
+  for who in Neighbor.all {
+    (was, now) = (before.club.minds.of(who), after.club.minds.of(who))
+    expect Neighbor.all.filter(other => was.trust_in(other) != now.trust_in(other)) == []
   }
 }
 
