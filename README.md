@@ -8,12 +8,6 @@ A game in a web page. Thirty neighbors dance in a parking lot that will be repav
 
 It's written in Stet, whose pages are experimental. It has only been tried in Chromium.
 
-## Questions for the owner
-1. **Does every side chat have to change who shows up?** Each one changes feelings, and attendance follows from those. But on a calm first day, only 178 of the 435 possible chats of two change it that night, and a chat of all thirty excludes nobody. The alternative is that someone who's left out always stays home.
-2. **May the player borrow phones once the season is over?** That's the one time when they read messages that weren't sent to them. The alternative is to show just how many they missed.
-3. **Should asking a founder to lead the last night reunite the club?** It does only if that wins them back, which it may not if they've led before. Otherwise they can accept, and still leave with their followers.
-4. **Should the player choose which of a neighbor's questions to answer?** A chat offers answers to its latest, and then to the one before. The alternative is to list them all.
-
 ## How to play
 Your battery lasts five messages a day. Spend them on the day's questions, or on checking in, inviting, praising, gossiping, apologizing, forwarding and starting side chats. Each draft says what it's likely to do. A small side chat also brings its members closer to each other. Click a window, or a face under Neighbors, to see what you know about someone. When you're ready, go down to the lot.
 
@@ -64,14 +58,16 @@ The proofs stop at the views, so what the page draws is only tested. They also d
 
 Everything else is only tested: how feelings change, who forwards what, who wants to come, that they do what they told you, and whom they stand beside.
 
-## Where the brief was silent
+## Its rules where the brief was silent
+- A side chat changes feelings, and attendance follows from those. It needn't change that night's turnout.
 - An outsider can learn that a side chat exists, and its name, by seeing it light up a friend's phone. They see none of its messages that way.
 - Someone who's removed from a chat keeps the messages that they already had.
 - A forward is a leak if it goes to another chat, where there's someone who isn't in the one that it came from. Its author and their close friends resent each such message once, when they see it there.
 - A neighbor's plan for tonight is as things stand. Silences, gossip and side chats that are noticed at dusk can still change it.
 - Two friends can write to each other without a grievance. That isn't a breakaway, and it's how forwards travel.
-- Borrowing a phone is an epilogue. It can't be done while there's a move left to make, and it shows just what that neighbor received.
-- Asking someone to lead the last night doesn't prevent a split, unless it wins them back. If they leave with the rival, you lead those who stay.
+- Phones may be borrowed once the season is over, and not while there's a move left to make. Each shows just what that neighbor received.
+- Asking a founder to lead the last night reunites the club only if it wins them back, which it may not if they've led before. If whoever you asked leaves with the rival, you lead those who stay.
+- A chat offers answers to its latest question first, and then to the one before.
 - A save is a seed and a list of turns. So changing the story or the numbers changes how a saved season replays, and it needn't come out the same. If a turn is no longer allowed, the season picks up just before it, and the page says so.
 
 ## The code
