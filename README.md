@@ -32,7 +32,7 @@ The proofs stop at the views, so what the page draws is only tested. They also d
 - Proved: there's no other way into a breakaway. Nobody is in two, and you're never in one. Every other chat has you in it, or just two people. You can add and remove people only in your side chats.
 - Only tested, after every turn of forty scripted seasons and of generated ones: that the grievance and the trust were there before that turn began, and that each grievance has grounds in the season's messages. That breakaways do form, grow and fall apart is only tested too.
 
-**Only a small side chat brings neighbors closer to each other.**
+**A side chat brings its members closer to each other only if it's small.**
 - Small means eight neighbors at most, not counting you. Starting one brings all of its guests closer. Someone who's added grows closer to the members, and they to the newcomer, only if the chat is small with the newcomer in it. A chat that grows past eight takes back no trust, and one that shrinks to eight gives none by shrinking.
 - Proved: starting a side chat of more than eight neighbors, or adding someone so that it has more than eight, changes no neighbor's trust in another. That includes the message of yours that announces it.
 - Only tested: that the replies and the gossip in the same turn change none either, that removing someone changes none, and who grows closer in a small chat, and by how much.
