@@ -58,6 +58,24 @@ The proofs stop at the views, so what the page draws is only tested. They also d
 
 Everything else is only tested: how feelings change, who forwards what, who wants to come, that they do what they told you, and whom they stand beside.
 
+## Numbers
+A side chat can put on a number, with one of its members as captain.
+- **Starting** costs a message, makes the chat's neighbors the cast, and calls them for tonight. The chat needs three to eight neighbors, none of them in another cast. It can have only one number, ever, and day 7 is the last day to start. Anyone who's added later isn't in the cast, and anyone who's removed leaves it for good. Once a number is shown or dropped, its cast is free.
+- **A call** coaxes the cast out as an invitation in person does, but wins no trust. A forwarded copy does nothing of the kind. On each later morning the captain asks whether to meet, and you can call them or drop the number. Silence hurts as it does with any question.
+- **A night counts** if you called it, and the captain and two others of the cast dance with the club or lead it. Those of the cast wear matching sashes, and pair with each other. The morning after any call, two of the cast talk it over, and name whoever missed it.
+- **The show** is the third night that counts, and has a spotlight. Each of the cast who's with the club trusts you 20 more and forgives their oldest grievance, which uses up no apology. Then everyone who's with the club forgives being left out of that chat, and trusts the captain 5 more.
+- **It's dropped** when you say so, when you remove its captain, when its cast falls below three, or when day 10 dawns without a show. Those still in the cast share a grievance that costs 8 trust, scaled by nature, and one of them complains.
+- **A backer** trusts a neighbor at least 60, and more than you. If someone has 12 after the dance, the recap names whoever has the most, and a tie goes to the first under Neighbors. A new leader's ending gives their count.
+
+Where the ticket for numbers was silent:
+- You say that a number is dropped by answering its captain's question. So on a day when you've already called them, only a removal drops it.
+- A call reaches the cast however big the chat has grown, and they answer it as they do an invitation. Like an invitation, it isn't taken back by a removal or a drop.
+- A number that's called and then dropped on the same day is in the recap as one that didn't count. Its cast still talk in the morning, if two of them are left in the chat.
+- A cast's pairs stand where their trust in the leader puts them, like any others.
+- If there are two shows in one night, both casts forgive their oldest grievances before anyone forgives being left out.
+- A show forgives being left out only for those who already resent it. If it settles what someone has challenged you about, they no longer wait for an answer.
+- Backers are counted afresh each night, after any show. So the recap stops naming anyone if nobody has 12 any more.
+
 ## Its rules where the brief was silent
 - A side chat changes feelings, and attendance follows from those. It needn't change that night's turnout.
 - An outsider can learn that a side chat exists, and its name, by seeing it light up a friend's phone. They see none of its messages that way.
