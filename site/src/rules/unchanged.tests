@@ -1,0 +1,55 @@
+// Seasons without a number, as the game played them before it had numbers.
+import fnv
+import json
+import ./people { Neighbor }
+import ./players { Player, turns_of }
+import ./season { Season }
+
+// A hash of everyone's feelings after each turn, and of every lineup and the ending.
+fn digest(player: Player, seeds: Int) -> Text {
+  var story = ""
+  for seed in 0..seeds {
+    var played = Season(seed)
+    for turn in turns_of(player, seed) {
+      expect played.play(turn)
+      story = fnv.hash_64(story + feelings(played)).hex(16)
+    }
+
+    for night in played.evenings {
+      for troupe in [night.lineup.main] + night.lineup.rivals {
+        story.add("{troupe.leader.label()}: {troupe.dancers.map(it => it.label()).join(" ")}\n")
+      }
+    }
+
+    story.add(match played.phase {
+      :over(:new_leader(who)) => "led by {who.label}"
+      :over(:two_rivals(who)) => "split by {who.label}"
+      else => "together"
+    })
+  }
+
+  fnv.hash_64(story).hex(16)
+}
+
+fn feelings(played: Season) -> Text {
+  var text = ""
+  for who in Neighbor.all {
+    mind = played.club.minds.of(who)
+    text.add("{mind.trust_in_you} {json.encode(mind.grievances)}")
+    for other in Neighbor.all { text.add(" {mind.trust_in(other)}") }
+  }
+
+  text
+}
+
+test "with no number, feelings, lineups and endings are just as they were before numbers" {
+  set_time_limit(120s)
+  (player, recorded) = each(
+    (Player.silent, "28222333f959ae0e"),
+    (:hasty, "938d2307f97cb3f8"),
+    (:careful, "2ea33d6117cbed03"),
+    (:kingmaker, "e4b065ae2722506e"),
+    (:reckless, "fafdfc9443876c6a"),
+  )
+  expect digest(player, 4) == recorded
+}
