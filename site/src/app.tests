@@ -324,6 +324,26 @@ test "each ending's words match its drawing" {
   expect tab.texts(css(".countdown")) == ["10 nights left"]
 }
 
+test "in a silent season, the recap sees Suki coming from night 4, and the ending gives her count" {
+  set_time_limit(120s)
+  tab = resume([])
+  for night, backers in [0, 0, 0, 25, 29] {
+    tab.click("Go down to the lot")
+    warnings: List<Text> = if backers == 0 {
+      []
+    } else {
+      ["Suki has {backers} backers. It takes 16 on the last night to become the club's leader."]
+    }
+
+    expect (night, tab.texts(css(".recap p")).filter(it => it.contains("backers"))) == (night, warnings)
+    tab.click("Go to bed")
+  }
+
+  last = resume(turns_of(:silent, 1))
+  expect last.texts(css("h2")) == ["Suki's club"]
+  expect last.has_text(css(".epilogue"), "looking at Suki, whom 29 neighbors back.")
+}
+
 test "a borrowed phone has only what its owner was there for" {
   set_time_limit(120s)
   opening: List<Turn> = [

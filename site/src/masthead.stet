@@ -50,7 +50,7 @@ view Help(on.close) {
       </p>
       <p>
         <b>"Grievances gather. "</b>
-        "A proud neighbor may start a chat with those who trust them and share one. If {lasting_size} of them, with the founder, still feel that way on the last night, the club splits. But if {majority} others trust one neighbor, and more than they trust you, it has a new leader instead."
+        "A proud neighbor may start a chat with those who trust them and share one. If {lasting_size} of them, with the founder, still feel that way on the last night, the club splits. But if {majority} others trust one neighbor, and more than they trust you, it has a new leader instead. Those are that neighbor's backers, and the evening's recap warns you as they gather."
       </p>
       <button class="primary" on.click={on.close()}>"Got it"</button>
     </div>

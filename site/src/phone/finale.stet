@@ -19,12 +19,12 @@ fn headline(ending: Ending) -> Text {
   }
 }
 
-fn epilogue(ending: Ending, count: Turnout) -> Text {
+fn epilogue(ending: Ending, count: Turnout, backers: Size) -> Text {
   match ending {
     :one_troupe if count.together >= healthy_turnout => "The crew arrives at six. By seven that evening, {count.together} neighbors are asking you where to stand."
     :one_troupe => "No rival outlasted the lot, but {count.at_home} neighbors watched the end from their windows. The rest will follow you anywhere flat."
     :two_rivals(rival) => "Next week there are two clubs, at the same hour, on opposite sides of the same park. {rival.label} has bought a louder speaker."
-    :new_leader(who) => "Nobody calls a vote. The music starts, and everyone is looking at {who.label}. You find a spot at the back, and it's rather nice there."
+    :new_leader(who) => "Nobody calls a vote. The music starts, and everyone is looking at {who.label}, whom {backers} neighbors back. You find a spot at the back, and it's rather nice there."
   }
 }
 
@@ -39,7 +39,7 @@ pub view Finale(ending: Ending) {
       <p>"The season is over"</p>
       <h2 tabindex="-1" autofocus>{headline(ending)}</h2>
     </hgroup>
-    <p class="epilogue">{epilogue(ending, turnout(tonight.lineup))}</p>
+    <p class="epilogue">{epilogue(ending, turnout(tonight.lineup), tonight.favorite.backers)}</p>
     <h3>"Borrow a phone"</h3>
     <p class="unseen">"You never saw {@unseen} of the season's {@sent} messages."</p>
     <Faces people={Neighbor.all} on.pick={nav.pick(value)}/>

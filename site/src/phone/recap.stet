@@ -1,9 +1,13 @@
 // An evening, told in sentences.
+import ../rules/ending { Favorite, majority }
 import ../rules/evening { Lineup, Troupe }
 import ../rules/messenger { Chat }
 import ../rules/people { Neighbor, names }
 import ../rules/season { Evening }
 import ../rules/slights { Slight }
+
+// With this many backers, a neighbor is worth warning you about.
+const notable_backing = 12
 
 pub data Turnout { together: Size, apart: Size, at_home: Size }
 
@@ -44,8 +48,17 @@ pub fn notes(tonight: Evening, missed: [Neighbor], chats: [Chat]) -> List<Note> 
     found.push(note("🏠", "{names(at_home, most: 5)} stayed home."))
   }
 
+  if warning_about(tonight.favorite) is some(text) { found.push(note("⭐", text)) }
   found + odd_couples(lineup.main, chats) + tonight.slights.map(slight => describe(slight, chats))
 }
+
+fn warning_about(favorite: Favorite) -> Text? {
+  if favorite.backers < notable_backing { return none }
+  "{favorite.who.label} has {favorite.backers} backers. It takes {majority} on the last night to become the club's leader."
+}
+
+expect warning_about(Favorite { who: :hana, backers: 11 }) is none
+expect warning_about(Favorite { who: :hana, backers: 12 }) is not none
 
 fn describe(slight: Slight, chats: [Chat]) -> Note {
   match slight {

@@ -57,6 +57,21 @@ pub fn supporters(minds: Minds, candidate: Neighbor) -> List<Neighbor> {
   })
 }
 
+pub data Favorite { who: Neighbor, backers: Size }
+
+// Whoever has the most backers, or the first of them if there's a tie.
+pub fn favorite_in(minds: Minds) -> Favorite {
+  claim result.backers == backing(minds, result.who)
+  claim every other: Neighbor { backing(minds, other) <= result.backers }
+
+  favorite = Neighbor.all.max_by(who => supporters(minds, who).size) else panic("no neighbors")
+  prove every who: Neighbor { backing(minds, who) <= backing(minds, favorite) } by {
+    prove Neighbor.all[Int(who)] == who
+  }
+
+  Favorite { who: favorite, backers: supporters(minds, favorite).size }
+}
+
 // Returns the lineup to draw, and the ending if it's the last night, whose dance counts toward it.
 pub fn play_night(edit club: Club) -> (Ending?, Lineup) {
   claim is_proper(result.1)
@@ -86,13 +101,9 @@ pub fn finale(club: Club) -> (Ending, Lineup) {
     any it in club.breakaways { is_all_of(troupe, club, it) }
   }
 
-  favorite = Neighbor.all.max_by(who => supporters(club.minds, who).size) else panic("no neighbors")
-  prove every who: Neighbor { backing(club.minds, who) <= backing(club.minds, favorite) } by {
-    prove Neighbor.all[Int(who)] == who
-  }
-
-  if supporters(club.minds, favorite).size >= majority {
-    return (:new_leader(favorite), behind(club, favorite))
+  favorite = favorite_in(club.minds)
+  if favorite.backers >= majority {
+    return (:new_leader(favorite.who), behind(club, favorite.who))
   }
 
   // One night's lead doesn't keep someone whose heart is still in a breakaway.

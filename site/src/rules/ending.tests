@@ -43,3 +43,14 @@ test "a new leader takes the whole club, even if it has a breakaway of six" {
   for who in Neighbor.all { club.minds.of(who).warm_to(:olek, 50) }
   expect finale(club).0 == :new_leader(:olek) and finale(club).1.rivals == []
 }
+
+test "the favorite has the most backers, and a tie goes to the first neighbor" {
+  var minds = Minds()
+  for who in Neighbor.all {
+    for star in [Neighbor.olek, :rico] { minds.of(who).warm_to(star, 60) }
+  }
+
+  expect favorite_in(minds) == Favorite { who: :rico, backers: 29 }
+  minds.of(:gus).warm_to(:rico, -41)
+  expect favorite_in(minds) == Favorite { who: :olek, backers: 29 }
+}

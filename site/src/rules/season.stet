@@ -1,7 +1,7 @@
 // A season of ten days, and the moves that play it. The same seed and moves give the same season.
 import json { Json }
 import ./club { Club, main_chat, morning }
-import ./ending { Ending, is_as_promised, shows }
+import ./ending { Ending, Favorite, is_as_promised, shows }
 import ./evening { Lineup, is_proper }
 import ./favors { favor_of }
 import ./grapevine
@@ -26,7 +26,7 @@ pub type Phase = daytime | night | over(Ending)
 pub type Turn = send(Move) | go_dancing | sleep
 pub Turn is Json
 
-pub data Evening { day: Day, lineup: Lineup, slights: List<Slight>, moods: List<Mood> }
+pub data Evening { day: Day, lineup: Lineup, slights: List<Slight>, moods: List<Mood>, favorite: Favorite }
 
 pub type Season {
   pub readonly club: Club,
@@ -124,7 +124,7 @@ fn Season.go_dancing(edit self) {
 
   (outcome, lineup) = ending.play_night(edit @club)
   phase: Phase = if outcome is some(it) { :over(it) } else { :night }
-  @evenings.push(Evening { day: @day(), lineup, slights: noticed, moods: @faces_in(lineup, phase) })
+  @evenings.push(Evening { day: @day(), lineup, slights: noticed, moods: @faces_in(lineup, phase), favorite: ending.favorite_in(@club.minds) })
   @phase = phase
 }
 
