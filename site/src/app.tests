@@ -335,7 +335,8 @@ test "in a silent season, the recap sees Suki coming from night 4, and the endin
       ["Suki has {backers} backers. It takes 16 on the last night to become the club's leader."]
     }
 
-    expect (night, tab.texts(css(".recap p")).filter(it => it.contains("backers"))) == (night, warnings)
+    expect (night, tab.texts(css(".recap p")).filter(it => it.contains("backers")))
+      == (night, warnings)
     tab.click("Go to bed")
   }
 

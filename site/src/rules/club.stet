@@ -7,8 +7,10 @@ import ./messenger {
   Chat, Messenger, Time, changes_only_members_of, is_just_between, keeps_history,
 }
 import ./mind { Minds, keeps_ties }
+import ./numbers { Number, Refusal, largest_cast, last_day_to_start, smallest_cast }
 import ./people { Neighbor, Person }
 import ./reactions { can_sway, intimate_size }
+import ./wording
 
 pub const main_chat: ChatId = 0
 pub const morning = 8 * 60 + 30
@@ -16,10 +18,12 @@ pub const morning = 8 * 60 + 30
 // A message that's waiting for your answer.
 pub data Question { id: MessageId, chat: ChatId, asker: Neighbor, meaning: Meaning }
 
-// Other files can read the chats and the breakaways, but only the methods here can change them.
+// Other files can read the chats, the breakaways and the numbers, but only the methods here can
+// change them.
 pub type Club {
   pub readonly messenger: Messenger,
   pub readonly breakaways: List<Breakaway> = [],
+  pub readonly numbers: List<Number> = [],  // All of the season's, in the order that they began.
   pub minds: Minds,
   pub time: Time,
   pub luck: random.Rng,
@@ -187,7 +191,11 @@ pub fn Club.remove(edit self, chat: ChatId, who: Neighbor) {
   @leave(chat, who)
 }
 
-pub fn Club.leave(edit self, chat: ChatId, who: Neighbor) { @messenger.leave(chat, :neighbor(who)) }
+pub fn Club.leave(edit self, chat: ChatId, who: Neighbor) {
+  @messenger.leave(chat, :neighbor(who))
+  at = @numbers.find_where(it => it.chat == chat) else return
+  @numbers[at].cast.retain(member => member != who)
+}
 
 // The newcomers and the members grow closer, if the chat is small once they're all in it.
 fn Club.bring_in(edit self, chat: ChatId, newcomers: [Neighbor]) {
@@ -283,4 +291,36 @@ spec fn has_cause(minds: Minds, who: Neighbor, breakaway: Breakaway) -> Bool {
 // Forgets the breakaways that everyone has left.
 pub fn Club.disband_empty(edit self) {
   @breakaways = @breakaways.filter(it => not @messenger.chats[it.chat].members.is_empty())
+}
+
+pub fn Club.number_in(self, chat: ChatId) -> Number? { @numbers.first_where(it => it.chat == chat) }
+
+// The number that they're rehearsing.
+pub fn Club.number_of(self, who: Neighbor) -> Number? { @numbers.first_where(it => it.holds(who)) }
+
+// The reasons that nothing can mend come first.
+pub fn Club.refusal_of_number(self, chat: ChatId) -> Refusal? {
+  if @number_in(chat) is not none { return :has_had_one }
+  if @time.day > last_day_to_start { return :too_late }
+
+  members = @neighbors_in(chat)
+  if not (smallest_cast <= members.size <= largest_cast) { return :wrong_size(members.size) }
+  busy = members.filter(who => @number_of(who) is not none)
+  if busy.is_empty() { none } else { :already_cast(busy) }
+}
+
+pub fn Club.put_on(edit self, chat: ChatId, captain: Neighbor) {
+  require @messenger.chats[chat].kind == :side, @messenger.is_member(chat, :neighbor(captain))
+  require @refusal_of_number(chat) is none
+
+  @numbers.push(Number { chat, captain, cast: @neighbors_in(chat), last_called: @time.day })
+  @call(chat)
+  @say(chat, :you, wording.casting(captain), :casting(captain))
+}
+
+// It's this that coaxes the cast out, and not its message, so a forwarded copy calls nobody.
+pub fn Club.call(edit self, chat: ChatId) {
+  at = @numbers.find_where(it => it.chat == chat) else panic("the chat has no number")
+  @numbers[at].last_called = @time.day
+  for who in @numbers[at].cast { @minds.of(who).is_invited = true }
 }

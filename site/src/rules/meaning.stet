@@ -42,5 +42,6 @@ pub type Meaning =
   | apology(Grievance)
   | complaint(Grievance)
   | plot(Grievance)
+  | casting(captain: Neighbor)  // Puts on a number.
 
 pub Meaning is Json

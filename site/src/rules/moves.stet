@@ -22,6 +22,7 @@ pub type Move =
   | start_chat(name: Text, guests: List<Neighbor>)
   | add(ChatId, Neighbor)
   | remove(ChatId, Neighbor)
+  | put_on(ChatId, captain: Neighbor)
 
 pub Move is Json
 
@@ -100,6 +101,9 @@ pub fn is_allowed(club: Club, move: Move) -> Bool {
       and 2 <= guests.size == Set.of(guests).size
     :add(chat, who) => is_side_chat(club, chat) and not club.neighbors_in(chat).has(who)
     :remove(chat, who) => is_side_chat(club, chat) and club.neighbors_in(chat).has(who)
+    :put_on(chat, captain) => is_side_chat(club, chat)
+      and club.neighbors_in(chat).has(captain)
+      and club.refusal_of_number(chat) is none
   }
 }
 
@@ -137,6 +141,7 @@ pub fn make(edit club: Club, move: Move) {
     :start_chat(name, guests) => _ = club.open_side_chat(name, guests)
     :add(chat, who) => club.add(chat, who)
     :remove(chat, who) => club.remove(chat, who)
+    :put_on(chat, captain) => club.put_on(chat, captain)
   }
 
   sent = club.messenger.message_for(:you, first) else panic("every move sends a message")

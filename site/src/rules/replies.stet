@@ -25,6 +25,8 @@ pub fn write_back(edit club: Club, chat: ChatId, meaning: Meaning, before: [Stan
   match meaning {
     :check_in => if not open_up(edit club, chat, readers) { reassure(edit club, chat, readers) }
     :invitation if readers.size <= intimate_size => rsvp(edit club, chat, readers)
+    :casting(_) if club.number_in(chat) is some(number) =>
+      rsvp(edit club, chat, readers.filter(who => number.cast.has(who)))
     :rebuff if readers.first() is some(reader) => club.say(chat, :neighbor(reader), "I see.")
     else => {
       thank(edit club, chat, readers, meaning, before)

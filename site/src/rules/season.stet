@@ -26,7 +26,13 @@ pub type Phase = daytime | night | over(Ending)
 pub type Turn = send(Move) | go_dancing | sleep
 pub Turn is Json
 
-pub data Evening { day: Day, lineup: Lineup, slights: List<Slight>, moods: List<Mood>, favorite: Favorite }
+pub data Evening {
+  day: Day,
+  lineup: Lineup,
+  slights: List<Slight>,
+  moods: List<Mood>,
+  favorite: Favorite,
+}
 
 pub type Season {
   pub readonly club: Club,
@@ -124,7 +130,14 @@ fn Season.go_dancing(edit self) {
 
   (outcome, lineup) = ending.play_night(edit @club)
   phase: Phase = if outcome is some(it) { :over(it) } else { :night }
-  @evenings.push(Evening { day: @day(), lineup, slights: noticed, moods: @faces_in(lineup, phase), favorite: ending.favorite_in(@club.minds) })
+  @evenings.push(Evening {
+    day: @day(),
+    lineup,
+    slights: noticed,
+    moods: @faces_in(lineup, phase),
+    favorite: ending.favorite_in(@club.minds),
+  })
+
   @phase = phase
 }
 

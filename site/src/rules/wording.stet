@@ -74,6 +74,10 @@ pub fn remark_to(reader: Neighbor, meaning: Meaning) -> Text? {
   }
 }
 
+pub fn casting(captain: Neighbor) -> Text {
+  "Let's put on a number! {captain.label}, you're captain. We start tonight."
+}
+
 pub fn complaint(speaker: Neighbor, grievance: Grievance, chats: [Chat]) -> Text {
   it = own_phrase(speaker, grievance, chats)
   match speaker.nature {

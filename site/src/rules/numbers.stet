@@ -1,0 +1,27 @@
+// What a side chat rehearses. Only club.stet can change the club's numbers.
+import ./meaning { ChatId, Day }
+import ./people { Neighbor }
+
+pub const smallest_cast = 3
+pub const largest_cast = 8
+pub const last_day_to_start = 7
+
+// The show is the last of these.
+pub const nights_needed = 3
+
+pub type Progress = rehearsing | shown | dropped
+
+pub data Number {
+  key chat: ChatId,
+  captain: Neighbor,
+  cast: List<Neighbor>,
+  last_called: Day,
+  nights: Size = 0,  // How many have counted.
+  progress: Progress = :rehearsing,
+}
+
+// Why a chat can't put on a number.
+pub type Refusal = has_had_one | too_late | wrong_size(Size) | already_cast(List<Neighbor>)
+
+// Once a number is shown or dropped, its cast is free.
+pub fn Number.holds(self, who: Neighbor) -> Bool { @progress == :rehearsing and @cast.has(who) }
