@@ -78,6 +78,9 @@
 .divider { align-self: center; padding: 0.1rem 0.7rem; border-radius: 1rem; background: #fff9; font-size: 0.72rem; color: var(--soft) }
 .typing { padding-left: 0.4rem; font-size: 0.78rem; font-style: italic; color: var(--soft) }
 
+.playbill { padding: 0.35rem 0.8rem; border-bottom: 1px solid var(--line); background: #f3ecff; font-size: 0.78rem; line-height: 1.35 }
+.playbill p { display: flex; flex-wrap: wrap; justify-content: space-between; column-gap: 0.6rem }
+
 /* Choosing what to send */
 .composer { max-height: 62%; overflow-y: auto; scrollbar-width: thin }
 .choices { display: grid; gap: 0.3rem }
@@ -89,6 +92,8 @@
 .composer .faces { --portrait: 2.1rem }
 .intents { display: grid; grid-template-columns: repeat(3, 1fr); gap: 0.3rem }
 .intents button { padding-inline: 0.2rem; border-radius: 2rem; white-space: nowrap }
+.put-on { margin-top: -0.15rem; border-radius: 2rem }
+.refusal { padding: 0.4rem 0.7rem; border-radius: 0.6rem; background: var(--paper) }
 
 /* The neighbors */
 .home-bar { display: flex; align-items: center; justify-content: space-between; padding: 0 0.7rem 0 1rem; border-bottom: 1px solid var(--line) }

@@ -4,21 +4,32 @@ import ../rules/club { Question }
 import ../rules/meaning { ChatId }
 import ../rules/moves { Place }
 import ../rules/season { Turn }
+import ./casting { Casting }
 import ./hints
 import ./parts { Choice }
 import ./remarks { Intent, Intents, Remark }
 
 pub view Composer(place: Place, chat: ChatId?) {
   var intent: Intent? = none
+  var is_casting = false
+
+  live side_chat = if chat is some(id) and moves.is_side_chat(game.current.club, id) { chat } else { none }
 
   <footer class="composer" tabindex="-1">
     if game.current.can_send() and @intent is some(chosen) {
       <Remark place={place} intent={chosen} on.done={@intent = none}/>
+    } else if game.current.can_send() and @is_casting and @side_chat is some(id) {
+      <Casting chat={id} on.done={@is_casting = false}/>
     } else if game.current.can_send() {
       if game.current.club.questions.last_where(it => it.chat == chat) is some(question) {
         <Answers key={question.id} place={place} question={question}/>
       }
       <Intents place={place} on.pick={@intent = value}/>
+      if @side_chat is not none {
+        <button class="small put-on" aria-label="Put on a number" on.click={@is_casting = true}>
+          "🎭 Put on a number"
+        </button>
+      }
     } else {
       <p class="hint">
         match game.current.phase {

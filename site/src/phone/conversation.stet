@@ -5,6 +5,7 @@ import ../rules/issues { issue_of }
 import ../rules/messenger { Message }
 import ../rules/moves { Place }
 import ../rules/people { Person, names }
+import ./casting { Playbill }
 import ./composer { Composer }
 import ./nav
 import ./parts { ChatPicture, Portrait, Quote, TitleBar }
@@ -54,6 +55,9 @@ pub view Conversation(place: Place) {
       </button>
     }
   </TitleBar>
+  if nav.owner == :you and place is :group(chat) and game.current.club.number_in(chat) is some(number) {
+    <Playbill number={number}/>
+  }
   <div
     class="scroller messages"
     role="log"

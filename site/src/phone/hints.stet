@@ -2,6 +2,7 @@
 import ../rules/issues { issue_of }
 import ../rules/meaning { Meaning }
 import ../rules/mind { Minds }
+import ../rules/numbers { nights_needed }
 import ../rules/people { Circle, Neighbor, names }
 import ../rules/reactions { intimate_size }
 
@@ -29,6 +30,10 @@ pub fn effect(meaning: Meaning, readers: [Neighbor], minds: Minds) -> Text {
     :apology(_) => "Each person accepts only two apologies a season."
     else => ""
   }
+}
+
+pub fn casting(captain: Neighbor, cast: [Neighbor]) -> Text {
+  "Casts {names(cast)}, and coaxes them out tonight. {nights_needed} nights make a show, which wins you their trust and makes a star of {captain.label}. Dropping it will upset them."
 }
 
 fn short(circle: Circle) -> Text { circle.label.replace("The ", "") }

@@ -44,6 +44,17 @@ pub view Profile(who: Neighbor) {
     if game.current.phase == :daytime {
       <p class="hint plan">{plan(ending.forecast(game.current.club).whereabouts(who))}</p>
     }
+    if game.current.club.number_of(who) is some(number) {
+      name = game.current.club.messenger.chats[number.chat].name
+      <h3>"Rehearsing"</h3>
+      <p class="role">
+        if number.captain == who {
+          "Captain of the cast of “{name}”."
+        } else {
+          "In the cast of “{name}”, under {number.captain.label}."
+        }
+      </p>
+    }
     <h3>"Grievances"</h3>
     <Grievances feelings={@feelings}/>
     <h3>"Close friends"</h3>

@@ -1,0 +1,76 @@
+import test_tabs { BrowserTab, css, role }
+import ../rules/season { Season }
+import ../rules/troupers { next_day, on_day_two, opening, start_chat, the_four }
+import ../steps { choose, open_chat, pick, resume, saved_turns }
+
+with test_tabs
+
+fn in_chat(played: Season, name: Str = "Us") -> BrowserTab {
+  tab = resume(played.turns)
+  open_chat(tab, name)
+  tab
+}
+
+fn playbill(tab: BrowserTab) -> List<Text> {
+  tab.texts(css(".playbill b, .playbill span, .playbill p:last-child"))
+}
+
+test "picking a captain puts on a number, which the chat and the profiles then show" {
+  tab = resume(opening().turns[..3])
+  open_chat(tab, "Us")
+  expect playbill(tab) == []
+  tab.click("Put on a number")
+  expect tab.texts(css(".face")) == ["Rico", "Carmen", "Hana", "Omar"]
+  pick(tab, "Hana")
+  expect tab.has_text(
+    css(".choice"),
+    "Casts Rico, Carmen, Hana and Omar, and coaxes them out tonight.",
+  )
+  choose(tab, "Let's put on a number! Hana, you're captain. We start tonight.")
+  expect saved_turns(tab) == opening().turns and tab.texts(css(".charge")) == ["1 message left"]
+  expect playbill(tab)
+    == ["Captain: Hana", "0 of 3 nights counted", "Cast: Rico, Carmen, Hana and Omar"]
+
+  tab.click(css("[data-who=hana]"))
+  expect tab.texts(css(".role")) == ["Captain of the cast of “Us”."]
+  tab.click(css("[data-who=rico]"))
+  expect tab.texts(css(".role")) == ["In the cast of “Us”, under Hana."]
+  tab.click(css("[data-who=paco]"))
+  expect tab.texts(css(".role")) == []
+}
+
+test "only a side chat offers a number" {
+  expect not in_chat(opening(), name: each("Parking Lot Dancers", "Lupe"))
+    .is_visible("Put on a number")
+}
+
+fn check_refused(tab: BrowserTab, why: Str) {
+  before = saved_turns(tab)
+  tab.click("Put on a number")
+  expect tab.texts(role(:alert)) == [why] and tab.count(css(".face, .choice")) == 0
+  tab.click("Cancel")
+  expect saved_turns(tab) == before
+}
+
+test "a refusal gives its reason, and sends nothing" {
+  (guests, why) = each<(List<Neighbor>, Text)>(
+    ([:rico, :mei, :dot], "Rico is already in another cast."),
+    ([:mei, :dot], "A number takes 3 to 8 neighbors, and this chat has 2."),
+    (Neighbor.all[21..], "A number takes 3 to 8 neighbors, and this chat has 9."),
+  )
+  var played = on_day_two()
+  _ = start_chat(edit played, "Them", guests)
+  check_refused(in_chat(played, name: "Them"), why)
+}
+
+test "so does one for a second number, or a late one" {
+  check_refused(
+    in_chat(opening()),
+    "This chat has already put on a number, and each chat gets only one.",
+  )
+
+  var played = Season(1)
+  while played.day() < 8 { next_day(edit played) }
+  _ = start_chat(edit played, "Us", the_four)
+  check_refused(in_chat(played), "It's too late. A number has to start by day 7.")
+}
