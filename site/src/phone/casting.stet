@@ -2,7 +2,7 @@
 import ../game
 import ../rules/meaning { ChatId }
 import ../rules/numbers {
-  Number, Refusal, largest_cast, last_day_to_start, nights_needed, smallest_cast,
+  Number, Progress, Refusal, largest_cast, last_day_to_start, nights_needed, smallest_cast,
 }
 import ../rules/people { Neighbor, names }
 import ../rules/wording
@@ -45,11 +45,17 @@ fn reason(refusal: Refusal) -> Text {
   }
 }
 
+table prefix(progress: Progress) -> Str {
+  :rehearsing => ""
+  :shown      => "Shown · "
+  :dropped    => "Dropped · "
+}
+
 pub view Playbill(number: Number) {
   <section class="playbill" aria-label="The number">
     <p>
       <b>"Captain: {number.captain.label}"</b>
-      <span>"{number.nights} of {nights_needed} nights counted"</span>
+      <span>"{prefix(number.progress)}{number.nights} of {nights_needed} nights counted"</span>
     </p>
     <p>"Cast: {names(number.cast)}"</p>
   </section>

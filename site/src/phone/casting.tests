@@ -74,3 +74,39 @@ test "so does one for a second number, or a late one" {
   _ = start_chat(edit played, "Us", the_four)
   check_refused(in_chat(played), "It's too late. A number has to start by day 7.")
 }
+
+test "the captain's question has two drafts that say what they'll do, and one drops the number" {
+  tab = in_chat(on_day_two())
+  expect tab.texts(css(".choice small")) == [
+    "Coaxes the cast out. The night counts if Hana and 2 others of them dance with the club.",
+    "Ends the number for good. Upsets Rico, Carmen, Hana and Omar.",
+  ]
+  choose(tab, "No. I'm dropping the number.")
+  expect playbill(tab)[1].starts_with("Dropped · ") and tab.count(css(".choice")) == 0
+  expect tab.texts(css(".bubble p")).last()
+    == "I'm not upset about the number in “Us” being dropped. It's fine. It's completely fine."
+
+  tab.click("Apologize")
+  expect tab.is_visible("I'm sorry about the number in “Us” being dropped. I handled it badly.")
+  tab.click(css("[data-who=hana]"))
+  expect tab.texts(css(".role")) == []
+}
+
+test "changing a chat's members says what it will do to the number" {
+  tab = in_chat(on_day_two())
+  tab.click("Members")
+  for (name, warning) in [
+    ("Hana", "This drops the number, and upsets the rest of the cast."),
+    ("Paco", "They won't be in the cast."),
+    ("Omar", "They leave the cast for good."),
+  ] {
+    pick(tab, name)
+    expect tab.has_text(css(".actions .hint"), warning)
+  }
+
+  tab.click("Remove Omar")
+  expect playbill(tab)[2] == "Cast: Rico, Carmen and Hana"
+  tab.click("Members")
+  pick(tab, "Rico")
+  expect tab.has_text(css(".actions .hint"), "This drops the number")
+}

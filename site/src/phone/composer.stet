@@ -44,12 +44,15 @@ pub view Composer(place: Place, chat: ChatId?) {
 
 view Answers(place: Place, question: Question) {
   live readers = moves.readers(game.current.club, place)
+  live number = game.current.club.number_in(question.chat)
 
   <div class="choices" role="group" aria-label="Answers to {question.asker.label}">
     for choice, line in moves.answers(game.current.club, question) key choice {
       turn = Turn.send(:answer(question.id, choice))
       is_allowed = game.current.allows(turn)
-      hint = if is_allowed {
+      hint = if line.meaning is :call | :drop and @number is some(number) {
+        hints.effect_on(number, line.meaning, game.current.day())
+      } else if is_allowed {
         hints.effect(line.meaning, @readers, game.current.club.minds)
       } else {
         "Someone is already leading tonight."

@@ -1,8 +1,8 @@
 // What you can expect of a message before you send it.
 import ../rules/issues { issue_of }
-import ../rules/meaning { Meaning }
+import ../rules/meaning { Day, Meaning, last_day }
 import ../rules/mind { Minds }
-import ../rules/numbers { nights_needed }
+import ../rules/numbers { Number, nights_needed, smallest_cast }
 import ../rules/people { Circle, Neighbor, names }
 import ../rules/reactions { intimate_size }
 
@@ -34,6 +34,35 @@ pub fn effect(meaning: Meaning, readers: [Neighbor], minds: Minds) -> Text {
 
 pub fn casting(captain: Neighbor, cast: [Neighbor]) -> Text {
   "Casts {names(cast)}, and coaxes them out tonight. {nights_needed} nights make a show, which wins you their trust and makes a star of {captain.label}. Dropping it will upset them."
+}
+
+// The same, for an answer to a captain's question.
+pub fn effect_on(number: Number, meaning: Meaning, today: Day) -> Text {
+  if meaning == :drop {
+    return "Ends the number for good. Upsets {names(number.cast)}."
+  }
+
+  to_go = nights_needed - number.nights
+  if today + to_go > last_day {
+    return "Coaxes the cast out, but there are too few nights left for a show."
+  }
+
+  outcome = if to_go == 1 { "It's the show" } else { "The night counts" }
+  "Coaxes the cast out. {outcome} if {number.captain.label} and {smallest_cast - 1} others of them dance with the club."
+}
+
+pub fn removal(who: Neighbor, number: Number?) -> Text {
+  hurt = "{who.label} will be hurt, and keeps what's been said so far."
+  match number {
+    some(it) if it.holds(who) and it.can_spare(who) => "{hurt} They leave the cast for good."
+    some(it) if it.holds(who) => "{hurt} This drops the number, and upsets the rest of the cast."
+    else => hurt
+  }
+}
+
+pub fn addition(who: Neighbor, number: Number?) -> Text {
+  unseen = "{who.label} won't see anything that's been said so far."
+  if number?.progress == :rehearsing { "{unseen} They won't be in the cast." } else { unseen }
 }
 
 fn short(circle: Circle) -> Text { circle.label.replace("The ", "") }

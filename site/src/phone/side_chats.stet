@@ -7,6 +7,7 @@ import ../rules/moves { Move, is_side_chat, longest_chat_name }
 import ../rules/people { Neighbor, names }
 import ../rules/reactions { intimate_size }
 import ../rules/slights { friends_left_out }
+import ./hints
 import ./nav
 import ./parts { Faces, TitleBar }
 
@@ -90,6 +91,7 @@ pub view Members(chat: ChatId) {
     []
   }
 
+  live number = game.current.club.number_in(chat)
   live chosen = Neighbor.all.filter(who => who == @selected)
 
   fn change(move: Move) {
@@ -112,13 +114,13 @@ pub view Members(chat: ChatId) {
       match @selected {
         none => <p class="hint">"Choose someone to add or remove."</p>
         some(who) if @members.has(who) => {
-          <p class="hint">"{who.label} will be hurt, and keeps what's been said so far."</p>
+          <p class="hint">{hints.removal(who, @number)}</p>
           <button class="primary" on.click={change(:remove(chat, who))}>
             "Remove {who.label}"
           </button>
         }
         some(who) => {
-          <p class="hint">"{who.label} won't see anything that's been said so far."</p>
+          <p class="hint">{hints.addition(who, @number)}</p>
           <button class="primary" on.click={change(:add(chat, who))}>"Add {who.label}"</button>
         }
       }

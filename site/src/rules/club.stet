@@ -9,11 +9,14 @@ import ./messenger {
 import ./mind { Minds, keeps_ties }
 import ./numbers { Number, Refusal, largest_cast, last_day_to_start, smallest_cast }
 import ./people { Neighbor, Person }
-import ./reactions { can_sway, intimate_size }
+import ./reactions { can_sway, intimate_size, sting }
 import ./wording
 
 pub const main_chat: ChatId = 0
 pub const morning = 8 * 60 + 30
+
+// The trust that it costs most people to have their number dropped.
+const letdown = 8
 
 // A message that's waiting for your answer.
 pub data Question { id: MessageId, chat: ChatId, asker: Neighbor, meaning: Meaning }
@@ -194,7 +197,9 @@ pub fn Club.remove(edit self, chat: ChatId, who: Neighbor) {
 pub fn Club.leave(edit self, chat: ChatId, who: Neighbor) {
   @messenger.leave(chat, :neighbor(who))
   at = @numbers.find_where(it => it.chat == chat) else return
+  is_the_end = @numbers[at].holds(who) and not @numbers[at].can_spare(who)
   @numbers[at].cast.retain(member => member != who)
+  if is_the_end { @drop(chat) }
 }
 
 // The newcomers and the members grow closer, if the chat is small once they're all in it.
@@ -320,7 +325,25 @@ pub fn Club.put_on(edit self, chat: ChatId, captain: Neighbor) {
 
 // It's this that coaxes the cast out, and not its message, so a forwarded copy calls nobody.
 pub fn Club.call(edit self, chat: ChatId) {
-  at = @numbers.find_where(it => it.chat == chat) else panic("the chat has no number")
+  at = @rehearsing_in(chat)
   @numbers[at].last_called = @time.day
   for who in @numbers[at].cast { @minds.of(who).is_invited = true }
+}
+
+pub fn Club.drop(edit self, chat: ChatId) {
+  at = @rehearsing_in(chat)
+  @numbers[at].progress = :dropped
+  @questions.retain(it => it.chat != chat or it.meaning != :whether_to_meet)
+
+  (cast, grievance) = (copy @numbers[at].cast, Grievance.dropped(chat))
+  for who in cast { @minds.of(who).resent(grievance, sting(who, letdown)) }
+  sorest = cast.min_by(who => @minds.of(who).goodwill()) else panic("a cast leaves one at a time")
+  text = wording.complaint(sorest, grievance, @messenger.chats)
+  @say(chat, :neighbor(sorest), text, :complaint(grievance))
+}
+
+// Where the chat's number is in `numbers`.
+fn Club.rehearsing_in(self, chat: ChatId) -> Size {
+  @numbers.find_where(it => it.chat == chat and it.progress == :rehearsing)
+    else panic("the chat isn't rehearsing a number")
 }

@@ -19,6 +19,7 @@ pub type Grievance =
   | removed(Neighbor)
   | favored(Neighbor)
   | left_out(ChatId)
+  | dropped(ChatId)  // That chat's number.
 
 pub Grievance is Json
 
@@ -43,5 +44,8 @@ pub type Meaning =
   | complaint(Grievance)
   | plot(Grievance)
   | casting(captain: Neighbor)  // Puts on a number.
+  | whether_to_meet  // The captain's question, which the next two answer.
+  | call
+  | drop
 
 pub Meaning is Json

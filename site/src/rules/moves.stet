@@ -42,6 +42,10 @@ pub fn answers(club: Club, question: Question) -> List<Line> {
     :favor(day) => favor_of(day).answers
     :complaint(grievance) =>
       [Meaning.apology(grievance), :rebuff].map(it => line_for(club, :direct(question.asker), it))
+    :whether_to_meet => [
+      Line { text: "Yes. Tonight at seven, all of you.", meaning: :call },
+      Line { text: "No. I'm dropping the number.", meaning: :drop },
+    ]
     else => []
   }
 }
@@ -173,6 +177,8 @@ fn answer(edit club: Club, id: MessageId, choice: Size) {
   question = club.questions.remove(at)
   line = answers(club, question)[choice]
   club.say(question.chat, :you, line.text, line.meaning)
+  if line.meaning == :call { club.call(question.chat) }
+  if line.meaning == :drop { club.drop(question.chat) }
 }
 
 // Whoever was promised another ruling forwards that promise to the whole club.

@@ -25,3 +25,7 @@ pub type Refusal = has_had_one | too_late | wrong_size(Size) | already_cast(List
 
 // Once a number is shown or dropped, its cast is free.
 pub fn Number.holds(self, who: Neighbor) -> Bool { @progress == :rehearsing and @cast.has(who) }
+
+pub fn Number.can_spare(self, who: Neighbor) -> Bool {
+  who != @captain and @cast.count(member => member != who) >= smallest_cast
+}

@@ -1,7 +1,11 @@
 import ./club { Club, main_chat }
 import ./moves
+import ./plotting
 import ./season { Season }
-import ./troupers { next_day, on_day_two, opening, send, start_chat, the_four, trust_of, us }
+import ./troupers {
+  askers, call, dance, drop, holders, next_day, on_day_two, opening, send, start_chat, the_four,
+  trust_of, us,
+}
 
 fn invited(club: Club) -> List<Neighbor> {
   Neighbor.all.filter(who => club.minds.of(who).is_invited)
@@ -65,4 +69,108 @@ test "a forwarded copy of the first call casts and calls nobody" {
   chat = start_chat(edit game, "Them", [:mei, :dot, :lou])
   for place in [chat, us] { send(edit game, :forward(id, :group(place))) }
   expect in_a_cast(game.club) == Set.of(the_four) and invited(game.club) == []
+}
+
+test "the captain asks each morning, and a call coaxes out just the cast, however big the chat" {
+  var game = opening()
+  expect askers(game) == []
+  next_day(edit game)
+  expect askers(game) == [:hana] and invited(game.club) == []
+  for who in Neighbor.all[25..27] { send(edit game, :add(us, who)) }
+  next_day(edit game)
+  for who in Neighbor.all[27..] { send(edit game, :add(us, who)) }
+  next_day(edit game)
+
+  before = trust_of(game, Neighbor.all)
+  call(edit game)
+  expect Set.of(invited(game.club)) == Set.of(the_four) and game.club.neighbors_in(us).size == 9
+  expect trust_of(game, Neighbor.all) == before and askers(game) == []
+}
+
+test "a forwarded call calls nobody, and leaves the captain's question open" {
+  var game = on_day_two()
+  id = game.club.messenger.message_count()
+  call(edit game)
+  next_day(edit game)
+  send(edit game, :forward(id, :group(us)))
+  expect invited(game.club) == [] and askers(game) == [:hana]
+  expect not game.allows(
+    :send(:say(:group(us), each(meaning.Meaning.call, :drop, :casting(:hana))))
+  )
+}
+
+fn complaints(game: Season) -> Size {
+  game.club.messenger.inbox(:you)
+    .count(it => it.chat == us and it.words.meaning == :complaint(:dropped(us)))
+}
+
+test "dropping a number gives its cast one grievance, which keeps Rico and Carmen home" {
+  var game = on_day_two()
+  expect trust_of(game, the_four) == [48, 47, 85, 85]
+  drop(edit game)
+  expect trust_of(game, the_four) == [40, 35, 81, 81] and complaints(game) == 1
+  expect Set.of(holders(game, :dropped(us))) == Set.of(the_four) and in_a_cast(game.club).size == 0
+
+  dance(edit game)
+  expect game.evenings[1].lineup.at_home().filter(who => the_four.has(who)) == [:rico, :carmen]
+  next_day(edit game)
+  expect askers(game) == []
+}
+
+test "a dropped number can be apologized for" {
+  var game = on_day_two()
+  drop(edit game)
+  send(edit game, :say(:group(us), :apology(:dropped(us))))
+  expect holders(game, :dropped(us)) == []
+}
+
+test "a dropped number can found a breakaway" {
+  var club = Club(1)
+  chat = club.open_side_chat("Us", [:rico, :inez, :gus])
+  club.put_on(chat, :gus)
+  for who in club.neighbors_in(chat) { club.minds.of(who).warm_to_you(-20) }
+  club.drop(chat)
+  plotting.overnight(edit club)
+  expect club.breakaways.map(it => (it.founder, it.grievance)) == [(:rico, :dropped(chat))]
+}
+
+test "a chat that dropped its number can't have another, but a new chat of the same four can" {
+  var game = on_day_two()
+  drop(edit game)
+  expect not game.allows(:send(:put_on(us, :hana)))
+  send(edit game, :put_on(start_chat(edit game, "Us again", the_four), :hana))
+  expect in_a_cast(game.club) == Set.of(the_four)
+}
+
+test "a number goes on with three, and is dropped with two" {
+  var game = on_day_two()
+  for move in [moves.Move.remove(us, :omar), :add(us, :omar)] { send(edit game, move) }
+  expect askers(game) == [:hana] and holders(game, :dropped(us)) == []
+  send(edit game, :remove(us, :carmen))
+  expect holders(game, :dropped(us)) == [:hana, :rico] and complaints(game) == 1
+  expect askers(game) == [] and in_a_cast(game.club).size == 0
+}
+
+test "removing the captain drops the number, once, and withdraws their question" {
+  var game = on_day_two()
+  send(edit game, :remove(us, :hana))
+  expect holders(game, :dropped(us)) == [:rico, :carmen, :omar] and askers(game) == []
+  for who in [Neighbor.rico, :omar] { send(edit game, :remove(us, who)) }
+  expect complaints(game) == 1
+  dance(edit game)
+  expect holders(game, :ignored(:hana)) == []
+}
+
+test "a number that began on day 7, and wasn't called on day 8, is dropped as day 10 dawns" {
+  var game = Season(1)
+  while game.day() < 7 { next_day(edit game) }
+  chat = start_chat(edit game, "Us", the_four)
+  send(edit game, :put_on(chat, :hana))
+  for _ in 0..2 { next_day(edit game) }
+  call(edit game, chat: chat)
+  dance(edit game)
+  expect holders(game, :dropped(chat)) == [] and game.play(:sleep)
+  expect Set.of(holders(game, :dropped(chat))) == Set.of(the_four)
+  expect not game.club.questions.any(it => it.chat == chat)
+  expect moves.known_grievances(game.club).has(:dropped(chat))
 }

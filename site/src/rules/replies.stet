@@ -25,7 +25,7 @@ pub fn write_back(edit club: Club, chat: ChatId, meaning: Meaning, before: [Stan
   match meaning {
     :check_in => if not open_up(edit club, chat, readers) { reassure(edit club, chat, readers) }
     :invitation if readers.size <= intimate_size => rsvp(edit club, chat, readers)
-    :casting(_) if club.number_in(chat) is some(number) =>
+    :casting(_) | :call if club.number_in(chat) is some(number) =>
       rsvp(edit club, chat, readers.filter(who => number.cast.has(who)))
     :rebuff if readers.first() is some(reader) => club.say(chat, :neighbor(reader), "I see.")
     else => {
@@ -76,7 +76,9 @@ fn object(
       return club.say(chat, :neighbor(reader), "You say sorry a lot. I've stopped counting on it.")
     }
 
-    if held.first_where(it => not before[Int(reader)].grievances.has(it)) is some(fresh) {
+    // Dropping this chat's number has brought its own complaint.
+    known = before[Int(reader)].grievances + [Grievance.dropped(chat)]
+    if held.first_where(it => not known.has(it)) is some(fresh) {
       return complain(edit club, chat, reader, fresh)
     }
   }

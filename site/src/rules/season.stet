@@ -12,6 +12,7 @@ import ./mind { Mood }
 import ./moves { Move }
 import ./people { Neighbor }
 import ./plotting
+import ./rehearsals
 import ./slights { Slight }
 import ./small_talk
 
@@ -174,4 +175,5 @@ fn Season.open_morning(edit self) {
   issue = issue_of(day)
   for (speaker, text) in issue.remarks { @club.say(main_chat, :neighbor(speaker), text) }
   @club.ask(main_chat, issue.asker, issue.question, :issue(day))
+  rehearsals.open_morning(edit @club)
 }

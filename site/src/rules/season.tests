@@ -270,7 +270,7 @@ fn has_grounds(club: Club, deeds: [Meaning], who: Neighbor, grievance: Grievance
       it => it is :promise(due, choice) and due == day and not deeds.has(:ruling(day, choice))
     )
     :ignored(asker) => club.minds.of(asker).heard.any(
-      it => it.author == :neighbor(asker) and it.meaning is :issue(_) | :favor(_) | :complaint(_)
+      it => it.author == :neighbor(asker) and it.meaning is :issue(_) | :favor(_) | :complaint(_) | :whether_to_meet
     )
     :mocked(target) => deeds.has(:jab(target))
     :leaked(author) => club.messenger.inbox(:you)
@@ -278,6 +278,7 @@ fn has_grounds(club: Club, deeds: [Meaning], who: Neighbor, grievance: Grievance
     :removed(member) => deeds.has(:removed(member))
     :favored(leader) => deeds.has(:handover(leader)) and leader != who
     :left_out(chat) => moves.is_side_chat(club, chat) and not belongs(club, chat, :neighbor(who))
+    :dropped(chat) => club.number_in(chat)?.progress == :dropped
   }
 }
 

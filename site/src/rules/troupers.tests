@@ -1,6 +1,6 @@
 // The season that most tests of numbers start from, with seed 1.
 import ./club { main_chat }
-import ./meaning { ChatId }
+import ./meaning { ChatId, Grievance }
 import ./moves { Move }
 import ./people { Neighbor }
 import ./season { Season }
@@ -37,6 +37,15 @@ pub fn opening(captain: Neighbor = :hana) -> Season {
   game
 }
 
+pub fn call(edit game: Season, chat: ChatId = us) { answer_captain(edit game, chat, 0) }
+
+pub fn drop(edit game: Season, chat: ChatId = us) { answer_captain(edit game, chat, 1) }
+
+fn answer_captain(edit game: Season, chat: ChatId, choice: Size) {
+  question = game.club.questions.first_where(it => it.chat == chat) else panic("nobody asked")
+  send(edit game, :answer(question.id, choice))
+}
+
 pub fn dance(edit game: Season) { expect game.play(:go_dancing) }
 
 pub fn next_day(edit game: Season) {
@@ -53,4 +62,13 @@ pub fn on_day_two(captain: Neighbor = :hana) -> Season {
 
 pub fn trust_of(game: Season, people: [Neighbor]) -> List<Int> {
   people.map(who => Int(game.club.minds.of(who).trust_in_you))
+}
+
+pub fn holders(game: Season, grievance: Grievance) -> List<Neighbor> {
+  Neighbor.all.filter(who => game.club.minds.of(who).holds(grievance))
+}
+
+// Who's waiting for an answer in "Us".
+pub fn askers(game: Season) -> List<Neighbor> {
+  game.club.questions.filter(it => it.chat == us).map(it => it.asker)
 }

@@ -16,6 +16,7 @@ pub fn phrase(grievance: Grievance, chats: [Chat]) -> Text {
     :removed(who) => "{who.label} being thrown out of a chat"
     :favored(who) => "{who.label} getting to lead"
     :left_out(chat) => "the secret chat “{chats[chat].name}”"
+    :dropped(chat) => "the number in “{chats[chat].name}” being dropped"
   }
 }
 
@@ -76,6 +77,15 @@ pub fn remark_to(reader: Neighbor, meaning: Meaning) -> Text? {
 
 pub fn casting(captain: Neighbor) -> Text {
   "Let's put on a number! {captain.label}, you're captain. We start tonight."
+}
+
+pub table whether_to_meet(nature: Nature) -> Str {
+  :proud     => "My company awaits. Do we rehearse tonight, or don't we?"
+  :gossip    => "Everyone keeps asking me, so: are we meeting tonight?? 👀"
+  :touchy    => "Are we meeting tonight? If you've gone off the idea, just say."
+  :loyal     => "Shall we meet tonight? Say the word, and I'll round them up."
+  :shy       => "Sorry, it's me, the captain. Should we meet tonight?"
+  :easygoing => "We meeting tonight, or what? I'm easy."
 }
 
 pub fn complaint(speaker: Neighbor, grievance: Grievance, chats: [Chat]) -> Text {
