@@ -7,7 +7,7 @@ import ./messenger {
   Chat, Messenger, Time, changes_only_members_of, is_just_between, keeps_history,
 }
 import ./mind { Minds, keeps_ties }
-import ./numbers { Number, Refusal, largest_cast, last_day_to_start, smallest_cast }
+import ./numbers { Number, Refusal, largest_cast, last_day_to_start, nights_needed, smallest_cast }
 import ./people { Neighbor, Person }
 import ./reactions { can_sway, intimate_size, sting }
 import ./wording
@@ -328,6 +328,12 @@ pub fn Club.call(edit self, chat: ChatId) {
   at = @rehearsing_in(chat)
   @numbers[at].last_called = @time.day
   for who in @numbers[at].cast { @minds.of(who).is_invited = true }
+}
+
+pub fn Club.count_night(edit self, chat: ChatId) {
+  at = @rehearsing_in(chat)
+  @numbers[at].nights += 1
+  if @numbers[at].nights == nights_needed { @numbers[at].progress = :shown }
 }
 
 pub fn Club.drop(edit self, chat: ChatId) {

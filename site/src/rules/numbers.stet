@@ -29,3 +29,11 @@ pub fn Number.holds(self, who: Neighbor) -> Bool { @progress == :rehearsing and 
 pub fn Number.can_spare(self, who: Neighbor) -> Bool {
   who != @captain and @cast.count(member => member != who) >= smallest_cast
 }
+
+// Whether a night counts, if these are the neighbors who dance with the club or lead it.
+pub fn Number.counts(self, day: Day, with_the_club: [Neighbor]) -> Bool {
+  @progress == :rehearsing
+    and @last_called == day
+    and with_the_club.has(@captain)
+    and @cast.count(who => with_the_club.has(who)) >= smallest_cast
+}

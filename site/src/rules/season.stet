@@ -12,7 +12,7 @@ import ./mind { Mood }
 import ./moves { Move }
 import ./people { Neighbor }
 import ./plotting
-import ./rehearsals
+import ./rehearsals { Rehearsal }
 import ./slights { Slight }
 import ./small_talk
 
@@ -32,6 +32,7 @@ pub data Evening {
   lineup: Lineup,
   slights: List<Slight>,
   moods: List<Mood>,
+  rehearsals: List<Rehearsal>,
   favorite: Favorite,
 }
 
@@ -130,12 +131,16 @@ fn Season.go_dancing(edit self) {
   small_talk.compare_notes(edit @club)
 
   (outcome, lineup) = ending.play_night(edit @club)
+
+  // Nothing is left to rehearse on the last night.
+  held: List<Rehearsal> = if outcome is none { rehearsals.hold(edit @club, lineup) } else { [] }
   phase: Phase = if outcome is some(it) { :over(it) } else { :night }
   @evenings.push(Evening {
     day: @day(),
     lineup,
     slights: noticed,
     moods: @faces_in(lineup, phase),
+    rehearsals: held,
     favorite: ending.favorite_in(@club.minds),
   })
 
