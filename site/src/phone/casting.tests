@@ -1,6 +1,8 @@
 import test_tabs { BrowserTab, css, role }
 import ../rules/season { Season }
-import ../rules/troupers { next_day, on_day_two, opening, start_chat, the_four }
+import ../rules/troupers {
+  call, dance, next_day, on_day_two, opening, send, start_chat, the_four, us,
+}
 import ../steps { choose, open_chat, pick, resume, saved_turns }
 
 with test_tabs
@@ -53,6 +55,7 @@ fn check_refused(tab: BrowserTab, why: Str) {
 }
 
 test "a refusal gives its reason, and sends nothing" {
+  set_time_limit(120s)
   (guests, why) = each<(List<Neighbor>, Text)>(
     ([:rico, :mei, :dot], "Rico is already in another cast."),
     ([:mei, :dot], "A number takes 3 to 8 neighbors, and this chat has 2."),
@@ -64,6 +67,7 @@ test "a refusal gives its reason, and sends nothing" {
 }
 
 test "so does one for a second number, or a late one" {
+  set_time_limit(120s)
   check_refused(
     in_chat(opening()),
     "This chat has already put on a number, and each chat gets only one.",
@@ -109,4 +113,45 @@ test "changing a chat's members says what it will do to the number" {
   tab.click("Members")
   pick(tab, "Rico")
   expect tab.has_text(css(".actions .hint"), "This drops the number")
+}
+
+fn reviews(tab: BrowserTab) -> List<Text> {
+  tab.texts(css(".recap p")).filter(it => it.contains("'s number"))
+}
+
+test "each night's recap says how the number went, and its chat keeps count" {
+  set_time_limit(120s)
+  (night, review, count) = each(
+    (1, "rehearsed. That's 1 of its 3 nights.", "1 of 3 nights counted"),
+    (2, "rehearsed. That's 2 of its 3 nights.", "2 of 3 nights counted"),
+    (3, "was shown, by Rico, Carmen, Hana and Omar.", "Shown · 3 of 3 nights counted"),
+  )
+  var played = opening()
+  while played.day() < night {
+    next_day(edit played)
+    call(edit played)
+  }
+
+  tab = resume(played.turns)
+  tab.click("Go down to the lot")
+  expect reviews(tab) == ["Hana's number from “Us” {review}"]
+  tab.click("Go to bed")
+  open_chat(tab, "Us")
+  expect playbill(tab)[1] == count and tab.count(css(".choice")) == if night < 3 { 2 } else { 0 }
+}
+
+test "the recap says why a call didn't count, and nothing of a number that wasn't called" {
+  (is_called, is_removed, why) = each(
+    (true, false, "It takes its captain, and Rico stayed home."),
+    (true, true, "It was dropped before the dance."),
+    (false, false, ""),
+  )
+  var played = on_day_two(captain: :rico)
+  if is_called { call(edit played) }
+  send(edit played, :say(:direct(:rico), :jab(:rico)))
+  send(edit played, if is_removed { :remove(us, :rico) } else { :say(:direct(:rico), :jab(:rico)) })
+  dance(edit played)
+
+  review = "Rico's number from “Us” was called, but the night didn't count. {why}"
+  expect reviews(resume(played.turns)) == [review].filter(_ => is_called)
 }

@@ -1,8 +1,10 @@
 // An evening, told in sentences.
 import ../rules/ending { Favorite, majority }
-import ../rules/evening { Lineup, Troupe }
+import ../rules/evening { Lineup, Troupe, Whereabouts }
 import ../rules/messenger { Chat }
+import ../rules/numbers { nights_needed, smallest_cast }
 import ../rules/people { Neighbor, names }
+import ../rules/rehearsals { Rehearsal }
 import ../rules/season { Evening }
 import ../rules/slights { Slight }
 
@@ -36,6 +38,7 @@ pub fn notes(tonight: Evening, missed: [Neighbor], chats: [Chat]) -> List<Note> 
     found.push(note("🔥", "{troupe.leader.label()} has brought another speaker, and {followers}."))
   }
 
+  found += tonight.rehearsals.map(it => review(it, lineup, chats))
   at_home = lineup.at_home()
   returned = missed.filter(who => not at_home.has(who))
   if not returned.is_empty() {
@@ -50,6 +53,31 @@ pub fn notes(tonight: Evening, missed: [Neighbor], chats: [Chat]) -> List<Note> 
 
   if warning_about(tonight.favorite) is some(text) { found.push(note("⭐", text)) }
   found + odd_couples(lineup.main, chats) + tonight.slights.map(slight => describe(slight, chats))
+}
+
+fn review(rehearsal: Rehearsal, lineup: Lineup, chats: [Chat]) -> Note {
+  number = rehearsal.number
+  title = "{number.captain.label}'s number from “{chats[number.chat].name}”"
+  why = match rehearsal.outcome {
+    :counted =>
+      return note("🎭", "{title} rehearsed. That's {number.nights} of its {nights_needed} nights.")
+    :shown => return note("🌟", "{title} was shown, by {names(rehearsal.present)}.")
+    :no_captain => "It takes its captain, and {absences([number.captain], lineup)}."
+    :too_few => "It takes {smallest_cast} of the cast, and {absences(rehearsal.absent(), lineup)}."
+    :dropped => "It was dropped before the dance."
+  }
+
+  note("🚫", "{title} was called, but the night didn't count. {why}")
+}
+
+fn absences(absent: [Neighbor], lineup: Lineup) -> Text {
+  var parts = List<Text>()
+  for (place, verb) in [(Whereabouts.at_home, "stayed home"), (:apart, "danced apart")] {
+    there = absent.filter(who => lineup.whereabouts(who) == place)
+    if not there.is_empty() { parts.push("{names(there)} {verb}") }
+  }
+
+  parts.join(" while ")
 }
 
 fn warning_about(favorite: Favorite) -> Text? {
