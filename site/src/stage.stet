@@ -32,6 +32,7 @@ pub view Stage() {
       <Picture
         day={@day}
         lineup={@evening?.lineup}
+        rehearsals={@evening?.rehearsals else []}
         moods={@evening?.moods else game.current.club.minds.moods()}
         lit={nav.spotlight}
         on.pick={nav.pick(value)}

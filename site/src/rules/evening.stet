@@ -201,9 +201,15 @@ pub fn line_up(club: Club, take rivals: List<Troupe>) -> Lineup {
   )
   prove dancers.all_distinct(who => who)
   prove every who in dancers { leader != :neighbor(who) and not dances_in(rivals, who) }
-  var main = form_up(club.minds, leader, dancers)
+  var main = form_up(club.minds, leader, dancers, casts: casts_tonight(club, leader, dancers))
   if leader != :you { main.dancers.push(:you) }
   Lineup { main, rivals }
+}
+
+// The casts whose night counts, if these are the ones who dance with the club.
+fn casts_tonight(club: Club, leader: Person, dancers: [Neighbor]) -> List<List<Neighbor>> {
+  with_the_club = Neighbor.all.filter(who => leader == :neighbor(who) or dancers.has(who))
+  club.numbers.filter(it => it.counts(club.time.day, with_the_club)).map(it => it.cast)
 }
 
 // How the lot lines up on an ordinary night.
@@ -213,8 +219,14 @@ pub fn tonight(club: Club) -> Lineup {
   line_up(club, rival_troupes(club, stand_in(club)))
 }
 
-// Whoever trusts the leader most steps up first, and brings the person they trust most.
-pub fn form_up(minds: Minds, leader: Person, people: [Neighbor]) -> Troupe {
+// Whoever trusts the leader most steps up first, and brings the person they trust most. But a
+// cast pair with each other, as far as their count allows.
+pub fn form_up(
+  minds: Minds,
+  leader: Person,
+  people: [Neighbor],
+  casts: [List<Neighbor>] = [],
+) -> Troupe {
   claim result.leader == leader and not result.dancers.has(:you)
   claim every who: Neighbor { result.dancers.has(:neighbor(who)) == people.has(who) }
   claim if people.all_distinct(who => who) {
@@ -235,14 +247,26 @@ pub fn form_up(minds: Minds, leader: Person, people: [Neighbor]) -> Troupe {
         and every who in waiting { not dancers.has(:neighbor(who)) }
     }
 
-    first = waiting.remove(0)
+    // Whoever has nobody to pair with ends up at the back.
+    even_casts = casts.filter(cast => waiting.count(who => cast.has(who)) % 2 == 0)
+    next = waiting.find_where(
+      who => waiting.any(other => other != who and can_pair(who, other, even_casts))
+    )
+    first = waiting.remove(next else 0)
     dancers.push(:neighbor(first))
-    partner = waiting.min_by(other => -minds.of(first).trust_in(other)) else break
+    partner = waiting.min_by(
+      other => (not can_pair(first, other, even_casts), -minds.of(first).trust_in(other))
+    ) else break
     dancers.push(:neighbor(partner))
     waiting.remove(waiting.find(partner) else panic("the partner was waiting"))
   }
 
   Troupe { leader, dancers }
+}
+
+// A cast with an even number still waiting has nobody to spare.
+fn can_pair(one: Neighbor, other: Neighbor, even_casts: [List<Neighbor>]) -> Bool {
+  even_casts.all(cast => cast.has(one) == cast.has(other))
 }
 
 fn trust_in(minds: Minds, who: Neighbor, person: Person) -> Int {

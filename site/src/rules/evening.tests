@@ -39,3 +39,44 @@ test "a breakaway dances apart until its founder is handed the lead" {
   expect tonight(club).rivals == [] and tonight(club).main.leader == :neighbor(:mei)
   expect tonight(club).main.dancers.last() == :you
 }
+
+test "a cast of two pairs keeps its place in the order, and whoever is left over goes to the back" {
+  cast: List<Neighbor> = [:mei, :gus, :dot, :lou]
+  troupe = form_up(Minds(), :you, [:mei, :gus, :dot, :lou, :hana], casts: [cast])
+  expect troupe.neighbors() == [:dot, :mei, :lou, :gus, :hana]
+}
+
+type Role = at_home | in_no_cast | first_cast | second_cast | third_cast
+
+test "each cast makes as many pairs as its count allows, whoever else has come" (
+  roles: [Role; 30],
+) {
+  casts = [Role.first_cast, :second_cast, :third_cast].map(
+    role => Neighbor.all.filter(who => roles[Int(who)] == role)
+  )
+  people = Neighbor.all.filter(who => roles[Int(who)] != :at_home)
+  dancers = form_up(Minds(), :you, people, casts: casts).neighbors()
+  expect dancers.size == people.size and Set.of(dancers) == Set.of(people)
+  for cast in casts {
+    pairs =
+      dancers.chunks(2).list().count(pair => pair.size == 2 and pair.all(who => cast.has(who)))
+    expect pairs == cast.size / 2
+  }
+}
+
+test "a cast pairs up only on a night that counts, and leaves out whoever is leading" {
+  var club = Club(1)
+  chat = club.open_side_chat("Us", [:edna, :rico, :kat])
+  club.minds.of(:edna).warm_to(:omar, 60)
+  club.minds.of(:omar).warm_to(:edna, 60)
+  club.put_on(chat, :kat)
+  club.say(main_chat, :you, "Kat, you lead", :handover(:kat))
+  expect are_paired(tonight(club), :edna, :rico)
+
+  club.time.day = 2
+  expect not are_paired(tonight(club), :edna, :rico)
+}
+
+fn are_paired(lineup: Lineup, one: Neighbor, other: Neighbor) -> Bool {
+  lineup.main.dancers.chunks(2).any(pair => pair.has(:neighbor(one)) and pair.has(:neighbor(other)))
+}

@@ -10,6 +10,9 @@ text { text-anchor: middle; font-size: 14px; font-weight: 600; fill: #fff6e6 }
 .legs, .arm { fill: none; stroke-linecap: round; stroke-linejoin: round }
 .legs { stroke: #17142b; stroke-width: 8 }
 .arm { stroke-width: 5.5 }
+.sash { stroke: white; stroke-width: 1.5; stroke-linejoin: round }
+.spotlight { pointer-events: none }
+.spotlight ellipse { fill: #fffbe8bb }
 .speaker { fill: #17142b; stroke: #b9b3d6; stroke-width: 1.5 }
 .notes { fill: none; stroke: #ffe07a; stroke-width: 2 }
 

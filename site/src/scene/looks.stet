@@ -70,6 +70,15 @@ pub table color_of(circle: Circle) -> Literal {
   :back_bench  => "#4fae62"
 }
 
+pub data Sash { hue: Int, lightness: Int }
+
+const sash_tones: List<Int> = [58, 80, 36]
+
+// Six hues in each of three tones, which is more than a season has messages to start numbers with.
+pub fn sash_of(ordinal: Size) -> Sash {
+  Sash { hue: (50 + ordinal * 140) % 360, lightness: sash_tones[ordinal % sash_tones.size] }
+}
+
 pub fn shirt_of(person: Person) -> Literal {
   if person is :neighbor(who) { color_of(who.circle) } else { "#fff6dc" }
 }

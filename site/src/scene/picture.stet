@@ -3,12 +3,13 @@ import ../rules/evening { Lineup }
 import ../rules/meaning { Day }
 import ../rules/mind { Mood }
 import ../rules/people { Neighbor }
+import ../rules/rehearsals { Rehearsal }
 import ./dancers { Troupes }
 import ./lot { Daytime, Lanterns, Lot, Sky }
 import ./street { Street }
 
 // It's night if there's a lineup.
-pub view Picture(day: Day, lineup: Lineup?, moods: [Mood], lit: [Neighbor], on.pick: Neighbor) {
+pub view Picture(day: Day, lineup: Lineup?, rehearsals: [Rehearsal], moods: [Mood], lit: [Neighbor], on.pick: Neighbor) {
   live is_night = lineup is not none
 
   <svg
@@ -28,7 +29,7 @@ pub view Picture(day: Day, lineup: Lineup?, moods: [Mood], lit: [Neighbor], on.p
     <Lot day={day}/>
     if lineup is some(tonight) {
       <Lanterns/>
-      <Troupes key={day} lineup={tonight} moods={moods} lit={lit} on.pick={on.pick(value)}/>
+      <Troupes key={day} lineup={tonight} rehearsals={rehearsals} moods={moods} lit={lit} on.pick={on.pick(value)}/>
     } else {
       <Daytime day={day}/>
     }
