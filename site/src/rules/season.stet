@@ -13,6 +13,7 @@ import ./moves { Move }
 import ./people { Neighbor }
 import ./plotting
 import ./rehearsals { Rehearsal }
+import ./shop_talk
 import ./slights { Slight }
 import ./small_talk
 
@@ -180,5 +181,7 @@ fn Season.open_morning(edit self) {
   issue = issue_of(day)
   for (speaker, text) in issue.remarks { @club.say(main_chat, :neighbor(speaker), text) }
   @club.ask(main_chat, issue.asker, issue.question, :issue(day))
+
+  for rehearsal in @evenings.last()?.rehearsals else [] { shop_talk.look_back(edit @club, rehearsal) }
   rehearsals.open_morning(edit @club)
 }
