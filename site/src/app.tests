@@ -311,6 +311,14 @@ test "the instructions say that a small chat brings its members closer" {
   expect tab.screen().contains("a chat that small also brings its members closer to each other.")
 }
 
+test "the instructions explain numbers" {
+  tab = open_tab("/")
+  tab.click("How to play")
+  expect tab.screen().contains("By day 7, a side chat of 3 to 8 can start one")
+  expect tab.screen().contains("the captain and 2 others of them dance with the club, and 3 such nights")
+  expect tab.screen().contains("or isn't shown before day 10, upsets its cast.")
+}
+
 test "each ending's words match its drawing" {
   (player, headline, leaders) = each(
     (players.Player.careful, "One troupe", "You"),

@@ -2,6 +2,8 @@ import icons { Icon }
 import widgets/dialog
 import ./game
 import ./rules/ending { lasting_size, majority }
+import ./rules/meaning { last_day }
+import ./rules/numbers { largest_cast, last_day_to_start, nights_needed, smallest_cast }
 import ./rules/reactions { intimate_size }
 import ./rules/season { full_battery }
 import ./rules/slights { patience_days }
@@ -34,7 +36,7 @@ view Help(on.close) {
       <h2 tabindex="-1" autofocus>"Ten nights, thirty neighbors"</h2>
       <p>
         <b>"You can send {full_battery} messages a day. "</b>
-        "Starting a chat, changing its members and forwarding each count as one. People notice a question that you leave unanswered."
+        "Starting a chat or a number, changing a chat's members and forwarding each count as one. People notice a question that you leave unanswered."
       </p>
       <p>
         <b>"Watch the windows. "</b>
@@ -43,6 +45,10 @@ view Help(on.close) {
       <p>
         <b>"Side chats cut both ways. "</b>
         "Up to {intimate_size} people can be invited or apologized to in person with one message, and a chat that small also brings its members closer to each other. But their friends feel left out, and after {patience_days} silent days the members feel dropped."
+      </p>
+      <p>
+        <b>"Put on a number. "</b>
+        "By day {last_day_to_start}, a side chat of {smallest_cast} to {largest_cast} can start one, if none of them is in another cast. Pick a captain, and call the cast each day. A night counts if the captain and {smallest_cast - 1} others of them dance with the club, and {nights_needed} such nights make a show. That wins you the cast's trust, and those who see it forgive being left out, but it also makes a star of the captain. A number that's dropped, or isn't shown before day {last_day}, upsets its cast."
       </p>
       <p>
         <b>"Words travel. "</b>

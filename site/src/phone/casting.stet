@@ -17,7 +17,7 @@ pub view Casting(chat: ChatId, on.done) {
 
   <header>
     <b>
-      {if @refusal is none { "Pick the number's captain" } else { "No number here" }}
+      {if @refusal is none { "Pick the number's captain" } else { "Can't put on a number" }}
     </b>
     <button class="small ghost" autofocus on.click={on.done()}>"Cancel"</button>
   </header>

@@ -1,4 +1,4 @@
-import test_tabs { BrowserTab, css, role }
+import test_tabs { BrowserTab, css, open_tab, role, wait }
 import ../rules/season { Season }
 import ../rules/troupers {
   call, dance, next_day, on_day_two, opening, send, start_chat, the_four, us,
@@ -154,4 +154,69 @@ test "the recap says why a call didn't count, and nothing of a number that wasn'
 
   review = "Rico's number from “Us” was called, but the night didn't count. {why}"
   expect reviews(resume(played.turns)) == [review].filter(_ => is_called)
+}
+
+test "every screen of a number fits a small phone, with the widest name and the largest cast" {
+  set_time_limit(180s)
+  name = "W".repeat(30)
+  var played = Season(1)
+  _ = start_chat(edit played, name, [
+    :walter, :carmen, :yusuf, :amara, :grace, :priya, :pearl, :omar,
+  ])
+  tab = in_chat(played, name: name)
+  tab.resize(360, 700)
+  for step in [
+    "Put on a number",
+    css(".face", text: "Carmen"),
+    css(".choice"),
+    "Put on a number",
+    css("[data-who=walter]"),
+    "Back",
+    "Back",
+    "Go down to the lot",
+    "Go to bed",
+    css(".chat-row b", text: name),
+  ] {
+    tab.click(step)
+    wait(1s)
+    expect not tab.overflows_horizontally(
+      css("html, .phone > *, .phone button, .playbill p, .role, .recap li")
+    )
+  }
+
+  // The cast, both drafts and every button still leave room to read the captain's question.
+  expect tab.count(css(".choice")) == 2 and tab.bounding_box(css(".messages")).height > 150.0
+}
+
+test "pressing twice to put on a number, or to call its cast, sends just one message" {
+  set_time_limit(120s)
+  (is_call, by_keyboard) = (each(false, true), each(false, true))
+  turns = if is_call { on_day_two().turns } else { opening().turns[..3].map(it => it) }
+  tab = resume(turns)
+  open_chat(tab, "Us")
+  if not is_call {
+    tab.click("Put on a number")
+    pick(tab, "Hana")
+  }
+
+  control = css(".choice", showing: "tonight")
+  if by_keyboard {
+    tab.press_in(control, "enter")
+    tab.press("enter")
+  } else {
+    tab.double_click(control)
+  }
+
+  expect saved_turns(tab).size == turns.size + 1
+}
+
+test "a captain who's picked in one tab can't be cast once another tab has removed them" {
+  tabs = [resume(opening().turns[..3]), open_tab("/")]
+  for tab in tabs { open_chat(tab, "Us") }
+  tabs[0].click("Put on a number")
+  pick(tabs[0], "Hana")
+  for step in ["Members", css(".face", text: "Hana"), "Remove Hana"] { tabs[1].click(step) }
+  wait(1s)
+  expect tabs[0].texts(css(".face")) == ["Rico", "Carmen", "Omar"]
+    and tabs[0].count(css(".choice")) == 0
 }

@@ -33,7 +33,7 @@ pub fn effect(meaning: Meaning, readers: [Neighbor], minds: Minds) -> Text {
 }
 
 pub fn casting(captain: Neighbor, cast: [Neighbor]) -> Text {
-  "Casts {names(cast)}, and coaxes them out tonight. {nights_needed} nights make a show, which wins you their trust and makes a star of {captain.label}. Dropping it will upset them."
+  "Casts {names(cast)}, and coaxes them out tonight. {nights_needed} nights that count make a show, which wins you their trust and makes a star of {captain.label}. Dropping it will upset them."
 }
 
 // The same, for an answer to a captain's question.

@@ -43,7 +43,7 @@ pub fn answers(club: Club, question: Question) -> List<Line> {
     :complaint(grievance) =>
       [Meaning.apology(grievance), :rebuff].map(it => line_for(club, :direct(question.asker), it))
     :whether_to_meet => [
-      Line { text: "Yes. Tonight at seven, all of you.", meaning: :call },
+      Line { text: "Yes. The whole cast, tonight at seven.", meaning: :call },
       Line { text: "No. I'm dropping the number.", meaning: :drop },
     ]
     else => []
