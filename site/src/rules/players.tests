@@ -8,7 +8,7 @@ import ./moves { Move, Place }
 import ./people { Neighbor }
 import ./season { Season, Turn, replay }
 
-pub type Player = silent | hasty | careful | kingmaker | reckless
+pub type Player = silent | hasty | careful | kingmaker | reckless | showman
 
 pub fn turns_of(player: Player, seed: Int) -> List<Turn> {
   var season = Season(seed), luck = random.new(seed), turns = List<Turn>()
@@ -33,6 +33,7 @@ pub fn next_turn(player: Player, season: Season, edit luck: random.Rng) -> Turn 
     :careful => careful_ideas(season)
     :kingmaker => [Move.say(:group(main_chat), :handover(:walter))] + careful_ideas(season)
     :reckless => reckless_ideas(season, edit luck)
+    :showman => showman_ideas(season, edit luck)
   }
 
   if ideas.first_where(move => season.allows(:send(move))) is some(move) {
@@ -108,4 +109,32 @@ fn reckless_ideas(season: Season, edit luck: random.Rng) -> List<Move> {
   if luck.choice(moves.known_grievances(club)) is some(it) { ideas.push(:say(place, :apology(it))) }
   luck.shuffle(edit ideas)
   ideas
+}
+
+// Puts on numbers and mostly calls them, but also meddles with their chats and offends their casts.
+fn showman_ideas(season: Season, edit luck: random.Rng) -> List<Move> {
+  club = season.club
+  var ideas = List<Move>()
+  for question in club.questions {
+    if question.meaning == :whether_to_meet and luck.below(3) > 0 {
+      ideas.push(:answer(question.id, if luck.below(12) == 0 { 1 } else { 0 }))
+    }
+  }
+
+  for chat in 0..club.messenger.chats.size {
+    if not moves.is_side_chat(club, chat) { continue }
+    who = luck.choice(club.neighbors_in(chat)) else continue
+    ideas.push(:put_on(chat, who))
+    mischief = [
+      Move.remove(chat, who),
+      :add(chat, Neighbor.all[luck.below(30)]),
+      :say(:direct(who), :jab(who)),
+      :say(:direct(who), :handover(who)),
+    ]
+    if mischief.get(luck.below(24)) is some(move) { ideas.push(move) }
+  }
+
+  free = Neighbor.all.filter(who => club.number_of(who) is none or luck.below(10) == 0)
+  if luck.below(4) == 0 { ideas.push(:start_chat("Troupe", luck.sample(free, min(free.size, 2 + luck.below(8))))) }
+  ideas + any_answers(season, edit luck).filter(_ => luck.below(2) == 0) + reckless_ideas(season, edit luck)
 }

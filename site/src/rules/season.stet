@@ -182,6 +182,9 @@ fn Season.open_morning(edit self) {
   for (speaker, text) in issue.remarks { @club.say(main_chat, :neighbor(speaker), text) }
   @club.ask(main_chat, issue.asker, issue.question, :issue(day))
 
-  for rehearsal in @evenings.last()?.rehearsals else [] { shop_talk.look_back(edit @club, rehearsal) }
+  for rehearsal in @evenings.last()?.rehearsals else [] {
+    shop_talk.look_back(edit @club, rehearsal)
+  }
+
   rehearsals.open_morning(edit @club)
 }

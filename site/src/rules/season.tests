@@ -122,7 +122,7 @@ fn Season.invite(edit self, who: Neighbor) -> Text? {
 
 test "the rules hold after every turn of a whole season" {
   set_time_limit(120s)
-  player = each(Player.hasty, :reckless)
+  player = each(Player.hasty, :reckless, :showman)
   seed = each(0..20)
   var season = Season(seed), luck = random.new(seed)
   while season.phase is not :over(_) {
@@ -270,7 +270,8 @@ fn has_grounds(club: Club, deeds: [Meaning], who: Neighbor, grievance: Grievance
       it => it is :promise(due, choice) and due == day and not deeds.has(:ruling(day, choice))
     )
     :ignored(asker) => club.minds.of(asker).heard.any(
-      it => it.author == :neighbor(asker) and it.meaning is :issue(_) | :favor(_) | :complaint(_) | :whether_to_meet
+      it => it.author == :neighbor(asker)
+        and it.meaning is :issue(_) | :favor(_) | :complaint(_) | :whether_to_meet
     )
     :mocked(target) => deeds.has(:jab(target))
     :leaked(author) => club.messenger.inbox(:you)
