@@ -315,7 +315,8 @@ test "the instructions explain numbers" {
   tab = open_tab("/")
   tab.click("How to play")
   expect tab.screen().contains("By day 7, a side chat of 3 to 8 can start one")
-  expect tab.screen().contains("the captain and 2 others of them dance with the club, and 3 such nights")
+  expect tab.screen()
+    .contains("the captain and 2 others of them dance with the club, and 3 such nights")
   expect tab.screen().contains("or isn't shown before day 10, upsets its cast.")
 }
 

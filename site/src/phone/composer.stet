@@ -13,7 +13,11 @@ pub view Composer(place: Place, chat: ChatId?) {
   var intent: Intent? = none
   var is_casting = false
 
-  live side_chat = if chat is some(id) and moves.is_side_chat(game.current.club, id) { chat } else { none }
+  live side_chat = if chat is some(id) and moves.is_side_chat(game.current.club, id) {
+    chat
+  } else {
+    none
+  }
 
   <footer class="composer" tabindex="-1">
     if game.current.can_send() and @intent is some(chosen) {

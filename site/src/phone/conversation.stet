@@ -55,7 +55,9 @@ pub view Conversation(place: Place) {
       </button>
     }
   </TitleBar>
-  if nav.owner == :you and place is :group(chat) and game.current.club.number_in(chat) is some(number) {
+  if nav.owner == :you
+      and place is :group(chat)
+      and game.current.club.number_in(chat) is some(number) {
     <Playbill number={number}/>
   }
   <div

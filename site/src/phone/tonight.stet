@@ -43,7 +43,9 @@ pub view Recap(tonight: Evening) {
   </ul>
   <details>
     <summary>"Who stands beside whom"</summary>
-    <p class="hint">"Those who trust the leader most stand in front, and each picks a partner. A cast whose night counts pick each other."</p>
+    <p class="hint">
+      "Those who trust the leader most stand in front, and each picks a partner. A cast whose night counts pick each other."
+    </p>
     for i, troupe in [tonight.lineup.main] + tonight.lineup.rivals key i {
       <h3>"Behind {troupe.leader.label()}"</h3>
       <p class="pairs">

@@ -7,7 +7,9 @@ import ./messenger {
   Chat, Messenger, Time, changes_only_members_of, is_just_between, keeps_history,
 }
 import ./mind { Minds, keeps_ties }
-import ./numbers { Number, Refusal, largest_cast, last_day_to_start, nights_needed, smallest_cast }
+import ./numbers {
+  Number, Refusal, adds_to_no_cast, largest_cast, last_day_to_start, nights_needed, smallest_cast,
+}
 import ./people { Neighbor, Person }
 import ./reactions { can_sway, intimate_size, sting }
 import ./wording
@@ -54,6 +56,27 @@ pub type Club {
   claim every method except [found, admit] {
     adds_to_no_breakaway(old @messenger.chats, @messenger.chats)
   }
+  // A chat has one number at most, and nobody is in two casts.
+  claim @numbers.all_distinct(it => it.chat)
+  claim every one in @numbers {
+    every other in @numbers { one.chat == other.chat or share_no_cast(one, other) }
+  }
+  // A cast is always in its chat, and never grows. So each of them has been there since it began.
+  claim every it in @numbers { is_cast_from(it, @messenger.chats) }
+  claim every method { adds_to_no_cast(old @numbers, @numbers) }
+  claim every method except [put_on] { @numbers.size == old @numbers.size }
+
+spec fn share_no_cast(one: Number, other: Number) -> Bool {
+  one.progress != :rehearsing
+    or other.progress != :rehearsing
+    or every who in one.cast { not other.cast.has(who) }
+}
+
+spec fn is_cast_from(number: Number, chats: [Chat]) -> Bool {
+  number.chat < chats.size
+    and chats[number.chat].kind == :side
+    and every who in number.cast { chats[number.chat].members.has(:neighbor(who)) }
+}
 
 spec fn share_nobody(one: Chat, other: Chat) -> Bool {
   every member in one.members { not other.members.has(member) }
@@ -195,6 +218,11 @@ pub fn Club.remove(edit self, chat: ChatId, who: Neighbor) {
 }
 
 pub fn Club.leave(edit self, chat: ChatId, who: Neighbor) {
+  claim every other: Person {
+    @messenger.is_member(chat, other)
+      == (other != :neighbor(who) and old @messenger.is_member(chat, other))
+  }
+
   @messenger.leave(chat, :neighbor(who))
   at = @numbers.find_where(it => it.chat == chat) else return
   is_the_end = @numbers[at].holds(who) and not @numbers[at].can_spare(who)
@@ -305,6 +333,19 @@ pub fn Club.number_of(self, who: Neighbor) -> Number? { @numbers.first_where(it 
 
 // The reasons that nothing can mend come first.
 pub fn Club.refusal_of_number(self, chat: ChatId) -> Refusal? {
+  // The figures are written out, so that a slip in a constant can't change the promise too.
+  spec present = @messenger.chats[chat].members
+  claim if chat < @messenger.chats.size {
+    (result is none)
+      == (@time.day <= 7
+        and 3 <= present.count(member => member != :you) <= 8
+        and every it in @numbers {
+          it.chat != chat
+            and (it.progress != :rehearsing
+              or every who in it.cast { not present.has(:neighbor(who)) })
+        })
+  }
+
   if @number_in(chat) is not none { return :has_had_one }
   if @time.day > last_day_to_start { return :too_late }
 
@@ -317,6 +358,12 @@ pub fn Club.refusal_of_number(self, chat: ChatId) -> Refusal? {
 pub fn Club.put_on(edit self, chat: ChatId, captain: Neighbor) {
   require @messenger.chats[chat].kind == :side, @messenger.is_member(chat, :neighbor(captain))
   require @refusal_of_number(chat) is none
+  claim @numbers.size == old @numbers.size + 1
+  claim @numbers.last() is some(made)
+    and (made.chat, made.captain, made.progress) == (chat, captain, :rehearsing)
+    and every who: Neighbor {
+      made.cast.has(who) == @messenger.is_member(chat, :neighbor(who))
+    }
 
   @numbers.push(Number { chat, captain, cast: @neighbors_in(chat), last_called: @time.day })
   @call(chat)
@@ -325,6 +372,10 @@ pub fn Club.put_on(edit self, chat: ChatId, captain: Neighbor) {
 
 // It's this that coaxes the cast out, and not its message, so a forwarded copy calls nobody.
 pub fn Club.call(edit self, chat: ChatId) {
+  claim every who: Neighbor {
+    @minds.of(who).trust_in_you == (old @minds).of(who).trust_in_you
+  }
+
   at = @rehearsing_in(chat)
   @numbers[at].last_called = @time.day
   for who in @numbers[at].cast { @minds.of(who).is_invited = true }
@@ -337,6 +388,8 @@ pub fn Club.count_night(edit self, chat: ChatId) {
 }
 
 pub fn Club.drop(edit self, chat: ChatId) {
+  claim @messenger.chats == old @messenger.chats
+
   at = @rehearsing_in(chat)
   @numbers[at].progress = :dropped
   @questions.retain(it => it.chat != chat or it.meaning != :whether_to_meet)

@@ -63,6 +63,9 @@ pub data Favorite { who: Neighbor, backers: Size }
 pub fn favorite_in(minds: Minds) -> Favorite {
   claim result.backers == backing(minds, result.who)
   claim every other: Neighbor { backing(minds, other) <= result.backers }
+  claim every other: Neighbor {
+    Int(other) >= Int(result.who) or backing(minds, other) < result.backers
+  }
 
   favorite = Neighbor.all.max_by(who => supporters(minds, who).size) else panic("no neighbors")
   prove every who: Neighbor { backing(minds, who) <= backing(minds, favorite) } by {

@@ -247,12 +247,8 @@ pub fn form_up(
         and every who in waiting { not dancers.has(:neighbor(who)) }
     }
 
-    // Whoever has nobody to pair with ends up at the back.
     even_casts = casts.filter(cast => waiting.count(who => cast.has(who)) % 2 == 0)
-    next = waiting.find_where(
-      who => waiting.any(other => other != who and can_pair(who, other, even_casts))
-    )
-    first = waiting.remove(next else 0)
+    first = waiting.remove(next_up(waiting, even_casts))
     dancers.push(:neighbor(first))
     partner = waiting.min_by(
       other => (not can_pair(first, other, even_casts), -minds.of(first).trust_in(other))
@@ -262,6 +258,14 @@ pub fn form_up(
   }
 
   Troupe { leader, dancers }
+}
+
+// Whoever has nobody to pair with is passed over, and so ends up at the back.
+fn next_up(waiting: [Neighbor], even_casts: [List<Neighbor>]) -> Size {
+  claim waiting.is_empty() or result < waiting.size
+
+  waiting.find_where(who => waiting.any(other => other != who and can_pair(who, other, even_casts)))
+    else 0
 }
 
 // A cast with an even number still waiting has nobody to spare.

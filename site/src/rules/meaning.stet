@@ -44,7 +44,7 @@ pub type Meaning =
   | complaint(Grievance)
   | plot(Grievance)
   | casting(captain: Neighbor)  // Puts on a number.
-  | whether_to_meet  // The captain's question, which the next two answer.
+  | whether_to_meet             // The captain's question, which the next two answer.
   | call
   | drop
 

@@ -91,6 +91,14 @@ pub fn is_allowed(club: Club, move: Move) -> Bool {
         and chats[chat].members.has(:neighbor(who)))
   }
 
+  claim if move is :put_on(chat, captain) {
+    result
+      == (chat < chats.size
+        and chats[chat].kind == :side
+        and chats[chat].members.has(:neighbor(captain))
+        and club.refusal_of_number(chat) is none)
+  }
+
   match move {
     :answer(id, choice) => {
       question = club.questions.first_where(it => it.id == id) else return false

@@ -37,3 +37,12 @@ pub fn Number.counts(self, day: Day, with_the_club: [Neighbor]) -> Bool {
     and with_the_club.has(@captain)
     and @cast.count(who => with_the_club.has(who)) >= smallest_cast
 }
+
+// Each of the earlier numbers keeps its chat, gains nobody for its cast, and isn't started again.
+pub spec fn adds_to_no_cast(was: [Number], now: [Number]) -> Bool {
+  was.size <= now.size and every at, number in was {
+    now[at].chat == number.chat
+      and (now[at].progress != :rehearsing or number.progress == :rehearsing)
+      and every who in now[at].cast { number.cast.has(who) }
+  }
+}

@@ -135,6 +135,11 @@ fn showman_ideas(season: Season, edit luck: random.Rng) -> List<Move> {
   }
 
   free = Neighbor.all.filter(who => club.number_of(who) is none or luck.below(10) == 0)
-  if luck.below(4) == 0 { ideas.push(:start_chat("Troupe", luck.sample(free, min(free.size, 2 + luck.below(8))))) }
-  ideas + any_answers(season, edit luck).filter(_ => luck.below(2) == 0) + reckless_ideas(season, edit luck)
+  if luck.below(4) == 0 {
+    ideas.push(:start_chat("Troupe", luck.sample(free, min(free.size, 2 + luck.below(8)))))
+  }
+
+  ideas
+    + any_answers(season, edit luck).filter(_ => luck.below(2) == 0)
+    + reckless_ideas(season, edit luck)
 }

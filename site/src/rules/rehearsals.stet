@@ -1,6 +1,6 @@
 // How the numbers get on, from one day to the next.
 import ./club { Club, Question }
-import ./evening { Lineup }
+import ./evening { Lineup, is_in }
 import ./meaning { last_day }
 import ./mind { Mind, Minds }
 import ./numbers { Number, Progress }
@@ -29,6 +29,12 @@ pub fn Rehearsal.absent(self) -> List<Neighbor> {
 
 // What comes of today's calls, once the club has danced.
 pub fn hold(edit club: Club, lineup: Lineup) -> List<Rehearsal> {
+  // Only a show changes any feelings, and only of those who danced with the club or led it.
+  claim every who: Neighbor {
+    (is_in(lineup.main, :neighbor(who)) and result.any(it => it.outcome == :shown))
+      or club.minds.of(who) == (old club.minds).of(who)
+  }
+
   with_the_club = lineup.main.neighbors()
   var held = List<Rehearsal>()
   for ordinal, called in copy club.numbers {

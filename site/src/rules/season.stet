@@ -10,6 +10,7 @@ import ./meaning { Day, last_day }
 import ./messenger { keeps_history }
 import ./mind { Mood }
 import ./moves { Move }
+import ./numbers { adds_to_no_cast }
 import ./people { Neighbor }
 import ./plotting
 import ./rehearsals { Rehearsal }
@@ -48,6 +49,7 @@ pub type Season {
   claim every night in @evenings { is_proper(night.lineup) }
   // No turn takes back a message, or changes who has it.
   claim every method { keeps_history(old @club.messenger, @club.messenger) }
+  claim every method { adds_to_no_cast(old @club.numbers, @club.numbers) }
   claim if @phase is :over(outcome) {
     is_as_promised(outcome, @club)
       and @evenings.last() is some(night)

@@ -9,7 +9,14 @@ import ./lot { Daytime, Lanterns, Lot, Sky }
 import ./street { Street }
 
 // It's night if there's a lineup.
-pub view Picture(day: Day, lineup: Lineup?, rehearsals: [Rehearsal], moods: [Mood], lit: [Neighbor], on.pick: Neighbor) {
+pub view Picture(
+  day: Day,
+  lineup: Lineup?,
+  rehearsals: [Rehearsal],
+  moods: [Mood],
+  lit: [Neighbor],
+  on.pick: Neighbor,
+) {
   live is_night = lineup is not none
 
   <svg
@@ -29,7 +36,14 @@ pub view Picture(day: Day, lineup: Lineup?, rehearsals: [Rehearsal], moods: [Moo
     <Lot day={day}/>
     if lineup is some(tonight) {
       <Lanterns/>
-      <Troupes key={day} lineup={tonight} rehearsals={rehearsals} moods={moods} lit={lit} on.pick={on.pick(value)}/>
+      <Troupes
+        key={day}
+        lineup={tonight}
+        rehearsals={rehearsals}
+        moods={moods}
+        lit={lit}
+        on.pick={on.pick(value)}
+      />
     } else {
       <Daytime day={day}/>
     }
