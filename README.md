@@ -9,7 +9,7 @@ A game in a web page. Thirty neighbors dance in a parking lot that will be repav
 It's written in Stet, whose pages are experimental. It has only been tried in Chromium.
 
 ## How to play
-Your battery lasts five messages a day. Spend them on the day's questions, or on checking in, inviting, praising, gossiping, apologizing, forwarding and starting side chats. Each draft says what it's likely to do. A small side chat also brings its members closer to each other. Click a window, or a face under Neighbors, to see what you know about someone. When you're ready, go down to the lot.
+Your battery lasts five messages a day. Spend them on the day's questions, or on checking in, inviting, praising, gossiping, apologizing, forwarding and starting side chats. Each draft says what it's likely to do. A small side chat also brings its members closer to each other, and can put on a number. Click a window, or a face under Neighbors, to see what you know about someone. When you're ready, go down to the lot.
 
 Neighbors notice what you leave unanswered, forward what you said to their friends, and start chats without you. When the season is over, you can borrow anyone's phone and read what you missed. The season is saved in the browser as you play.
 
@@ -45,6 +45,22 @@ The proofs stop at the views, so what the page draws is only tested. They also d
 **The ending is the one that the instructions promise.**
 - Proved, for any season that's over: if 16 others trust one neighbor at least 60, and more than they trust you, the neighbor with the most such backers is the new leader. Otherwise, if 6 people still follow a breakaway, including its founder, the founder of the largest is your rival. Otherwise there's one troupe. The last lineup has that leader, that one rival with all who still follow them, or no rival. Playing a night gives an ending just when it's the tenth.
 - Only tested: that the instructions give those numbers, that the nights run from one to ten, that each ending can be reached, and that the page announces the right one.
+
+**Nobody is in two casts, or in one without having been in its chat ever since the number began.**
+- Proved: a number can start just when its side chat has three to eight neighbors, has never had one and has nobody from another cast, it's day 7 or earlier, and the captain is in the chat. Like any move, it also needs daytime and a message left. Its cast is then exactly the chat's neighbors.
+- Proved: nobody is in two casts that are still rehearsing, and a cast is always in its chat. No turn adds anyone to a cast, or restarts a number that was shown or dropped. So whoever is removed stays out of it.
+- Only tested, by a model that follows whole seasons: that nobody leaves a cast but by being removed, who's called, which nights count, when a number is dropped, who pairs with whom, and who's named in the morning. The page's reasons for a refusal, its strip about the number and its sashes are only tested too.
+
+**A show changes the feelings only of those who danced with the club that night.**
+- Proved: working out a night's rehearsals changes nothing in the mind of anyone who wasn't with the club in the lineup that it's given, and in nobody's unless there's a show.
+- Only tested, by the same model: that it's given the lineup that's drawn, and what a show does for those who were there.
+
+**With no number, feelings, lineups and the ending are as they were before there were numbers.**
+- Only tested: twenty scripted seasons match hashes that were recorded before the change, in rules/unchanged.tests. A later change to the story or its figures has to record them again.
+
+**The recap names the neighbor with the most backers.**
+- Proved: the neighbor who's picked has the most backers, is the first of any who tie, and is given the right count. The ending picks its new leader in the same way.
+- Only tested: that they're counted after the dance and any show, that it takes 12 to be named, and what the page says.
 
 **A season isn't thrown away without a word.**
 - Proved: starting over is always confirmed first. A replay plays a save's turns in order and skips none, up to the first that isn't allowed.
@@ -91,7 +107,7 @@ Where the ticket for numbers was silent:
 ## The code
 | In site/src | What it has |
 |-|-|
-| rules/ | The game, with no vars or views. The main claims are in messenger.stet, club.stet, breakaways.stet, evening.stet and ending.stet. The story is in issues.stet and favors.stet, and season.stet ties it all together |
+| rules/ | The game, with no vars or views. The main claims are in messenger.stet, club.stet, breakaways.stet, evening.stet and ending.stet. Numbers are in numbers.stet, rehearsals.stet and shop_talk.stet. The story is in issues.stet and favors.stet, and season.stet ties it all together |
 | phone/ | The phone's screens, whose styles are in site/phone.css |
 | scene/ | The drawing |
 | game.stet | The saved season |

@@ -91,6 +91,7 @@ fn check_season(seed: Int) -> Set<Text> {
       acts.filter(act => earlier.any(was => was.chat == act.chat and was.nights < act.nights))
     expect tonight(game).rehearsals.map(it => (it.number.chat, it.counted()))
       == acts.filter(act => act.is_called).map(act => (act.chat, counted.has(act)))
+    expect tonight(game).favorite == ending.favorite_in(game.club.minds)
     check_pairs(counted, tonight(game))
     check_shows(counted.filter(act => act.nights == 3), before, game)
     for it in tonight(game).rehearsals { seen.add(it.outcome.name) }

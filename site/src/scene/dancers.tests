@@ -1,4 +1,6 @@
 import test_tabs { BrowserTab, css }
+import ../rules/people { Neighbor }
+import ../rules/season { Season }
 import ../rules/troupers { call, dance, next_day, on_day_two, send, start_chat, us }
 import ../steps { resume }
 
@@ -58,4 +60,31 @@ test "each number has a sash of its own, which a leader wears too" {
   }
 
   expect tab.count(css(".spotlight")) == 4
+}
+
+test "a season of as many numbers as there are neighbors for opens, and every night can be drawn" {
+  set_time_limit(180s)
+  var played = Season(1), started = 0
+  while played.phase is not :over(_) {
+    free = Neighbor.all.filter(who => played.club.number_of(who) is none)
+    if played.phase == :night {
+      expect played.play(:sleep)
+    } else if played.battery >= 2 and played.day() <= 7 and free.size >= 3 {
+      send(edit played, :put_on(start_chat(edit played, "Trio", free[..3]), free[0]))
+      started += 1
+    } else if played.can_send()
+        and played.club.questions.last_where(it => it.meaning == :whether_to_meet) is some(asked) {
+      call(edit played, chat: asked.chat)
+    } else {
+      dance(edit played)
+    }
+  }
+
+  expect started >= 10
+  tab = resume(played.turns)
+  for night in played.evenings {
+    tab.click(css(".nights button:nth-child({night.day})"))
+    cast = night.rehearsals.filter(it => it.counted()).flat_map(it => it.present)
+    expect in_sashes(tab) == cast.map(who => Text(who.label)).sorted()
+  }
 }
