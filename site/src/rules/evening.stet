@@ -199,7 +199,14 @@ pub fn line_up(club: Club, take rivals: List<Troupe>) -> Lineup {
   dancers = Neighbor.all.filter(
     who => leader != :neighbor(who) and not dances_in(rivals, who) and wants_to_come(club, who)
   )
-  prove dancers.all_distinct(who => who)
+  prove dancers.all_distinct(who => who) by {
+    prove Neighbor.all.all_distinct(who => who)
+    filter_adds_no_repeats(
+      Neighbor.all,
+      who => leader != :neighbor(who) and not dances_in(rivals, who) and wants_to_come(club, who),
+    )
+  }
+
   prove every who in dancers { leader != :neighbor(who) and not dances_in(rivals, who) }
   var main = form_up(club.minds, leader, dancers, casts: casts_tonight(club, leader, dancers))
   if leader != :you { main.dancers.push(:you) }
