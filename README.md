@@ -9,7 +9,7 @@ A game in a web page. Thirty neighbors dance in a parking lot that will be repav
 It's written in Stet, whose pages are experimental. It has only been tried in Chromium.
 
 ## How to play
-Your battery lasts five messages a day. Spend them on the day's questions, or on checking in, inviting, praising, gossiping, apologizing, forwarding and starting side chats. Each draft says what it's likely to do. A small side chat also brings its members closer to each other, and can put on a number. Click a window, or a face under Neighbors, to see what you know about someone. When you're ready, go down to the lot.
+Your battery lasts five messages a day. Spend them on the day's questions, or on checking in, inviting, praising, gossiping, apologizing, forwarding and starting side chats. Each draft says what it's likely to do. A small side chat also brings its members closer to each other, and can put on a number. Any side chat can have one of its messages pinned. Click a window, or a face under Neighbors, to see what you know about someone. When you're ready, go down to the lot.
 
 Neighbors notice what you leave unanswered, forward what you said to their friends, and start chats without you. When the season is over, you can borrow anyone's phone and read what you missed. The season is saved in the browser as you play.
 
@@ -83,7 +83,7 @@ A side chat can put on a number, with one of its members as captain.
 - **It's dropped** when you say so, when you remove its captain, when its cast falls below three, or when day 10 dawns without a show. Those still in the cast share a grievance that costs 8 trust, scaled by nature, and one of them complains.
 - **A backer** trusts a neighbor at least 60, and more than you. If someone has 12 after the dance, the recap names whoever has the most, and a tie goes to the first under Neighbors. A new leader's ending gives their count.
 
-Where the ticket for numbers was silent:
+Where the ticket for numbers was silent, these were chosen, and the owner has since confirmed them:
 - You say that a number is dropped by answering its captain's question. So on a day when you've already called them, only a removal drops it.
 - A call reaches the cast however big the chat has grown, and they answer it as they do an invitation. Like an invitation, it isn't taken back by a removal or a drop.
 - A number that's called and then dropped on the same day is in the recap as one that didn't count. Its cast still talk in the morning, if two of them are left in the chat.
@@ -91,6 +91,21 @@ Where the ticket for numbers was silent:
 - If there are two shows in one night, both casts forgive their oldest grievances before anyone forgives being left out.
 - A show forgives being left out only for those who already resent it. If it settles what someone has challenged you about, they no longer wait for an answer.
 - Backers are counted afresh each night, after any show. So the recap stops naming anyone if nobody has 12 any more.
+
+## Pins
+A side chat can have one of its own messages pinned, whoever wrote it and however old it is. The club's chat and private chats can't.
+- **Pinning and unpinning** each cost a message, count as writing in the chat, and leave a small line there, which can't be pinned. A new pin replaces the old one.
+- **The strip** is at the top of the chat, under the number's. It gives the author and up to two lines of the words, and says if it's a forward. Pressing it brings the message into view. It's on borrowed phones too.
+- **As each day dawns,** a member who finds your praise of them pinned trusts you 2 more, and one who finds your dig at them trusts you 2 less, whatever their nature. A forwarded copy counts as the original does, and each chat's pin counts separately.
+- **That's all it does.** A pin moves nobody else, does nothing at the moment that it's made, gives no grievance and coaxes nobody out.
+
+Where the ticket for pins met an older rule, or was silent:
+- People still see only what was sent while they belonged to a chat. So someone who was added after the pinned message has no strip, and isn't moved by it. Forwarding it into the chat and pinning the copy does reach them. For the same reason, the small line doesn't quote the message.
+- Someone who's removed is no longer moved by the chat's pin. Their phone keeps the pin as it stood when they left.
+- Nobody replies to a pin or an unpin, and gossip that's on its way waits for your next message, or for dusk.
+- Since they count as writing, outsiders may see the chat light up a friend's phone that evening, as on any day that you use it.
+- Dawn comes after the night's plotting. Someone's pins are added up before their trust is kept between 0 and 100, so a praise and a dig always cancel.
+- The small lines can't be forwarded either.
 
 ## Its rules where the brief was silent
 - A side chat changes feelings, and attendance follows from those. It needn't change that night's turnout.
