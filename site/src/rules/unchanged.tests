@@ -1,4 +1,4 @@
-// Seasons without a number, as the game played them before it had numbers.
+// Seasons without a number or a pin, as the game played them before it had those.
 import fnv
 import json
 import ./people { Neighbor }
@@ -52,4 +52,9 @@ test "with no number, feelings, lineups and endings are just as they were before
     (:reckless, "fafdfc9443876c6a"),
   )
   expect digest(player, 4) == recorded
+}
+
+test "with no pin, seasons full of numbers are just as they were before pins" {
+  set_time_limit(120s)
+  expect digest(:showman, 8) == "c54ab6277fe5179b"
 }
