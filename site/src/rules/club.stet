@@ -157,6 +157,14 @@ pub fn Club.forward(edit self, chat: ChatId, sender: Person, source: MessageId) 
   @let_everyone_read(id)
 }
 
+// Nobody reacts to the line that this leaves.
+pub fn Club.set_pin(edit self, chat: ChatId, pinned: MessageId?) {
+  claim @messenger.pin_in(chat) == pinned
+  claim identical(self, Club { ..old self, messenger: @messenger })
+
+  @messenger.set_pin(chat, @time, pinned)
+}
+
 fn Club.let_everyone_read(edit self, id: MessageId) {
   // Nobody reacts to a message that isn't on their own phone.
   claim before reactions.react(_, who, seen, _) {

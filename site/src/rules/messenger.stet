@@ -21,7 +21,14 @@ pub data Message {
 
 data Delivery { message: Message, audience: List<Person> }
 
-pub type Messenger { pub readonly chats: List<Chat>, log: List<Delivery> }
+// What a chat has pinned, from the line that announced it until the chat's next such line.
+data Pinning { chat: ChatId, line: MessageId, pinned: MessageId? }
+
+pub type Messenger {
+  pub readonly chats: List<Chat>,
+  log: List<Delivery>,
+  pinnings: List<Pinning> = [],
+}
   // A message goes to exactly those who belong to its chat at that moment. Nothing that happens
   // later, such as joining or leaving, changes a message or who has it.
   claim every method {
@@ -34,6 +41,19 @@ pub type Messenger { pub readonly chats: List<Chat>, log: List<Delivery> }
   claim every id in 0..@log.size { @log[id].message.id == id }
   claim every chat in @chats { has_proper_members(chat) }
   claim every method { keeps_chats(old @chats, @chats) }
+  claim every it in @pinnings {
+    if it.pinned is some(id) { is_pinnable_in(it.chat, id, @chats, @log) }
+  }
+  claim every method except [set_pin] { @pinnings == old @pinnings }
+
+// Only a side chat has a pin, which is one of its own messages, and not a line from the app.
+spec fn is_pinnable_in(chat: ChatId, id: MessageId, chats: [Chat], log: [Delivery]) -> Bool {
+  chat < chats.size
+    and chats[chat].kind == :side
+    and id < log.size
+    and log[id].message.chat == chat
+    and log[id].message.words.meaning != :notice
+}
 
 // A private chat has just two people. You're in the club's chat and every side chat, and never in a
 // breakaway.
@@ -243,4 +263,38 @@ pub fn Messenger.forward(
   message = Message { id: @log.size, chat, sender, time, words: original.words, copy_of: source }
   @log.push(Delivery { message, audience: @chats[chat].members })
   true
+}
+
+pub fn Messenger.can_pin(self, chat: ChatId, id: MessageId) -> Bool {
+  claim result == is_pinnable_in(chat, id, @chats, @log)
+
+  @chats.get(chat)?.kind == :side
+    and @log.get(id)?.message is some(it)
+    and it.chat == chat
+    and it.words.meaning != :notice
+}
+
+pub fn Messenger.pin_in(self, chat: ChatId) -> MessageId? {
+  claim if result is some(id) { is_pinnable_in(chat, id, @chats, @log) }
+
+  (try @pinnings.last_where(it => it.chat == chat)).pinned
+}
+
+// Replaces the chat's pin, or with none takes it down. The line that says so doesn't quote the
+// message, since there may be members who were added too late to get it.
+pub fn Messenger.set_pin(edit self, chat: ChatId, time: Time, pinned: MessageId?) {
+  require @is_member(chat, :you)
+  require if pinned is some(id) { @can_pin(chat, id) }
+  claim @pin_in(chat) == pinned
+  claim every other: ChatId { other == chat or @pin_in(other) == (old self).pin_in(other) }
+  claim @log.size == old @log.size + 1
+  claim @log.last() is some(sent)
+    and is_addressed(sent.message, chat, :you, time)
+    and sent.message.words.meaning == :notice
+  claim @chats == old @chats
+
+  line = @log.size
+  text = if pinned is none { "You unpinned a message" } else { "You pinned a message" }
+  @send(chat, :you, time, text, :notice)
+  @pinnings.push(Pinning { chat, line, pinned })
 }

@@ -23,6 +23,8 @@ pub type Move =
   | add(ChatId, Neighbor)
   | remove(ChatId, Neighbor)
   | put_on(ChatId, captain: Neighbor)
+  | pin(ChatId, MessageId)
+  | unpin(ChatId, MessageId)
 
 pub Move is Json
 
@@ -107,7 +109,9 @@ pub fn is_allowed(club: Club, move: Move) -> Bool {
     }
     :say(place, meaning) => can_write(club, place) and can_say(club, place, meaning)
     :forward(id, place) =>
-      can_write(club, place) and club.messenger.message_for(:you, id) is not none
+      can_write(club, place)
+        and club.messenger.message_for(:you, id) is some(it)
+        and it.words.meaning != :notice
     :start_chat(name, guests) => not name.is_blank()
       and name.char_count() <= longest_chat_name
       and 2 <= guests.size == Set.of(guests).size
@@ -116,6 +120,8 @@ pub fn is_allowed(club: Club, move: Move) -> Bool {
     :put_on(chat, captain) => is_side_chat(club, chat)
       and club.neighbors_in(chat).has(captain)
       and club.refusal_of_number(chat) is none
+    :pin(chat, id) => club.messenger.can_pin(chat, id) and club.messenger.pin_in(chat) != id
+    :unpin(chat, id) => club.messenger.pin_in(chat) == id
   }
 }
 
@@ -154,6 +160,10 @@ pub fn make(edit club: Club, move: Move) {
     :add(chat, who) => club.add(chat, who)
     :remove(chat, who) => club.remove(chat, who)
     :put_on(chat, captain) => club.put_on(chat, captain)
+
+    // Nobody writes back to these.
+    :pin(chat, id) => return club.set_pin(chat, id)
+    :unpin(chat, _) => return club.set_pin(chat, none)
   }
 
   sent = club.messenger.message_for(:you, first) else panic("every move sends a message")

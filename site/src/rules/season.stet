@@ -122,7 +122,8 @@ fn Season.send(edit self, move: Move) {
   moves.make(edit @club, move)
 
   // Gossip waits while your phone is flat, so that nobody asks a question you've no way to answer.
-  if @battery > 0 { grapevine.spread(edit @club) }
+  // It waits through a pin too, which does nothing at the moment that it's made.
+  if @battery > 0 and move is not (:pin(_, _) | :unpin(_, _)) { grapevine.spread(edit @club) }
 }
 
 fn Season.go_dancing(edit self) {
