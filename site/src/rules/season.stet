@@ -12,6 +12,7 @@ import ./mind { Mood }
 import ./moves { Move }
 import ./numbers { adds_to_no_cast }
 import ./people { Neighbor }
+import ./pins
 import ./plotting
 import ./rehearsals { Rehearsal }
 import ./shop_talk
@@ -169,6 +170,7 @@ fn Season.sleep(edit self) {
   @club.time.day += 1
   @club.time.minute = morning
   (@phase, @battery) = (:daytime, full_battery)
+  pins.take_to_heart(edit @club.minds, @club.messenger)
   @open_morning()
 }
 

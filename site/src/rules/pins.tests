@@ -1,0 +1,124 @@
+import ./club { Club }
+import ./moves { Move }
+import ./pinners {
+  carmens_greeting, id_of, praise, say_and_pin, sent_by, with_praise_pinned, with_us,
+}
+import ./season { Season }
+import ./troupers { begin_day, dance, next_day, send, start_chat, the_four, trust_of, us }
+
+// Plays on to the next day, and returns these neighbors' trust just before its dawn and just after.
+fn dawn(edit game: Season, people: [Neighbor]) -> List<(Int, Int)> {
+  if game.phase == :daytime { dance(edit game) }
+  before = trust_of(game, people)
+  expect game.play(:sleep)
+  after = trust_of(game, people)
+  begin_day(edit game)
+  List.filled_by(people.size, i => (before[i], after[i]))
+}
+
+// The same, for everyone whom the dawn moves, and by how much.
+fn moved_at_dawn(edit game: Season) -> List<(Neighbor, Int)> {
+  trust = dawn(edit game, Neighbor.all)
+  Neighbor.all.map(who => (who, trust[Int(who)].1 - trust[Int(who)].0)).filter(it => it.1 != 0)
+}
+
+test "pinned praise does nothing at once, and then wins Rico's trust each morning" {
+  var game = with_us()
+  id = sent_by(edit game, :say(:group(us), :praise(:rico)))
+  expect id == id_of(game, praise) and trust_of(game, [:rico]) == [60]
+  send(edit game, :pin(us, id))
+  expect trust_of(game, [:rico]) == [60]
+  expect dawn(edit game, [:rico, :carmen]) == [(60, 62), (49, 49)]
+  expect dawn(edit game, [:rico, :carmen]) == [(62, 64), (49, 49)]
+}
+
+test "it stops once another message is pinned, or it's unpinned" {
+  var game = with_praise_pinned()
+  next_day(edit game)
+  send(
+    edit game,
+    each(Move.pin(us, id_of(game, carmens_greeting)), :unpin(us, id_of(game, praise))),
+  )
+  expect dawn(edit game, [:rico]) == [(62, 62)]
+}
+
+test "a pinned dig costs touchy Carmen 2 each morning, and her friend Rico nothing" {
+  var game = with_us()
+  say_and_pin(edit game, :jab(:carmen))
+  dance(edit game)
+  expect game.evenings[0].lineup.at_home().has(:carmen)
+  expect dawn(edit game, [:carmen, :rico]) == [(12, 10), (36, 36)]
+  expect dawn(edit game, [:carmen, :rico]) == [(10, 8), (36, 36)]
+}
+
+test "a forwarded copy counts as the original does" {
+  var game = with_us()
+  original = sent_by(edit game, :say(:direct(:rico), :praise(:rico)))
+  forwarded = sent_by(edit game, :forward(original, :group(us)))
+  next_day(edit game)
+  send(edit game, :pin(us, forwarded))
+  expect dawn(edit game, [:rico]) == [(60, 62)]
+}
+
+test "each chat's pin counts separately" {
+  var game = with_praise_pinned()
+  next_day(edit game)
+  say_and_pin(edit game, :praise(:rico), chat: start_chat(edit game, "Them", [:rico, :mei]))
+  expect dawn(edit game, [:rico]).map(it => it.1 - it.0) == [4]
+}
+
+test "a praise and a dig cancel in either order, even for someone who's at 0 or 100" {
+  (change, is_praise_first) = (each(-100, 100), each(false, true))
+  var club = Club(1)
+  for is_praise in [is_praise_first, not is_praise_first] {
+    chat = club.open_side_chat("Us", the_four)
+    club.say(chat, :you, "Well, Rico.", if is_praise { :praise(:rico) } else { :jab(:rico) })
+    club.set_pin(chat, club.messenger.message_count() - 1)
+  }
+
+  club.minds.of(:rico).warm_to_you(change)
+  take_to_heart(edit club.minds, club.messenger)
+  expect club.minds.of(:rico).trust_in_you == max(0, change)
+}
+
+test "somebody else's dig moves nobody when it's pinned" {
+  var game = Season(1)
+  chat = start_chat(edit game, "Us", [:mei, :omar])
+  dig = game.club.messenger.inbox(:you)[0]
+  expect dig.words.meaning == :jab(:mei) and dig.words.author == :neighbor(:lupe)
+  forwarded = sent_by(edit game, :forward(dig.id, :group(chat)))
+  send(edit game, :pin(chat, forwarded))
+  expect pull(game.club.messenger, forwarded, :mei) == 0
+}
+
+test "a pin doesn't move someone who was added too late to see it, until a copy is pinned" {
+  var game = with_us()
+  say_and_pin(edit game, :praise(:paco))
+  expect moved_at_dawn(edit game) == []
+  original = game.club.messenger.pin_in(us) else panic("nothing is pinned")
+  send(edit game, :add(us, :paco))
+  expect moved_at_dawn(edit game) == []
+  send(edit game, :pin(us, sent_by(edit game, :forward(original, :group(us)))))
+  expect dawn(edit game, [:paco]).map(it => it.1 - it.0) == [2]
+}
+
+test "nor someone who has been removed, until they're back" {
+  var game = with_praise_pinned()
+  expect moved_at_dawn(edit game) == [(:rico, 2)]
+  send(edit game, :remove(us, :rico))
+  expect dawn(edit game, [:rico]).map(it => it.1 - it.0) == [0]
+  send(edit game, :add(us, :rico))
+  expect dawn(edit game, [:rico]).map(it => it.1 - it.0) == [2]
+}
+
+test "pinning an invitation or a call coaxes nobody out, that day or the next" {
+  var game = with_us()
+  id = sent_by(edit game, each(Move.say(:group(us), :invitation), :put_on(us, :hana)))
+  expect the_four.all(who => game.club.minds.of(who).is_invited)
+  next_day(edit game)
+  send(edit game, :pin(us, id))
+  for _ in 0..2 {
+    expect not the_four.any(who => game.club.minds.of(who).is_invited)
+    next_day(edit game)
+  }
+}
