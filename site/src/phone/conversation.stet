@@ -9,6 +9,7 @@ import ./casting { Playbill }
 import ./composer { Composer }
 import ./nav
 import ./parts { ChatPicture, Portrait, Quote, TitleBar }
+import ./pinning { PinStrip, anchor_of }
 import ./threads { clock }
 
 const typing_time = 800ms
@@ -18,6 +19,12 @@ pub view Conversation(place: Place) {
   live thread = nav.inbox.first_where(it => it.place() == place)
   live messages: List<Message> = @thread?.messages else []
   live other: Person? = if place is :direct(who) { Person.neighbor(who) } else { @thread?.other }
+  live pinned: Message? = if place is :group(chat) {
+    game.current.club.messenger.pin_for(nav.owner, chat)
+  } else {
+    none
+  }
+
   live unread_elsewhere =
     nav.inbox.sum(it => if it.place() == place { 0 } else { nav.unread_in(it) })
 
@@ -60,6 +67,7 @@ pub view Conversation(place: Place) {
       and game.current.club.number_in(chat) is some(number) {
     <Playbill number={number}/>
   }
+  if @pinned is some(pinned) { <PinStrip message={pinned}/> }
   <div
     class="scroller messages"
     role="log"
@@ -72,7 +80,7 @@ pub view Conversation(place: Place) {
       if @messages.get(i - 1)?.time.day != message.time.day {
         <p class="divider">"Day {message.time.day} · {issue_of(message.time.day).title}"</p>
       }
-      <Bubble message={message} is_group={@other is none}/>
+      <Bubble message={message} is_group={@other is none} is_pinned={message.id == @pinned?.id}/>
     }
     if @messages.get(@shown) is some(next) and next.sender != :you {
       <p class="typing" aria-hidden="true">"{next.sender.label()} is typing…"</p>
@@ -91,13 +99,13 @@ fn subtitle(place: Place) -> Text {
   }
 }
 
-view Bubble(message: Message, is_group: Bool) {
+view Bubble(message: Message, is_group: Bool, is_pinned: Bool) {
   live is_own = message.sender == nav.owner
 
   if message.words.meaning == :notice {
     <p class="divider">{message.words.text}</p>
   } else {
-    <div class="message" class.own={@is_own}>
+    <div class="message" class.own={@is_own} class.pinned={is_pinned} id={anchor_of(message.id)}>
       if is_group and not @is_own { <Portrait person={message.sender}/> }
       <div class="bubble">
         if is_group and not @is_own {

@@ -280,6 +280,20 @@ pub fn Messenger.pin_in(self, chat: ChatId) -> MessageId? {
   (try @pinnings.last_where(it => it.chat == chat)).pinned
 }
 
+// The pin on one person's phone. It's as it stood at the latest message that they got in the chat,
+// so someone who's been removed learns of no later one.
+pub fn Messenger.pin_for(self, who: Person, chat: ChatId) -> Message? {
+  claim if result is some(it) {
+    is_pinnable_in(chat, it.id, @chats, @log)
+      and @log[it.id].message == it
+      and @log[it.id].audience.has(who)
+  }
+
+  latest = try @log.find_last_where(it => it.message.chat == chat and it.audience.has(who))
+  pinning = try @pinnings.last_where(it => it.chat == chat and it.line <= latest)
+  @message_for(who, try pinning.pinned)
+}
+
 // Replaces the chat's pin, or with none takes it down. The line that says so doesn't quote the
 // message, since there may be members who were added too late to get it.
 pub fn Messenger.set_pin(edit self, chat: ChatId, time: Time, pinned: MessageId?) {
