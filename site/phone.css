@@ -72,7 +72,9 @@
 .sender small { margin-left: 0.4rem; font-size: 0.68rem; font-weight: 400; color: var(--soft) }
 .phone blockquote { margin: 0.15rem 0 0; padding: 0.3rem 0.55rem; border-left: 3px solid #c2366b; border-radius: 0.3rem; background: #c2366b14; color: inherit }
 .phone cite { font-size: 0.72rem; font-style: normal; font-weight: 700; color: #a32556 }
-.forward { flex: none; align-self: center; color: var(--soft) }
+.message-actions { display: grid; flex: none; align-self: center; justify-items: center }
+.message-actions button { color: var(--soft) }
+.message-actions:has(.pin) button { min-width: 2.4rem; height: 1.5rem; min-height: 0; padding: 0 0.2rem; font-size: 0.72rem }
 .destinations { --gap: 0.3rem }
 .destinations button { max-width: 100%; white-space: normal }
 .divider { align-self: center; padding: 0.1rem 0.7rem; border-radius: 1rem; background: #fff9; font-size: 0.72rem; color: var(--soft) }

@@ -7,9 +7,10 @@ import ../rules/season { Turn }
 import ./casting { Casting }
 import ./hints
 import ./parts { Choice }
+import ./pinning { PinChange, PinDraft }
 import ./remarks { Intent, Intents, Remark }
 
-pub view Composer(place: Place, chat: ChatId?) {
+pub view Composer(place: Place, chat: ChatId?, edit pin_change: PinChange?) {
   var intent: Intent? = none
   var is_casting = false
 
@@ -20,7 +21,9 @@ pub view Composer(place: Place, chat: ChatId?) {
   }
 
   <footer class="composer" tabindex="-1">
-    if game.current.can_send() and @intent is some(chosen) {
+    if @pin_change is some(change) and game.current.allows(change.turn()) {
+      <PinDraft key={change.message.id} change={change} on.done={@pin_change = none}/>
+    } else if game.current.can_send() and @intent is some(chosen) {
       <Remark place={place} intent={chosen} on.done={@intent = none}/>
     } else if game.current.can_send() and @is_casting and @side_chat is some(id) {
       <Casting chat={id} on.done={@is_casting = false}/>

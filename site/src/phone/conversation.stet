@@ -9,7 +9,7 @@ import ./casting { Playbill }
 import ./composer { Composer }
 import ./nav
 import ./parts { ChatPicture, Portrait, Quote, TitleBar }
-import ./pinning { PinStrip, anchor_of }
+import ./pinning { PinButton, PinChange, PinStrip, anchor_of }
 import ./threads { clock }
 
 const typing_time = 800ms
@@ -30,6 +30,8 @@ pub view Conversation(place: Place) {
 
   // Replies are all there at once, but they're shown one at a time, as if they were being typed.
   var shown: Size = @messages.size
+
+  var pin_change: PinChange? = none
 
   task type_replies {
     restart on @messages
@@ -80,7 +82,7 @@ pub view Conversation(place: Place) {
       if @messages.get(i - 1)?.time.day != message.time.day {
         <p class="divider">"Day {message.time.day} · {issue_of(message.time.day).title}"</p>
       }
-      <Bubble message={message} is_group={@other is none} is_pinned={message.id == @pinned?.id}/>
+      <Bubble message={message} is_group={@other is none} is_pinned={message.id == @pinned?.id} on.pin={@pin_change = value}/>
     }
     if @messages.get(@shown) is some(next) and next.sender != :you {
       <p class="typing" aria-hidden="true">"{next.sender.label()} is typing…"</p>
@@ -89,7 +91,7 @@ pub view Conversation(place: Place) {
       <p class="divider">"You two have never written to each other."</p>
     }
   </div>
-  if nav.owner == :you { <Composer place={place} chat={@thread?.chat}/> }
+  if nav.owner == :you { <Composer place={place} chat={@thread?.chat} pin_change={edit @pin_change}/> }
 }
 
 fn subtitle(place: Place) -> Text {
@@ -99,7 +101,7 @@ fn subtitle(place: Place) -> Text {
   }
 }
 
-view Bubble(message: Message, is_group: Bool, is_pinned: Bool) {
+view Bubble(message: Message, is_group: Bool, is_pinned: Bool, on.pin: PinChange) {
   live is_own = message.sender == nav.owner
 
   if message.words.meaning == :notice {
@@ -123,14 +125,17 @@ view Bubble(message: Message, is_group: Bool, is_pinned: Bool) {
         <time>{clock(message.time)}</time>
       </div>
       if game.current.can_send() {
-        <button
-          class="ghost icon small forward"
-          data-tip="Forward"
-          aria-label="Forward “{message.words.text}”"
-          on.click={nav.open(:forward(message.id))}
-        >
-          <Icon name={icons.forward}/>
-        </button>
+        <div class="message-actions">
+          <button
+            class="ghost icon small forward"
+            data-tip="Forward"
+            aria-label="Forward “{message.words.text}”"
+            on.click={nav.open(:forward(message.id))}
+          >
+            <Icon name={icons.forward}/>
+          </button>
+          <PinButton change={PinChange { message, is_unpin: is_pinned }} on.pick={on.pin(value)}/>
+        </div>
       }
     </div>
   }

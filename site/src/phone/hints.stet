@@ -1,9 +1,11 @@
 // What you can expect of a message before you send it.
 import ../rules/issues { issue_of }
-import ../rules/meaning { Day, Meaning, last_day }
+import ../rules/meaning { ChatId, Day, Meaning, MessageId, last_day }
+import ../rules/messenger { Messenger }
 import ../rules/mind { Minds }
 import ../rules/numbers { Number, nights_needed, smallest_cast }
 import ../rules/people { Circle, Neighbor, names }
+import ../rules/pins
 import ../rules/reactions { intimate_size }
 
 pub fn effect(meaning: Meaning, readers: [Neighbor], minds: Minds) -> Text {
@@ -63,6 +65,30 @@ pub fn removal(who: Neighbor, number: Number?) -> Text {
 pub fn addition(who: Neighbor, number: Number?) -> Text {
   unseen = "{who.label} won't see anything that's been said so far."
   if number?.progress == :rehearsing { "{unseen} They won't be in the cast." } else { unseen }
+}
+
+pub fn pin(messenger: Messenger, chat: ChatId, id: MessageId, today: Day) -> Text {
+  replacing = if messenger.pin_in(chat) is none { "" } else { ", in place of the old pin" }
+  outcome = match daily_effect(messenger, id, today) {
+    some(change) => "It will {change}."
+    none => "It won't change anyone's trust."
+  }
+
+  "Keeps it at the top of the chat{replacing}. {outcome}"
+}
+
+pub fn unpin(messenger: Messenger, id: MessageId, today: Day) -> Text {
+  removed = "Takes it off the top of the chat."
+  change = daily_effect(messenger, id, today) else return removed
+  "{removed} It will no longer {change}."
+}
+
+// What this message does to someone while it's pinned, if there's a morning left.
+fn daily_effect(messenger: Messenger, id: MessageId, today: Day) -> Text? {
+  if today == last_day { return none }
+  who = try Neighbor.all.first_where(it => pins.pull(messenger, id, it) != 0)
+  pull = pins.pull(messenger, id, who)
+  "make {who.label} trust you {pull.abs()} {if pull > 0 { "more" } else { "less" }} each morning"
 }
 
 fn short(circle: Circle) -> Text { circle.label.replace("The ", "") }

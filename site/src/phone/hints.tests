@@ -1,3 +1,6 @@
+import ../rules/pinners { sent_by, with_us }
+import ../rules/troupers { us }
+
 test "a call promises a show only while there are nights enough for one" {
   (nights, day, promise) = each(
     (0, 7, "The night counts"),
@@ -8,4 +11,15 @@ test "a call promises a show only while there are nights enough for one" {
   )
   number = Number { chat: 2, captain: :mei, cast: [:mei, :dot, :bao], last_called: 1, nights }
   expect effect_on(number, :call, day).contains(promise)
+}
+
+test "a pin's draft promises a change only for a member, and only while there's a morning left" {
+  (meaning, day, promise) = each(
+    (Meaning.jab(:carmen), 9, "It will make Carmen trust you 2 less each morning."),
+    (:jab(:carmen), 10, "It won't change anyone's trust."),
+    (:praise(:mei), 1, "It won't change anyone's trust."),
+  )
+  var game = with_us()
+  id = sent_by(edit game, :say(:group(us), meaning))
+  expect pin(game.club.messenger, us, id, day).ends_with(promise)
 }

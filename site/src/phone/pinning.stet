@@ -1,7 +1,59 @@
-// The strip above a chat that shows its pin.
+// Pinning a message, and the strip above a chat that shows its pin.
 import icons { Icon }
+import ../game
 import ../rules/meaning { MessageId }
 import ../rules/messenger { Message }
+import ../rules/season { Turn }
+import ./hints
+import ./parts { Choice }
+
+// A pin or an unpin that's been chosen, and not yet sent.
+pub data PinChange { message: Message, is_unpin: Bool }
+
+pub fn PinChange.turn(self) -> Turn {
+  :send(
+    if @is_unpin { :unpin(@message.chat, @message.id) } else { :pin(@message.chat, @message.id) }
+  )
+}
+
+fn PinChange.verb(self) -> Str {
+  if @is_unpin { "Unpin" } else { "Pin" }
+}
+
+pub view PinButton(change: PinChange, on.pick: PinChange) {
+  if game.current.allows(change.turn()) {
+    <button
+      class="ghost small pin"
+      aria-label="{change.verb()} “{change.message.words.text}”"
+      on.click={on.pick(change)}
+    >
+      {change.verb()}
+    </button>
+  }
+}
+
+pub view PinDraft(change: PinChange, on.done) {
+  live hint = if change.is_unpin {
+    hints.unpin(game.current.club.messenger, change.message.id, game.current.day())
+  } else {
+    hints.pin(
+      game.current.club.messenger,
+      change.message.chat,
+      change.message.id,
+      game.current.day(),
+    )
+  }
+
+  <header>
+    <b>"{change.verb()} this message"</b>
+    <button class="small ghost" autofocus on.click={on.done()}>"Cancel"</button>
+  </header>
+  <Choice
+    text="“{change.message.words.text}”"
+    hint={@hint}
+    on.click={if game.play(change.turn()) { on.done() }}
+  />
+}
 
 // The id of the element that draws a message.
 pub fn anchor_of(id: MessageId) -> HtmlName { "message-{id}" }

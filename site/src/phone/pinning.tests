@@ -1,10 +1,10 @@
-import test_tabs { BrowserTab, css, wait }
+import test_tabs { BrowserTab, css, open_tab, wait }
 import ../rules/pinners {
   carmens_greeting, id_of, praise, say_and_pin, sent_by, with_praise_pinned, with_us,
 }
 import ../rules/season { Season }
 import ../rules/troupers { call, dance, next_day, send, start_chat, us }
-import ../steps { open_chat, pick, resume }
+import ../steps { choose, open_chat, pick, resume, saved_turns }
 
 with test_tabs
 
@@ -77,7 +77,7 @@ test "a borrowed phone has the pin, and pressing it brings the message into view
   expect strip(tab) == ["You", praise] and not is_in_view(tab, praise)
   tab.click(css(".pin-strip"))
   wait(1s)
-  expect is_in_view(tab, praise)
+  expect is_in_view(tab, praise) and tab.count(css(".pin")) == 0
 }
 
 test "a borrowed phone shows no pin that its owner came too late for, or that came after they left" {
@@ -97,4 +97,99 @@ test "a borrowed phone shows no pin that its owner came too late for, or that ca
   }
 
   expect tab.is_visible("You pinned a message") and not tab.screen().contains(carmens_greeting)
+}
+
+fn on_day_two() -> Season {
+  var played = with_praise_pinned()
+  next_day(edit played)
+  played
+}
+
+fn draft(tab: BrowserTab) -> List<Text> {
+  tab.texts(css(".composer b, .choice span, .choice small"))
+}
+
+test "pinning has a draft, flattens the battery, and leaves a line and a strip that last" {
+  turns = with_praise_pinned().turns
+  tab = resume(turns[..turns.size - 1])
+  open_chat(tab, "Us")
+  expect strip(tab) == [] and tab.count(css(".pin")) == tab.count(css(".message"))
+  tab.click("Pin “{praise}”")
+  expect draft(tab) == [
+    "Pin this message",
+    "“{praise}”",
+    "Keeps it at the top of the chat. It will make Rico trust you 2 more each morning.",
+  ]
+  choose(tab, "“{praise}”")
+  expect saved_turns(tab) == turns and tab.texts(css(".charge")) == ["0 messages left"]
+  expect strip(tab) == ["You", praise] and tab.count(css(".pin")) == 0
+  expect tab.texts(css(".divider")).last() == "You pinned a message"
+
+  for label in ["Go down to the lot", "Go to bed"] { tab.click(label) }
+  tab.reload()
+  open_chat(tab, "Us")
+  expect strip(tab) == ["You", praise]
+}
+
+test "a new pin replaces the old one, which offers Pin again" {
+  tab = in_us(on_day_two())
+  expect tab.is_visible("Unpin “{praise}”")
+  tab.click("Pin “{carmens_greeting}”")
+  expect draft(tab)[2]
+    == "Keeps it at the top of the chat, in place of the old pin. It won't change anyone's trust."
+  tab.click(css(".choice"))
+  expect strip(tab) == ["Carmen", carmens_greeting]
+  expect tab.is_visible("Unpin “{carmens_greeting}”") and tab.is_visible("Pin “{praise}”")
+  expect tab.texts(css(".pin")).count(it => it == "Unpin") == 1
+}
+
+test "unpinning has a draft too, and leaves two messages and no strip" {
+  tab = in_us(on_day_two())
+  tab.click("Unpin “{praise}”")
+  expect draft(tab) == [
+    "Unpin this message",
+    "“{praise}”",
+    "Takes it off the top of the chat. It will no longer make Rico trust you 2 more each morning.",
+  ]
+  tab.click(css(".choice"))
+  expect strip(tab) == [] and tab.texts(css(".charge")) == ["2 messages left"]
+  expect tab.texts(css(".divider")).last() == "You unpinned a message"
+}
+
+test "only a side chat's messages offer Pin, and a canceled draft costs nothing" {
+  played = on_day_two()
+  tab = in_us(played)
+  expect tab.is_visible("You pinned a message")
+    and tab.count(css(".pin")) == tab.count(css(".bubble"))
+  tab.click("Pin “{carmens_greeting}”")
+  tab.click("Cancel")
+  expect saved_turns(tab) == played.turns and strip(tab) == ["You", praise] and draft(tab) == []
+  for name in ["Parking Lot Dancers", "Lupe"] {
+    tab.click("Back")
+    open_chat(tab, name)
+    expect tab.count(css(".forward")) > 0 and tab.count(css(".pin")) == 0
+  }
+}
+
+test "pressing a draft twice pins just once" {
+  played = on_day_two()
+  tab = in_us(played)
+  tab.click("Pin “{carmens_greeting}”")
+  if each(false, true) {
+    tab.press_in(css(".choice"), "enter")
+    tab.press("enter")
+  } else {
+    tab.double_click(css(".choice"))
+  }
+
+  expect saved_turns(tab).size == played.turns.size + 1
+}
+
+test "a draft to unpin goes away when another tab pins something else" {
+  tabs = [in_us(on_day_two()), open_tab("/")]
+  tabs[0].click("Unpin “{praise}”")
+  open_chat(tabs[1], "Us")
+  for step in ["Pin “{carmens_greeting}”", css(".choice")] { tabs[1].click(step) }
+  wait(1s)
+  expect strip(tabs[0]) == ["Carmen", carmens_greeting] and draft(tabs[0]) == []
 }
