@@ -82,11 +82,14 @@
 
 .playbill { padding: 0.35rem 0.8rem; border-bottom: 1px solid var(--line); background: #f3ecff; font-size: 0.78rem; line-height: 1.35 }
 .playbill p { display: flex; flex-wrap: wrap; justify-content: space-between; column-gap: 0.6rem }
-.pin-strip { display: flex; flex: none; align-items: center; gap: 0.5rem; width: 100%; padding: 0.3rem 0.8rem; border-bottom: 1px solid var(--line); border-radius: 0; background: #fff7dc; font-size: 0.78rem; line-height: 1.3; text-align: start; white-space: normal; outline-offset: -2px }
+.pin-strip { display: flex; flex: none; align-items: center; justify-content: start; gap: 0.5rem; width: 100%; padding: 0.3rem 0.8rem; border-bottom: 1px solid var(--line); border-radius: 0; background: #fff7dc; font-size: 0.78rem; line-height: 1.3; text-align: start; white-space: normal; outline-offset: -2px }
 .pin-strip:hover { background: var(--mine) }
 .pin-strip svg { flex: none; color: #a37c0b }
 .pin-strip b { display: block; font-size: 0.72rem }
 .pin-strip .words { display: -webkit-box; overflow: hidden; -webkit-box-orient: vertical; -webkit-line-clamp: 2 }
+/* If the strip leaves too little room to read, it's the choices below that give way and scroll. */
+.pin-strip ~ .messages { flex-basis: 10rem }
+.pin-strip ~ .composer { flex-shrink: 1000; min-height: 3rem }
 .message.pinned { scroll-margin-block: 0.6rem }
 .pinned .bubble { box-shadow: 0 0 0 2px #d9a916 }
 

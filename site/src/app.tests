@@ -320,6 +320,13 @@ test "the instructions explain numbers" {
   expect tab.screen().contains("or isn't shown before day 10, upsets its cast.")
 }
 
+test "the instructions explain pins" {
+  tab = open_tab("/")
+  tab.click("How to play")
+  expect tab.screen().contains("pinning or unpinning it costs a message.")
+  expect tab.screen().contains("pinned trusts you 2 more, and one who finds your dig at them, 2 less.")
+}
+
 test "each ending's words match its drawing" {
   (player, headline, leaders) = each(
     (players.Player.careful, "One troupe", "You"),

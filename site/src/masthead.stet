@@ -4,6 +4,7 @@ import ./game
 import ./rules/ending { lasting_size, majority }
 import ./rules/meaning { last_day }
 import ./rules/numbers { largest_cast, last_day_to_start, nights_needed, smallest_cast }
+import ./rules/pins { daily_pull }
 import ./rules/reactions { intimate_size }
 import ./rules/season { full_battery }
 import ./rules/slights { patience_days }
@@ -49,6 +50,10 @@ view Help(on.close) {
       <p>
         <b>"Put on a number. "</b>
         "By day {last_day_to_start}, a side chat of {smallest_cast} to {largest_cast} can start one, if none of them is in another cast. Pick a captain, and call the cast each day. A night counts if the captain and {smallest_cast - 1} others of them dance with the club, and {nights_needed} such nights make a show. That wins you the cast's trust, and those who see it forgive being left out, but it also makes a star of the captain. A number that's dropped, or isn't shown before day {last_day}, upsets its cast."
+      </p>
+      <p>
+        <b>"Pin what matters. "</b>
+        "A side chat can keep one message at its top, and pinning or unpinning it costs a message. Each morning, a member who finds your praise of them pinned trusts you {daily_pull} more, and one who finds your dig at them, {daily_pull} less."
       </p>
       <p>
         <b>"Words travel. "</b>

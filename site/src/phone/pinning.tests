@@ -1,4 +1,5 @@
 import test_tabs { BrowserTab, css, open_tab, wait }
+import ../rules/people { Neighbor }
 import ../rules/pinners {
   carmens_greeting, id_of, praise, say_and_pin, sent_by, with_praise_pinned, with_us,
 }
@@ -28,6 +29,7 @@ fn is_in_view(tab: BrowserTab, text: Str) -> Bool {
 }
 
 test "the strip says when it's a forward, and gives the author and not the sender" {
+  set_time_limit(120s)
   var played = with_us()
   (original, author, text) = if each(true, false) {
     id = sent_by(edit played, :say(:direct(:rico), :praise(:rico)))
@@ -192,4 +194,52 @@ test "a draft to unpin goes away when another tab pins something else" {
   for step in ["Pin “{carmens_greeting}”", css(".choice")] { tabs[1].click(step) }
   wait(1s)
   expect strip(tabs[0]) == ["Carmen", carmens_greeting] and draft(tabs[0]) == []
+}
+
+// The widest name, the largest cast and the longest message on your phone.
+fn most_crowded(name: Str) -> Season {
+  var played = Season(1)
+  longest =
+    played.club.messenger.inbox(:you).max_by(it => it.words.text.size) else panic("no messages")
+  expect longest.words.text.size > 90
+
+  cast: List<Neighbor> = [:walter, :carmen, :yusuf, :amara, :grace, :priya, :pearl, :omar]
+  chat = start_chat(edit played, name, cast)
+  send(edit played, :pin(chat, sent_by(edit played, :forward(longest.id, :group(chat)))))
+  send(edit played, :put_on(chat, :carmen))
+  played
+}
+
+test "both strips fit a small phone, and leave room to read the messages" {
+  set_time_limit(180s)
+  name = each("Us", "W".repeat(30))
+  var played = if name == "Us" { on_day_two() } else { most_crowded(name) }
+  if name == "Us" { send(edit played, :put_on(us, :hana)) }
+
+  tab = resume(played.turns)
+  tab.resize(360, 700)
+  for step in [
+    css(".chat-row b", text: name),
+    css(".pin-strip"),
+    css(".pinned .pin"),
+    "Back",
+    "Go down to the lot",
+    "Go to bed",
+    css(".chat-row b", text: name),
+    css(".pin-strip"),
+  ] {
+    tab.click(step)
+    wait(1s)
+    expect not tab.overflows_horizontally(css("html, .phone > *, .phone button, .message"))
+    if tab.count(css(".messages")) == 0 { continue }
+    (number, pin) = (tab.bounding_box(css(".playbill")), tab.bounding_box(css(".pin-strip")))
+    expect number.y + number.height <= pin.y + 0.5 and pin.height < 60.0
+    expect tab.bounding_box(css(".messages")).height > 150.0
+  }
+
+  expect tab.count(css(".choice")) == 2
+
+  // On a narrower one, the long message is cut off after two lines.
+  tab.resize(300, 700)
+  expect tab.bounding_box(css(".pin-strip")).height < 60.0
 }

@@ -5,7 +5,7 @@ import ./mind { Minds }
 import ./people { Neighbor }
 
 // What your pinned praise adds to someone's trust each morning, and your pinned dig takes away.
-const daily_pull = 2
+pub const daily_pull = 2
 
 // What finding this message pinned does to one neighbor's trust in you. Someone who was added to
 // the chat after it was sent can't see it.
