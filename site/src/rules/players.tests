@@ -3,12 +3,12 @@ import random
 import ./club { main_chat }
 import ./ending { Ending }
 import ./issues { issue_of }
-import ./meaning { Meaning }
+import ./meaning { ChatId, Meaning }
 import ./moves { Move, Place }
 import ./people { Neighbor }
 import ./season { Season, Turn, replay }
 
-pub type Player = silent | hasty | careful | kingmaker | reckless | showman
+pub type Player = silent | hasty | careful | kingmaker | reckless | showman | pinner
 
 pub fn turns_of(player: Player, seed: Int) -> List<Turn> {
   var season = Season(seed), luck = random.new(seed), turns = List<Turn>()
@@ -34,6 +34,7 @@ pub fn next_turn(player: Player, season: Season, edit luck: random.Rng) -> Turn 
     :kingmaker => [Move.say(:group(main_chat), :handover(:walter))] + careful_ideas(season)
     :reckless => reckless_ideas(season, edit luck)
     :showman => showman_ideas(season, edit luck)
+    :pinner => pinner_ideas(season, edit luck)
   }
 
   if ideas.first_where(move => season.allows(:send(move))) is some(move) {
@@ -142,4 +143,28 @@ fn showman_ideas(season: Season, edit luck: random.Rng) -> List<Move> {
   ideas
     + any_answers(season, edit luck).filter(_ => luck.below(2) == 0)
     + reckless_ideas(season, edit luck)
+}
+
+// Pins and unpins, mostly what's said about somebody, and moves those people in and out of the chat.
+fn pinner_ideas(season: Season, edit luck: random.Rng) -> List<Move> {
+  club = season.club
+  regulars = Neighbor.all[..6]
+  side_chats = List.filled_by(club.messenger.chats.size, id => ChatId(id)).filter(id => moves.is_side_chat(club, id))
+  chat = luck.choice(side_chats[..min(side_chats.size, 3)]) else return [:start_chat("Us", regulars[..4])]
+  who = regulars[luck.below(regulars.size)]
+  inbox = club.messenger.inbox(:you)
+  remarks = inbox.filter(it => it.words.meaning is :praise(_) | :jab(_))
+  var ideas: List<Move> = [
+    :start_chat("Them", luck.sample(regulars, 4)),
+    :say(:group(chat), :praise(who)),
+    :say(:group(chat), :jab(who)),
+    :forward(luck.choice(remarks)?.id else 0, :group(chat)),
+    :add(chat, who),
+    :remove(chat, who),
+    :pin(chat, luck.choice(inbox)?.id else 0),
+    :unpin(chat, club.messenger.pin_in(chat) else 0),
+  ]
+  for it in remarks.filter(it => it.chat == chat) { ideas.push(:pin(chat, it.id)) }
+  luck.shuffle(edit ideas)
+  if luck.below(5) == 0 { showman_ideas(season, edit luck) } else { ideas }
 }

@@ -122,7 +122,7 @@ fn Season.invite(edit self, who: Neighbor) -> Text? {
 
 test "the rules hold after every turn of a whole season" {
   set_time_limit(120s)
-  player = each(Player.hasty, :reckless, :showman)
+  player = each(Player.hasty, :reckless, :showman, :pinner)
   seed = each(0..20)
   var season = Season(seed), luck = random.new(seed)
   while season.phase is not :over(_) {
