@@ -30,7 +30,7 @@ The proofs stop at the views, so what the page draws is only tested. They also d
 **A breakaway chat forms only among people who share a grievance and already trust its founder.**
 - Proved: when a breakaway is founded, it has at least three different members, including the founder. All of them hold the same grievance at that moment, and trust the founder at least 60 out of 100. The same goes for anyone who's admitted later. Founding and admitting can't change what anyone feels, and each night they come before any founder's speech.
 - Proved: there's no other way into a breakaway. Nobody is in two, and you're never in one. Every other chat has you in it, or just two people. You can add and remove people only in your side chats.
-- Only tested, after every turn of forty scripted seasons and of generated ones: that the grievance and the trust were there before that turn began, and that each grievance has grounds in the season's messages. That breakaways do form, grow and fall apart is only tested too.
+- Only tested, after every turn of eighty scripted seasons and of generated ones: that the grievance and the trust were there before that turn began, and that each grievance has grounds in the season's messages. That breakaways do form, grow and fall apart is only tested too.
 
 **A side chat brings its members closer to each other only if it's small.**
 - Small means eight neighbors at most, not counting you. Starting one brings all of its guests closer. Someone who's added grows closer to the members, and they to the newcomer, only if the chat is small with the newcomer in it. A chat that grows past eight takes back no trust, and one that shrinks to eight gives none by shrinking.
@@ -57,6 +57,20 @@ The proofs stop at the views, so what the page draws is only tested. They also d
 
 **With no number, feelings, lineups and the ending are as they were before there were numbers.**
 - Only tested: twenty scripted seasons match hashes that were recorded before the change, in rules/unchanged.tests. A later change to the story or its figures has to record them again.
+
+**A chat has one pin at most, and it's one of that chat's own messages.**
+- Proved: only a side chat has a pin, and it's one message that was sent there, and not a small line. Any such message can be pinned unless it already is, and only the pinned one can be unpinned. Like any move, those also need daytime and a message left. Setting a chat's pin replaces its old one, leaves one line from you there, and changes no other chat's pin.
+- Proved: the pin that a person's phone is given for a chat is always a message of that chat which went to them.
+- Only tested, by a model that follows whole seasons: that a pin stays until you change it, that members are given the current one, and that someone who's removed keeps the one that they last saw. The strip, the buttons and the drafts are only tested too.
+
+**A pin moves only the member whom it's about, and only at dawn.**
+- Proved: a turn that pins or unpins costs one message, and changes nothing in anyone's mind.
+- Proved: taking the pins to heart adds 2 to a neighbor's trust in you for each of their chats whose pin they received and is your praise of them, and takes 2 for each such dig, within 0 and 100. It changes nothing else in anyone's mind.
+- Only tested, by the same model: that this happens once at each dawn.
+
+**With no pin, feelings, lineups and the ending are as they were before there were pins.**
+- Proved: if no chat has a pin, taking the pins to heart changes nobody's mind.
+- Only tested: the rest. The same twenty seasons, and eight that have numbers, match hashes that were recorded before the change.
 
 **The recap names the neighbor with the most backers.**
 - Proved: the neighbor who's picked has the most backers, is the first of any who tie, and is given the right count. The ending picks its new leader in the same way.
@@ -122,7 +136,7 @@ Where the ticket for pins met an older rule, or was silent:
 ## The code
 | In site/src | What it has |
 |-|-|
-| rules/ | The game, with no vars or views. The main claims are in messenger.stet, club.stet, breakaways.stet, evening.stet and ending.stet. Numbers are in numbers.stet, rehearsals.stet and shop_talk.stet. The story is in issues.stet and favors.stet, and season.stet ties it all together |
+| rules/ | The game, with no vars or views. The main claims are in messenger.stet, club.stet, breakaways.stet, evening.stet and ending.stet. Numbers are in numbers.stet, rehearsals.stet and shop_talk.stet. Pins are kept in messenger.stet, and pins.stet has what they do. The story is in issues.stet and favors.stet, and season.stet ties it all together |
 | phone/ | The phone's screens, whose styles are in site/phone.css |
 | scene/ | The drawing |
 | game.stet | The saved season |

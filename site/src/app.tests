@@ -324,7 +324,8 @@ test "the instructions explain pins" {
   tab = open_tab("/")
   tab.click("How to play")
   expect tab.screen().contains("pinning or unpinning it costs a message.")
-  expect tab.screen().contains("pinned trusts you 2 more, and one who finds your dig at them, 2 less.")
+  expect tab.screen()
+    .contains("pinned trusts you 2 more, and one who finds your dig at them, 2 less.")
 }
 
 test "each ending's words match its drawing" {

@@ -82,7 +82,12 @@ pub view Conversation(place: Place) {
       if @messages.get(i - 1)?.time.day != message.time.day {
         <p class="divider">"Day {message.time.day} · {issue_of(message.time.day).title}"</p>
       }
-      <Bubble message={message} is_group={@other is none} is_pinned={message.id == @pinned?.id} on.pin={@pin_change = value}/>
+      <Bubble
+        message={message}
+        is_group={@other is none}
+        is_pinned={message.id == @pinned?.id}
+        on.pin={@pin_change = value}
+      />
     }
     if @messages.get(@shown) is some(next) and next.sender != :you {
       <p class="typing" aria-hidden="true">"{next.sender.label()} is typing…"</p>
@@ -91,7 +96,9 @@ pub view Conversation(place: Place) {
       <p class="divider">"You two have never written to each other."</p>
     }
   </div>
-  if nav.owner == :you { <Composer place={place} chat={@thread?.chat} pin_change={edit @pin_change}/> }
+  if nav.owner == :you {
+    <Composer place={place} chat={@thread?.chat} pin_change={edit @pin_change}/>
+  }
 }
 
 fn subtitle(place: Place) -> Text {

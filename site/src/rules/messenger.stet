@@ -41,6 +41,7 @@ pub type Messenger {
   claim every id in 0..@log.size { @log[id].message.id == id }
   claim every chat in @chats { has_proper_members(chat) }
   claim every method { keeps_chats(old @chats, @chats) }
+  // Every pin that there's ever been is of a message that could be pinned in its chat.
   claim every it in @pinnings {
     if it.pinned is some(id) { is_pinnable_in(it.chat, id, @chats, @log) }
   }

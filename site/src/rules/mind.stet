@@ -126,5 +126,9 @@ pub spec fn has_same_ties(was: Mind, now: Mind) -> Bool {
   was.trust_in_others == now.trust_in_others
 }
 
+pub spec fn changes_only_trust_in_you(was: Mind, now: Mind) -> Bool {
+  now == Mind { ..was, trust_in_you: now.trust_in_you }
+}
+
 // Everyone's mood, in the order of Neighbor.all.
 pub fn Minds.moods(self) -> List<Mood> { @each.map(mind => mind.mood()) }

@@ -101,6 +101,13 @@ pub fn is_allowed(club: Club, move: Move) -> Bool {
         and club.refusal_of_number(chat) is none)
   }
 
+  // You can pin any of a side chat's messages that isn't pinned already, and unpin the one that is.
+  claim if move is :pin(chat, id) {
+    result == (club.messenger.can_pin(chat, id) and club.messenger.pin_in(chat) != id)
+  }
+
+  claim if move is :unpin(chat, id) { result == (club.messenger.pin_in(chat) == id) }
+
   match move {
     :answer(id, choice) => {
       question = club.questions.first_where(it => it.id == id) else return false
@@ -108,10 +115,9 @@ pub fn is_allowed(club: Club, move: Move) -> Bool {
         and (line.meaning is not :handover(_) or is_lead_free(club))
     }
     :say(place, meaning) => can_write(club, place) and can_say(club, place, meaning)
-    :forward(id, place) =>
-      can_write(club, place)
-        and club.messenger.message_for(:you, id) is some(it)
-        and it.words.meaning != :notice
+    :forward(id, place) => can_write(club, place)
+      and club.messenger.message_for(:you, id) is some(it)
+      and it.words.meaning != :notice
     :start_chat(name, guests) => not name.is_blank()
       and name.char_count() <= longest_chat_name
       and 2 <= guests.size == Set.of(guests).size

@@ -145,12 +145,16 @@ fn showman_ideas(season: Season, edit luck: random.Rng) -> List<Move> {
     + reckless_ideas(season, edit luck)
 }
 
-// Pins and unpins, mostly what's said about somebody, and moves those people in and out of the chat.
+// Pins and unpins, mostly what's said about somebody, and moves those people in and out of the
+// chat.
 fn pinner_ideas(season: Season, edit luck: random.Rng) -> List<Move> {
   club = season.club
   regulars = Neighbor.all[..6]
-  side_chats = List.filled_by(club.messenger.chats.size, id => ChatId(id)).filter(id => moves.is_side_chat(club, id))
-  chat = luck.choice(side_chats[..min(side_chats.size, 3)]) else return [:start_chat("Us", regulars[..4])]
+  side_chats = List
+    .filled_by(club.messenger.chats.size, id => ChatId(id))
+    .filter(id => moves.is_side_chat(club, id))
+  chat = luck.choice(side_chats[..min(side_chats.size, 3)])
+    else return [:start_chat("Us", regulars[..4])]
   who = regulars[luck.below(regulars.size)]
   inbox = club.messenger.inbox(:you)
   remarks = inbox.filter(it => it.words.meaning is :praise(_) | :jab(_))

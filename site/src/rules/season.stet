@@ -101,6 +101,11 @@ pub fn Season.play(edit self, turn: Turn) -> Bool {
   claim if result and turn is :send(move) { moves.is_allowed(old @club, move) }
   claim if result { @turns == old @turns + [turn] } else { identical(self, old self) }
 
+  // A pin or an unpin costs one message, and changes nothing in anyone's mind as it's made.
+  claim if result and turn is :send(:pin(_, _) | :unpin(_, _)) {
+    @battery == old @battery - 1 and identical(@club.minds, old @club.minds)
+  }
+
   // So no move can make use of what you read on a borrowed phone.
   claim if old @phase is :over(_) { not result }
 
