@@ -14,14 +14,18 @@ Your battery lasts five messages a day. Spend them on the day's questions, or on
 Neighbors notice what you leave unanswered, forward what you said to their friends, and start chats without you. When the season is over, you can borrow anyone's phone and read what you missed. The season is saved in the browser as you play.
 
 ## The rules that it keeps
-The proofs stop at the views, so what the page draws is only tested. They also don't say that the game never panics.
+Three gaps apply to all of these rules:
+- What the page draws is only tested.
+- Most proofs are about one step, such as adding someone or setting a pin. It's only tested that your turn takes the step that you chose, with the people or the message that you chose. The rule that a move needs daytime and a message left is only tested too.
+- Nothing proves that the game never panics.
 
 **People see only messages that were sent while they belonged to a chat, or copies that were forwarded.**
 - Proved: a message is from the person who sent it, and goes to exactly those who are in its chat at that moment. No later turn, and nothing else that's done to the messenger, changes the message or who has it.
 - Proved: a person's inbox has all the messages that went to them and no others, once each and in order. So do the conversations that it's sorted into. A neighbor is only given a message to react to if it went to them.
 - Proved: a private chat holds just its two people, for good. You can't make a remark in a chat that you aren't in, or forward to one. A new side chat has just the guests that it's given, and adding or removing someone changes just their place in it.
 - Checked on every call: that whoever sends a message is in its chat, which also covers your answers and the neighbors' messages, and that nobody tries to join or leave a private chat. A failed check is a panic.
-- Only tested: that the page asks for the right person's messages and draws them, by reading back every chat on two phones. So is that the page passes on the people whom you chose, that a phone can't be borrowed early, and that only those who got a question resent your silence.
+- Only tested: that each phone shows its owner's messages, that a phone can't be borrowed early, and that only those who got a question resent your silence.
+- Known bug: someone who got a question, and was then removed from its chat, still knows whether you answered it (see REVIEWS.md).
 
 **Forwarded text is never altered.**
 - Proved: every forward has the same text and author as an earlier message that the forwarder had received, and as the one that its author first sent. Its preview in the list of chats is "Forwarded: " and then that text.
@@ -43,33 +47,35 @@ The proofs stop at the views, so what the page draws is only tested. They also d
 - Only tested: that the first nine nights record the rivals that were worked out, and that the drawing and the head counts match the lineup.
 
 **The ending is the one that the instructions promise.**
-- Proved, for any season that's over: if 16 others trust one neighbor at least 60, and more than they trust you, the neighbor with the most such backers is the new leader. Otherwise, if 6 people still follow a breakaway, including its founder, the founder of the largest is your rival. Otherwise there's one troupe. The last lineup has that leader, that one rival with all who still follow them, or no rival. Playing a night gives an ending just when it's the tenth.
-- Only tested: that the instructions give those numbers, that the nights run from one to ten, that each ending can be reached, and that the page announces the right one.
+- Proved, for any season that's over: if 16 others trust one neighbor at least 60, and more than they trust you, the neighbor with the most such backers is the new leader. Otherwise, if 6 people still follow a breakaway, including its founder, the founder of the largest is your rival. Otherwise there's one troupe. The last lineup has that leader, that one rival, or no rival.
+- Proved, when a night is worked out: it gives an ending just when it's the tenth, and on that night a rival has all who still follow them.
+- Only tested: that the season records that night as it was worked out, that the instructions give those numbers, that the nights run from one to ten, that each ending can be reached, and that the page announces the right one.
 
 **Nobody is in two casts, or in one without having been in its chat ever since the number began.**
-- Proved: a number can start just when its side chat has three to eight neighbors, has never had one and has nobody from another cast, it's day 7 or earlier, and the captain is in the chat. Like any move, it also needs daytime and a message left. Its cast is then exactly the chat's neighbors.
+- Proved: a number can start just when its side chat has three to eight neighbors, has never had one and has nobody from another cast, it's day 7 or earlier, and the captain is in the chat. Its cast is then exactly the chat's neighbors.
 - Proved: nobody is in two casts that are still rehearsing, and a cast is always in its chat. No turn adds anyone to a cast, or restarts a number that was shown or dropped. So whoever is removed stays out of it.
 - Only tested, by a model that follows whole seasons: that nobody leaves a cast but by being removed, who's called, which nights count, when a number is dropped, who pairs with whom, and who's named in the morning. The page's reasons for a refusal, its strip about the number and its sashes are only tested too.
 
 **A show changes the feelings only of those who danced with the club that night.**
-- Proved: working out a night's rehearsals changes nothing in the mind of anyone who wasn't with the club in the lineup that it's given, and in nobody's unless there's a show.
-- Only tested, by the same model: that it's given the lineup that's drawn, and what a show does for those who were there.
+- Proved: a night's rehearsals change feelings only if there's a show, and then only of those whom the lineup puts with the club.
+- Only tested, by the same model: that this is the lineup that's drawn, and what a show does for those who were there.
 
 **With no number, feelings, lineups and the ending are as they were before there were numbers.**
 - Only tested: twenty scripted seasons match hashes that were recorded before the change, in rules/unchanged.tests. A later change to the story or its figures has to record them again.
 
 **A chat has one pin at most, and it's one of that chat's own messages.**
-- Proved: only a side chat has a pin, and it's one message that was sent there, and not a small line. Any such message can be pinned unless it already is, and only the pinned one can be unpinned. Like any move, those also need daytime and a message left. Setting a chat's pin replaces its old one, leaves one line from you there, and changes no other chat's pin.
-- Proved: the pin that a person's phone is given for a chat is always a message of that chat which went to them.
-- Only tested, by a model that follows whole seasons: that a pin stays until you change it, that members are given the current one, and that someone who's removed keeps the one that they last saw. The strip, the buttons and the drafts are only tested too.
+- Proved: only a side chat has a pin, and it's one message that was sent there, and not a small line. Any such message can be pinned unless it already is, and only the pinned one can be unpinned. Setting a chat's pin replaces its old one, leaves one line from you there, and changes no other chat's pin.
+- Proved: if someone's phone has a pin for a chat, it's a message that they received in that chat.
+- Only tested, by a model that follows whole seasons: that a pin stays until you change it, that members who received the pinned message do have it as their pin, and that someone who's removed keeps the one that they last saw. The strip, the buttons and the drafts are only tested too.
 
 **A pin moves only the member whom it's about, and only at dawn.**
 - Proved: a turn that pins or unpins costs one message, and changes nothing in anyone's mind.
-- Proved: taking the pins to heart adds 2 to a neighbor's trust in you for each of their chats whose pin they received and is your praise of them, and takes 2 for each such dig, within 0 and 100. It changes nothing else in anyone's mind.
-- Only tested, by the same model: that this happens once at each dawn.
+- Proved: when the pins are counted, a neighbor trusts you 2 more for each pinned praise of them that you wrote, and 2 less for each such dig, within 0 and 100. A pin counts only if they're in its chat and received that message. Nothing else changes in anyone's mind.
+- Only tested, by the same model: that the pins are counted once at each dawn.
+- The exception: pinning or unpinning counts as writing in the chat. So that evening, outsiders may spot the chat, trust you less and hold a grievance.
 
 **With no pin, feelings, lineups and the ending are as they were before there were pins.**
-- Proved: if no chat has a pin, taking the pins to heart changes nobody's mind.
+- Proved: if no chat has a pin, counting the pins changes nobody's mind.
 - Only tested: the rest. The same twenty seasons, and eight that have numbers, match hashes that were recorded before the change.
 
 **The recap names the neighbor with the most backers.**
@@ -78,7 +84,8 @@ The proofs stop at the views, so what the page draws is only tested. They also d
 
 **A season isn't thrown away without a word.**
 - Proved: starting over is always confirmed first. A replay plays a save's turns in order and skips none, up to the first that isn't allowed.
-- Only tested: that turns are saved, that a tab which is out of date plays nothing, and that the page says when a save is cut short or can't be read.
+- Only tested: that turns are saved and stay saved, that a tab which is out of date plays nothing, and that the page says when a save is cut short or can't be read.
+- Those two notices ask for no confirmation. Your next turn drops the rest of a save that was cut short, and just opening a chat replaces one that can't be read.
 
 **A season that was saved under other rules never opens without telling you.**
 - If a save has any turns, and the last was played under other rules, the phone says that the rules have changed, whether or not the season came out differently. That includes every save that's too old to name its rules. The notice stays until you play a turn or start a new season. A save that's cut short, or can't be read, gets just its own notice.
