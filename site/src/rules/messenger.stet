@@ -24,10 +24,14 @@ data Delivery { message: Message, audience: List<Person> }
 // What a chat has pinned, from the line that announced it until the chat's next such line.
 data Pinning { chat: ChatId, line: MessageId, pinned: MessageId? }
 
+// Someone left a chat, before this message or any later one was sent.
+data Departure { chat: ChatId, who: Person, next: MessageId }
+
 pub type Messenger {
   pub readonly chats: List<Chat>,
   log: List<Delivery>,
   pinnings: List<Pinning> = [],
+  departures: List<Departure> = [],
 }
   // A message goes to exactly those who belong to its chat at that moment. Nothing that happens
   // later, such as joining or leaving, changes a message or who has it.
@@ -46,6 +50,22 @@ pub type Messenger {
     if it.pinned is some(id) { is_pinnable_in(it.chat, id, @chats, @log) }
   }
   claim every method except [set_pin] { @pinnings == old @pinnings }
+  // Someone has stayed since a message for just as long as they're in its chat without a break.
+  claim every id, sent in @log {
+    sent.message.chat < @chats.size and every who: Person {
+      if @has_stayed_since(who, id) { @chats[sent.message.chat].members.has(who) }
+    }
+  }
+  claim every method { follows_stays(old self, self) }
+  claim every it in @departures { it.next <= @log.size }
+
+spec fn follows_stays(was: Messenger, now: Messenger) -> Bool {
+  every id, sent in now.log {
+    every who in now.chats[sent.message.chat].members {
+      now.has_stayed_since(who, id) == (id >= was.log.size or was.has_stayed_since(who, id))
+    }
+  }
+}
 
 // Only a side chat has a pin, which is one of its own messages, and not a line from the app.
 spec fn is_pinnable_in(chat: ChatId, id: MessageId, chats: [Chat], log: [Delivery]) -> Bool {
@@ -135,6 +155,12 @@ pub fn Messenger.message_for(self, who: Person, id: MessageId) -> Message? {
   if delivery.audience.has(who) { delivery.message } else { none }
 }
 
+// Whether they've been in a message's chat ever since it was sent.
+pub fn Messenger.has_stayed_since(self, who: Person, id: MessageId) -> Bool {
+  message = @message_for(who, id) else return false
+  not @departures.any(it => it.chat == message.chat and it.who == who and id < it.next)
+}
+
 // Everything on one person's phone, oldest first.
 pub fn Messenger.inbox(self, who: Person) -> List<Message> {
   claim every message in result {
@@ -211,6 +237,7 @@ pub fn Messenger.leave(edit self, chat: ChatId, who: Person) {
   claim changes_only_members_of(chat, old @chats, @chats) and @log == old @log
 
   @chats[chat].members.retain(member => member != who)
+  @departures.push(Departure { chat, who, next: @log.size })
 }
 
 spec fn is_addressed(message: Message, chat: ChatId, sender: Person, time: Time) -> Bool {

@@ -1,6 +1,9 @@
 // Who minds a question that you leave unanswered in a side chat.
+import ./club { Club, main_chat }
+import ./meaning { ChatId }
 import ./people { Neighbor }
 import ./season { Season }
+import ./slights
 import ./troupers { begin_day, call, dance, next_day, send, start_chat, trust_of, us }
 
 // Day 2, while the captain is waiting to hear whether to meet.
@@ -45,4 +48,51 @@ test "nor can Stan's speech talk Pearl into minding a silence that she was remov
   pearl = game.club.minds.of(:pearl)
   expect pearl.heard.any(it => it.meaning == :plot(:ignored(:stan)))
   expect not pearl.holds(:ignored(:stan))
+}
+
+// Rico and Carmen are of the captain's house, and Hana and Omar aren't.
+const regulars: List<Neighbor> = [:rico, :carmen, :hana, :omar]
+
+type Regular = Size where it < 4
+type Comings = List<Regular> where it.size <= 6
+
+fn Club.come_and_go(edit self, chat: ChatId, comings: Comings) {
+  for who in comings.map(at => regulars[at]) {
+    if @neighbors_in(chat).has(who) { @remove(chat, who) } else { @add(chat, who) }
+  }
+}
+
+test "a silence costs just those who've been in the chat ever since the question" (
+  earlier: Comings,
+  later: Comings,
+  elsewhere: Comings,
+) {
+  var club = Club(1)
+  (chat, other) =
+    (club.open_side_chat("Us", [:tito, :rico, :hana]), club.open_side_chat("Them", regulars))
+  club.come_and_go(chat, earlier)
+  club.ask(chat, :tito, "Well?", :whether_to_meet)
+  stayed = club.neighbors_in(chat).filter(who => not later.any(at => regulars[at] == who))
+  club.come_and_go(chat, later)
+  club.come_and_go(other, elsewhere)
+
+  // By the next dusk nobody spots either chat, so the silence is all that there is to notice.
+  club.time.day = 2
+  for who in Neighbor.all { club.minds.of(who).warm_to_you(30) }
+  before = copy club.minds
+  expect slights.notice(edit club, :olek) == [:unanswered(:tito)]
+  for who in Neighbor.all {
+    (was, now) = (before.of(who), club.minds.of(who))
+    expect (who, now.trust_in_you < was.trust_in_you) == (who, stayed.has(who))
+    expect now.holds(:ignored(:tito)) == (stayed.has(who) and who.circle == :salseros)
+  }
+
+  // A speech wins over any other doubter.
+  said = club.minds.of(:tito).heard.filter(it => it.chat == chat).map(it => it.meaning)
+  since = said[said.find(:whether_to_meet) else panic("Tito asked")..]
+  for who in Neighbor.all { club.minds.of(who).warm_to_you(-100) }
+  club.say(main_chat, :neighbor(:mei), "Poor Tito!", :plot(:ignored(:tito)))
+  for who in regulars {
+    expect (who, club.minds.of(who).holds(:ignored(:tito))) == (who, not since.has(:removed(who)))
+  }
 }

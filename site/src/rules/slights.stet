@@ -40,6 +40,11 @@ pub fn notice(edit club: Club, understudy: Neighbor) -> List<Slight> {
 
 // Only those who received a question can know that it went unanswered.
 fn resent_silence(edit club: Club, question: Question) {
+  claim every who: Neighbor {
+    club.messenger.has_stayed_since(:neighbor(who), question.id)
+      or club.minds.of(who) == (old club.minds).of(who)
+  }
+
   for who in Neighbor.all {
     if club.messenger.message_for(:neighbor(who), question.id) is none { continue }
     edit mind = club.minds.of(who)
