@@ -24,8 +24,11 @@ Three gaps apply to all of these rules:
 - Proved: a person's inbox has all the messages that went to them and no others, once each and in order. So do the conversations that it's sorted into. A neighbor is only given a message to react to if it went to them.
 - Proved: a private chat holds just its two people, for good. You can't make a remark in a chat that you aren't in, or forward to one. A new side chat has just the guests that it's given, and adding or removing someone changes just their place in it.
 - Checked on every call: that whoever sends a message is in its chat, which also covers your answers and the neighbors' messages, and that nobody tries to join or leave a private chat. A failed check is a panic.
-- Only tested: that each phone shows its owner's messages, that a phone can't be borrowed early, and that only those who got a question resent your silence.
-- Known bug: someone who got a question, and was then removed from its chat, still knows whether you answered it (see REVIEWS.md).
+- Only tested: that each phone shows its owner's messages, and that a phone can't be borrowed early.
+
+**Nobody minds a silence in a chat that they've been removed from since the question.**
+- Proved: when an unanswered question is counted, it changes nothing in the mind of anyone who hasn't been in its chat ever since it was asked. Being added back makes no difference.
+- Only tested: that those who stayed do mind, and that no founder's speech talks someone who was removed into minding.
 
 **Forwarded text is never altered.**
 - Proved: every forward has the same text and author as an earlier message that the forwarder had received, and as the one that its author first sent. Its preview in the list of chats is "Forwarded: " and then that text.
@@ -132,6 +135,7 @@ Where the ticket for pins met an older rule, or was silent:
 - A side chat changes feelings, and attendance follows from those. It needn't change that night's turnout.
 - An outsider can learn that a side chat exists, and its name, by seeing it light up a friend's phone. They see none of its messages that way.
 - Someone who's removed from a chat keeps the messages that they already had.
+- A founder's speech can spread a grievance about a silence to people who never saw the question. But it doesn't say which silence it means. So once someone is removed while a captain's question is waiting, no speech gives them a grievance about that captain being left on read. A silence that they see for themselves still does.
 - A forward is a leak if it goes to another chat, where there's someone who isn't in the one that it came from. Its author and their close friends resent each such message once, when they see it there.
 - A neighbor's plan for tonight is as things stand. Silences, gossip and side chats that are noticed at dusk can still change it.
 - Two friends can write to each other without a grievance. That isn't a breakaway, and it's how forwards travel.

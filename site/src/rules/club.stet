@@ -223,6 +223,11 @@ pub fn Club.remove(edit self, chat: ChatId, who: Neighbor) {
 
   @say(chat, :you, "{who.label}, I'm taking you off this chat.", :removed(who))
   @leave(chat, who)
+
+  // If a question that they leave behind goes unanswered, no speech can make them mind that.
+  for question in @questions {
+    if question.chat == chat { @minds.of(who).rule_out(:ignored(question.asker)) }
+  }
 }
 
 pub fn Club.leave(edit self, chat: ChatId, who: Neighbor) {

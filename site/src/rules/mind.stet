@@ -12,7 +12,7 @@ pub type Mind {
   pub readonly trust_in_you: Trust,
   trust_in_others: [Trust; 30],
   pub readonly grievances: List<Grievance> = [],
-  settled: List<Grievance> = [],
+  settled: List<Grievance> = [],  // Forgiven, or ruled out before they could arise.
   apologies: Int = 0,
   pub is_invited: Bool = false,  // You've asked them, in person, to come tonight.
   pub welcomes: Int = 0,         // How often you've asked them into a side chat.
@@ -57,8 +57,9 @@ pub fn Mind.draw_close_to(edit self, other: Neighbor) {
 
 pub fn Mind.holds(self, grievance: Grievance) -> Bool { @grievances.has(grievance) }
 
-pub fn Mind.has_ever_held(self, grievance: Grievance) -> Bool {
-  @holds(grievance) or @settled.has(grievance)
+// Whether they could still be brought to resent it.
+pub fn Mind.is_open_to(self, grievance: Grievance) -> Bool {
+  not @holds(grievance) and not @settled.has(grievance)
 }
 
 pub fn Mind.has_heard(self, words: Words) -> Bool {
@@ -67,7 +68,7 @@ pub fn Mind.has_heard(self, words: Words) -> Bool {
 
 // A grievance that has been settled stays settled, however often it's brought up.
 pub fn Mind.resent(edit self, grievance: Grievance, cost: Int) {
-  if @has_ever_held(grievance) { return }
+  if not @is_open_to(grievance) { return }
   @grievances.push(grievance)
   @warm_to_you(-cost)
 }
@@ -82,6 +83,11 @@ pub fn Mind.settle(edit self, grievance: Grievance) {
   if not @holds(grievance) { return }
   @grievances.retain(held => held != grievance)
   @settled.push(grievance)
+}
+
+// If they don't hold it yet, it's as if they had forgiven it.
+pub fn Mind.rule_out(edit self, grievance: Grievance) {
+  if @is_open_to(grievance) { @settled.push(grievance) }
 }
 
 pub fn Mind.hear_apology(edit self, grievance: Grievance, gain: Int) {

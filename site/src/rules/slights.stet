@@ -38,7 +38,7 @@ pub fn notice(edit club: Club, understudy: Neighbor) -> List<Slight> {
   slights
 }
 
-// Only those who received a question can know that it went unanswered.
+// Only those who've been in the chat ever since a question can know that it went unanswered.
 fn resent_silence(edit club: Club, question: Question) {
   claim every who: Neighbor {
     club.messenger.has_stayed_since(:neighbor(who), question.id)
@@ -46,7 +46,7 @@ fn resent_silence(edit club: Club, question: Question) {
   }
 
   for who in Neighbor.all {
-    if club.messenger.message_for(:neighbor(who), question.id) is none { continue }
+    if not club.messenger.has_stayed_since(:neighbor(who), question.id) { continue }
     edit mind = club.minds.of(who)
     if who.cares_about(question.asker) {
       mind.resent_afresh(
@@ -90,7 +90,7 @@ fn notice_side_chat(edit club: Club, chat: ChatId) -> Slight? {
 // said.
 fn spot(edit club: Club, chat: ChatId) -> Slight? {
   var outsiders = friends_left_out(club.neighbors_in(chat))
-  outsiders.retain(who => not club.minds.of(who).has_ever_held(:left_out(chat)))
+  outsiders.retain(who => club.minds.of(who).is_open_to(:left_out(chat)))
   outsiders.truncate(noticers_a_day)
   for who in outsiders { feel_left_out(edit club.minds.of(who), who, chat) }
   if outsiders.is_empty() { none } else { :spotted(chat, outsiders) }
