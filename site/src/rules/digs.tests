@@ -1,4 +1,8 @@
 // What people say when a dig from a side chat reaches them, and gives that chat away too.
+import ./club { Club, main_chat }
+import ./grapevine
+import ./meaning { Grievance, MessageId }
+import ./moves
 import ./people { Neighbor }
 import ./pinners { sent_by }
 import ./season { Season }
@@ -35,4 +39,59 @@ test "Gus complains of the dig that you forward to him yourself" {
   expect game.club.minds.of(:gus).grievances == [:left_out(us), :mocked(:gus)]
   expect last_word(game, :gus)
     == "I'm not upset about that dig at me. It's fine. It's completely fine."
+}
+
+// Nobody outside the chat knows of it until they get the dig, whose id this also returns.
+fn with_a_dig(seed: Int, target: Neighbor, is_the_second: Bool) -> (Club, MessageId) {
+  var club = Club(seed)
+  if is_the_second { club.say(main_chat, :you, "Clumsy", :jab(target)) }
+  chat = club.open_side_chat("Us", [:kat, :dot, :vera])
+  dig = club.messenger.message_count()
+  club.first_fresh = dig
+  club.say(chat, :you, "Bossy", :jab(target))
+  (club, dig)
+}
+
+// Whatever they've brought up is the dig if that has upset them, and otherwise the chat.
+fn check_complaints(club: Club, dig: MessageId, target: Neighbor) -> List<Neighbor> {
+  chat = club.messenger.message_for(:you, dig)?.chat else panic("you wrote it")
+  var speakers = List<Neighbor>()
+  for message in club.messenger.inbox(:you) {
+    (:neighbor(who), :complaint(about)) = (message.sender, message.words.meaning) else continue
+    mind = club.minds.of(who)
+    right: Grievance = if mind.holds(:mocked(target)) { :mocked(target) } else { :left_out(chat) }
+    expect (who, about) == (who, right) and mind.holds(:left_out(chat))
+    speakers.push(who)
+  }
+
+  speakers
+}
+
+test "whoever you forward a dig to complains of it if it upsets them, and otherwise of the chat" (
+  target: Neighbor,
+  is_the_second: Bool,
+) {
+  (before, dig) = with_a_dig(1, target, is_the_second)
+  for reader in Neighbor.all.filter(who => who is not (:kat | :dot | :vera)) {
+    var club = copy before
+    moves.make(edit club, :forward(dig, :direct(reader)))
+    expect check_complaints(club, dig, target) == [reader]
+  }
+}
+
+test "so does whoever speaks up when it's forwarded to the club, or by a neighbor" (
+  seed: u8,
+  target: Neighbor,
+  is_the_second: Bool,
+  is_to_the_club: Bool,
+) {
+  var (club, dig) = with_a_dig(seed, target, is_the_second)
+  if is_to_the_club { moves.make(edit club, :forward(dig, :group(main_chat))) }
+  for _ in 0..3 { grapevine.spread(edit club) }
+  speakers = check_complaints(club, dig, target)
+  if is_to_the_club {
+    expect speakers.size == 1
+  } else if target.nature is :proud | :touchy {
+    expect speakers.has(target)
+  }
 }
