@@ -63,9 +63,6 @@ Three gaps apply to all of these rules:
 - Proved: a night's rehearsals change feelings only if there's a show, and then only of those whom the lineup puts with the club.
 - Only tested, by the same model: that this is the lineup that's drawn, and what a show does for those who were there.
 
-**With no number, feelings, lineups and the ending are as they were before there were numbers.**
-- Only tested: twenty scripted seasons match hashes that were recorded before the change, in rules/unchanged.tests. A later change to the story or its figures has to record them again.
-
 **A chat has one pin at most, and it's one of that chat's own messages.**
 - Proved: only a side chat has a pin, and it's one message that was sent there, and not a small line. Any such message can be pinned unless it already is, and only the pinned one can be unpinned. Setting a chat's pin replaces its old one, leaves one line from you there, and changes no other chat's pin.
 - Proved: if someone's phone has a pin for a chat, it's a message that they received in that chat.
@@ -77,9 +74,9 @@ Three gaps apply to all of these rules:
 - Only tested, by the same model: that the pins are counted once at each dawn.
 - The exception: pinning or unpinning counts as writing in the chat. So that evening, outsiders may spot the chat, trust you less and hold a grievance.
 
-**With no pin, feelings, lineups and the ending are as they were before there were pins.**
+**Numbers and pins change nothing in a season that doesn't use them.**
 - Proved: if no chat has a pin, counting the pins changes nobody's mind.
-- Only tested: the rest. The same twenty seasons, and eight that have numbers, match hashes that were recorded before the change.
+- Only tested: the rest. Twenty scripted seasons with neither, and eight with numbers, match the hashes in rules/unchanged.tests. A change that's meant to alter those seasons has to record them again.
 
 **The recap names the neighbor with the most backers.**
 - Proved: the neighbor who's picked has the most backers, is the first of any who tie, and is given the right count. The ending picks its new leader in the same way.
@@ -137,6 +134,7 @@ Where the ticket for pins met an older rule, or was silent:
 - Someone who's removed from a chat keeps the messages that they already had.
 - A founder's speech can spread a grievance about a silence to people who never saw the question. But it doesn't say which silence it means. So once someone is removed while a captain's question is waiting, no speech gives them a grievance about that captain being left on read. A silence that they see for themselves still does.
 - A forward is a leak if it goes to another chat, where there's someone who isn't in the one that it came from. Its author and their close friends resent each such message once, when they see it there.
+- If a forwarded dig upsets its reader and also tells them of a side chat, they resent both. Any challenge or complaint that they make at once is about the dig, even if they already resented an earlier one.
 - A neighbor's plan for tonight is as things stand. Silences, gossip and side chats that are noticed at dusk can still change it.
 - Two friends can write to each other without a grievance. That isn't a breakaway, and it's how forwards travel.
 - Phones may be borrowed once the season is over, and not while there's a move left to make. Each shows just what that neighbor received.

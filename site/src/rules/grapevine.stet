@@ -4,7 +4,7 @@ import ./club { Club }
 import ./meaning { Grievance, MessageId }
 import ./messenger { Message }
 import ./people { Nature, Neighbor }
-import ./reactions { leaked_author }
+import ./reactions { leaked_author, sore_point }
 import ./wording
 
 pub fn spread(edit club: Club) {
@@ -18,7 +18,7 @@ pub fn spread(edit club: Club) {
         teller.nature,
         concerns(club, message) == listener and teller.cares_about(listener),
       ) {
-        pass_on(edit club, teller, listener, id)
+        pass_on(edit club, teller, listener, message)
       }
     }
   }
@@ -62,11 +62,11 @@ fn listener_for(club: Club, teller: Neighbor, message: Message) -> Neighbor? {
   teller.close_friends().first_where(friend => not club.minds.of(friend).has_heard(words))
 }
 
-fn pass_on(edit club: Club, teller: Neighbor, listener: Neighbor, id: MessageId) {
+fn pass_on(edit club: Club, teller: Neighbor, listener: Neighbor, message: Message) {
   held = club.minds.of(listener).grievances.size
   evidence = club.messenger.message_count()
   chat = club.chat_between(teller, listener)
-  club.forward(chat, :neighbor(teller), id)
+  club.forward(chat, :neighbor(teller), message.id)
   club.say(
     chat,
     :neighbor(teller),
@@ -78,7 +78,7 @@ fn pass_on(edit club: Club, teller: Neighbor, listener: Neighbor, id: MessageId)
   )
   if club.minds.of(listener).grievances.get(held) is some(fresh)
       and listener.nature is :proud | :touchy {
-    confront(edit club, listener, copy fresh, evidence)
+    confront(edit club, listener, sore_point(listener, message.words, fresh), evidence)
   }
 }
 

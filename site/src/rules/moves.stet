@@ -174,7 +174,7 @@ pub fn make(edit club: Club, move: Move) {
 
   sent = club.messenger.message_for(:you, first) else panic("every move sends a message")
   meaning = if sent.copy_of is none { sent.words.meaning } else { :chatter }
-  replies.write_back(edit club, sent.chat, meaning, before)
+  replies.write_back(edit club, sent, meaning, before)
   drop_answered_challenges(edit club, sent.chat, meaning)
   if meaning is :ruling(day, choice) { expose_promise(edit club, day, choice) }
 }

@@ -2,7 +2,7 @@
 import ./favors { favor_of }
 import ./issues { issue_of }
 import ./meaning { ChatId, Day, Grievance, Meaning, MessageId }
-import ./messenger { Chat, Message }
+import ./messenger { Chat, Message, Words }
 import ./mind { Mind, has_same_ties }
 import ./people { Neighbor }
 
@@ -62,6 +62,15 @@ pub fn sting(who: Neighbor, usual: Int) -> Int {
 
 pub fn feel_left_out(edit mind: Mind, who: Neighbor, chat: ChatId) {
   mind.resent(:left_out(chat), sting(who, 8))
+}
+
+// What a reader speaks up about, when these words have just given them a fresh grievance. A dig
+// that upsets them comes before the chat that it gave away, even if it isn't the first such dig.
+pub fn sore_point(reader: Neighbor, words: Words, fresh: Grievance) -> Grievance {
+  match words.meaning {
+    :jab(target) if words.author == :you and reader.cares_about(target) => :mocked(target)
+    else => fresh
+  }
 }
 
 // Whose words this shows in the hands of someone outside the chat of yours that they were said in.

@@ -3,9 +3,10 @@ import ./club { Club }
 import ./ending
 import ./evening { Whereabouts }
 import ./meaning { ChatId, Grievance, Meaning }
+import ./messenger { Message }
 import ./mind { Minds }
 import ./people { Neighbor }
-import ./reactions { intimate_size }
+import ./reactions { intimate_size, sore_point }
 import ./wording
 
 pub type Standing { trust: Int, grievances: List<Grievance> }
@@ -19,7 +20,8 @@ pub fn standings(minds: Minds) -> List<Standing> {
 }
 
 // `before` is how you stood just before they read the message.
-pub fn write_back(edit club: Club, chat: ChatId, meaning: Meaning, before: [Standing]) {
+pub fn write_back(edit club: Club, sent: Message, meaning: Meaning, before: [Standing]) {
+  chat = sent.chat
   var readers = club.neighbors_in(chat)
   club.luck.shuffle(edit readers)
   match meaning {
@@ -30,7 +32,7 @@ pub fn write_back(edit club: Club, chat: ChatId, meaning: Meaning, before: [Stan
     :rebuff if readers.first() is some(reader) => club.say(chat, :neighbor(reader), "I see.")
     else => {
       thank(edit club, chat, readers, meaning, before)
-      object(edit club, chat, readers, meaning, before)
+      object(edit club, sent, readers, meaning, before)
     }
   }
 }
@@ -65,11 +67,12 @@ fn thank(edit club: Club, chat: ChatId, readers: [Neighbor], meaning: Meaning, b
 
 fn object(
   edit club: Club,
-  chat: ChatId,
+  sent: Message,
   readers: [Neighbor],
   meaning: Meaning,
   before: [Standing],
 ) {
+  chat = sent.chat
   for reader in readers {
     held = copy club.minds.of(reader).grievances
     if meaning is :apology(grievance) and held.has(grievance) {
@@ -79,7 +82,7 @@ fn object(
     // Dropping this chat's number has brought its own complaint.
     known = before[Int(reader)].grievances + [Grievance.dropped(chat)]
     if held.first_where(it => not known.has(it)) is some(fresh) {
-      return complain(edit club, chat, reader, fresh)
+      return complain(edit club, chat, reader, sore_point(reader, sent.words, fresh))
     }
   }
 }

@@ -5,7 +5,8 @@ fn replies_to(edit club: Club, chat: ChatId, meaning: Meaning) -> List<(Meaning,
   before = standings(club.minds)
   club.say(chat, :you, "…", meaning)
   first = club.messenger.message_count()
-  write_back(edit club, chat, meaning, before)
+  sent = club.messenger.message_for(:you, first - 1) else panic("you sent it")
+  write_back(edit club, sent, meaning, before)
   club.messenger.inbox(:you)
     .filter(it => it.id >= first)
     .map(it => (it.words.meaning, it.words.text))
