@@ -16,19 +16,15 @@ fn asked_by(captain: Neighbor, cast: [Neighbor]) -> Season {
   game
 }
 
-fn after_removing_walter(is_answered: Bool) -> Season {
+test "once he's removed, Walter feels the same whether or not you answer Hana" {
+  is_answered = each(true, false)
   var game = asked_by(:hana, [:rico, :carmen, :hana, :walter])
   send(edit game, :remove(us, :walter))
   if is_answered { call(edit game) }
   dance(edit game)
-  game
-}
-
-test "once he's removed, Walter feels the same whether or not you answer Hana" {
-  (answered, ignored) = (after_removing_walter(true), after_removing_walter(false))
-  expect trust_of(ignored, [:walter]) == trust_of(answered, [:walter])
-  expect ignored.club.minds.of(:walter).grievances == answered.club.minds.of(:walter).grievances
-  expect trust_of(answered, [:hana]) == [82] and trust_of(ignored, [:hana]) == [76]
+  expect trust_of(game, [:walter, :hana]) == [48, if is_answered { 82 } else { 76 }]
+  expect game.club.minds.of(:walter).grievances == [:removed(:walter)]
+  expect game.evenings[1].lineup.whereabouts(:walter) == :with_the_club
 }
 
 test "nor does he mind the silence if he's added straight back" {
