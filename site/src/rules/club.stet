@@ -6,7 +6,7 @@ import ./meaning { ChatId, Grievance, Meaning, MessageId }
 import ./messenger {
   Chat, Messenger, Time, changes_only_members_of, is_just_between, keeps_history,
 }
-import ./mind { Minds, keeps_ties }
+import ./mind { Minds, is_in_on, keeps_ties }
 import ./numbers {
   Number, Refusal, adds_to_no_cast, largest_cast, last_day_to_start, nights_needed, smallest_cast,
 }
@@ -252,6 +252,9 @@ fn Club.bring_in(edit self, chat: ChatId, newcomers: [Neighbor]) {
   }
 
   claim if is_crowd(@messenger.chats[chat]) { keeps_ties(old @minds, @minds) }
+
+  // This is the only way into a side chat, so nobody who has been in one resents it as a secret.
+  claim every who in newcomers { is_in_on(@minds.of(who), chat) }
 
   for at, guest in newcomers {
     invariant chat < @messenger.chats.size and every who: Person {

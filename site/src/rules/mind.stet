@@ -1,5 +1,5 @@
 // What one neighbor thinks: whom they trust, and what they hold against you.
-import ./meaning { Grievance, MessageId }
+import ./meaning { ChatId, Grievance, MessageId }
 import ./messenger { Words }
 import ./people { Neighbor }
 
@@ -19,6 +19,13 @@ pub type Mind {
   pub heard: List<Words> = [],
   pub known_leaks: List<MessageId> = [],  // Private messages that they know you passed on.
 }
+  // Once a chat is no secret to someone, they never resent it as one, whatever they see or hear.
+  claim every it in @grievances { it is not :left_out(_) or not @settled.has(it) }
+  claim every method {
+    every it in old @settled { @settled.has(it) }
+  }
+
+pub spec fn is_in_on(mind: Mind, chat: ChatId) -> Bool { mind.settled.has(:left_out(chat)) }
 
 pub fn Mind.new(who: Neighbor) -> Mind {
   var trust_in_others: [Trust; 30] = [0; 30]
@@ -75,6 +82,8 @@ pub fn Mind.resent(edit self, grievance: Grievance, cost: Int) {
 
 // Doing the same thing again hurts again, even if it was forgiven the last time.
 pub fn Mind.resent_afresh(edit self, grievance: Grievance, cost: Int) {
+  proved require grievance is not :left_out(_)
+
   if not @holds(grievance) { @grievances.push(grievance) }
   @warm_to_you(-cost)
 }

@@ -251,11 +251,13 @@ fn check_breakaways(before: Club, after: Club) {
 
 // Each grievance is about something that you really did, and that didn't go its holder's way.
 fn check_grievances(club: Club) {
-  deeds =
-    club.messenger.inbox(:you).filter(it => it.words.author == :you).map(it => it.words.meaning)
+  yours = club.messenger.inbox(:you).map(it => it.words).filter(it => it.author == :you)
+  deeds = yours.map(it => it.meaning)
   for who in Neighbor.all {
-    unfounded = club.minds.of(who).grievances.filter(it => not has_grounds(club, deeds, who, it))
-    expect unfounded == []
+    mind = club.minds.of(who)
+    expect mind.grievances.filter(it => not has_grounds(club, deeds, who, it)) == []
+    has_left = yours.filter(it => it.meaning == :removed(who)).map(it => it.chat)
+    expect (who, has_left.filter(chat => mind.holds(:left_out(chat)))) == (who, [])
   }
 }
 
