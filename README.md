@@ -30,6 +30,10 @@ Three gaps apply to all of these rules:
 - Proved: when an unanswered question is counted, it changes nothing in the mind of anyone who hasn't been in its chat ever since it was asked. Being added back makes no difference.
 - Only tested: that those who stayed do mind, and that no founder's speech talks someone who was removed into minding.
 
+**Nobody comes to resent being left out of a chat that they've been in.**
+- Proved: coming into a side chat, as a first guest or later, settles any grievance about being left out of it. Once that's settled, nothing that a neighbor sees or hears can give it to them again.
+- Only tested: that such a person isn't one of the evening's two who spot the chat, and that outsiders do still resent it.
+
 **Forwarded text is never altered.**
 - Proved: every forward has the same text and author as an earlier message that the forwarder had received, and as the one that its author first sent. Its preview in the list of chats is "Forwarded: " and then that text.
 - Only tested: that the page draws that text, in a chat, in the list and on the screen for forwarding.

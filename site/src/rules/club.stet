@@ -263,7 +263,11 @@ fn Club.bring_in(edit self, chat: ChatId, newcomers: [Neighbor]) {
           or (who is :neighbor(it) and newcomers[..at].has(it)))
     }
 
+    invariant every who in newcomers[..at] { is_in_on(@minds.of(who), chat) }
+
     @messenger.join(chat, :neighbor(guest))
+    @minds.of(guest).settle(:left_out(chat))
+    @minds.of(guest).rule_out(:left_out(chat))
   }
 
   members = @neighbors_in(chat)

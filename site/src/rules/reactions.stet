@@ -44,7 +44,7 @@ pub fn react(edit mind: Mind, reader: Neighbor, message: Message, chats: [Chat])
   }
 
   match words.author {
-    :you => react_to_you(edit mind, reading, words.meaning, words.chat)
+    :you => react_to_you(edit mind, reading, words.meaning)
     :neighbor(author) if author != reader =>
       react_to_neighbor(edit mind, reader, author, words.meaning, chats)
     else => {}
@@ -91,11 +91,11 @@ fn notice_leak(edit mind: Mind, reader: Neighbor, author: Neighbor, origin: Mess
   }
 }
 
-fn react_to_you(edit mind: Mind, reading: Reading, meaning: Meaning, chat: ChatId) {
+fn react_to_you(edit mind: Mind, reading: Reading, meaning: Meaning) {
   reader = reading.reader
   match meaning {
-    :opened => feel_included(edit mind, reading, chat)
-    :added(who) if who == reader => feel_included(edit mind, reading, chat)
+    :opened => feel_included(edit mind, reading)
+    :added(who) if who == reader => feel_included(edit mind, reading)
     :removed(who) if who == reader => mind.resent_afresh(:removed(who), sting(reader, 20))
     :removed(who) if reader.cares_about(who) => mind.resent(:removed(who), sting(reader, 6))
     :ruling(day, choice) => hear_ruling(edit mind, reader, day, choice)
@@ -128,11 +128,10 @@ fn Reading.in_person(self, gain: Int) -> Int {
 }
 
 // The smaller the chat, and the fewer they've been asked into before, the more it means.
-fn feel_included(edit mind: Mind, reading: Reading, chat: ChatId) {
+fn feel_included(edit mind: Mind, reading: Reading) {
   if not reading.is_firsthand { return }
   mind.welcomes += 1
   mind.warm_to_you(max(1, (14 - reading.crowd) / mind.welcomes))
-  mind.settle(:left_out(chat))
 }
 
 fn hear_ruling(edit mind: Mind, reader: Neighbor, day: Day, choice: Size) {

@@ -87,7 +87,7 @@ fn notice_side_chat(edit club: Club, chat: ChatId) -> Slight? {
 }
 
 // An outsider sees a friend's phone light up with the chat's name. They learn nothing that was
-// said.
+// said. Someone who has been in it isn't open to that grievance, so isn't one of them.
 fn spot(edit club: Club, chat: ChatId) -> Slight? {
   var outsiders = friends_left_out(club.neighbors_in(chat))
   outsiders.retain(who => club.minds.of(who).is_open_to(:left_out(chat)))

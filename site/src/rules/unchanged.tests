@@ -49,12 +49,12 @@ test "with no number, feelings, lineups and endings are just as they were record
     (:hasty, "938d2307f97cb3f8"),
     (:careful, "2ea33d6117cbed03"),
     (:kingmaker, "e4b065ae2722506e"),
-    (:reckless, "449524b350fb2c37"),
+    (:reckless, "c134f1aa7151bbe8"),
   )
   expect digest(player, 4) == recorded
 }
 
 test "with no pin, seasons full of numbers are just as they were recorded" {
   set_time_limit(120s)
-  expect digest(:showman, 8) == "c54ab6277fe5179b"
+  expect digest(:showman, 8) == "b6937975ea3a925c"
 }
