@@ -9,6 +9,8 @@ import ../steps { choose, open_chat, pick, resume, saved_turns }
 
 with test_tabs
 
+const warning = "This counts as writing here today, so outsiders may notice the chat."
+
 fn in_us(played: Season) -> BrowserTab {
   tab = resume(played.turns)
   open_chat(tab, "Us")
@@ -138,7 +140,7 @@ test "a new pin replaces the old one, which offers Pin again" {
   expect tab.is_visible("Unpin “{praise}”")
   tab.click("Pin “{carmens_greeting}”")
   expect draft(tab)[2]
-    == "Keeps it at the top of the chat, in place of the old pin. It won't change anyone's trust."
+    == "Keeps it at the top of the chat, in place of the old pin. The old one will no longer make Rico trust you 2 more each morning. {warning}"
   tab.click(css(".choice"))
   expect strip(tab) == ["Carmen", carmens_greeting]
   expect tab.is_visible("Unpin “{carmens_greeting}”") and tab.is_visible("Pin “{praise}”")
@@ -151,11 +153,23 @@ test "unpinning has a draft too, and leaves two messages and no strip" {
   expect draft(tab) == [
     "Unpin this message",
     "“{praise}”",
-    "Takes it off the top of the chat. It will no longer make Rico trust you 2 more each morning.",
+    "Takes it off the top of the chat. It will no longer make Rico trust you 2 more each morning. {warning}",
   ]
   tab.click(css(".choice"))
   expect strip(tab) == [] and tab.texts(css(".charge")) == ["2 messages left"]
   expect tab.texts(css(".divider")).last() == "You unpinned a message"
+}
+
+test "neither draft warns of outsiders once you've written in the chat that day" {
+  var played = on_day_two()
+  send(edit played, :say(:group(us), :check_in))
+  tab = in_us(played)
+  tab.click("Pin “{carmens_greeting}”")
+  expect draft(tab)[2]
+    == "Keeps it at the top of the chat, in place of the old pin. The old one will no longer make Rico trust you 2 more each morning."
+  tab.click("Unpin “{praise}”")
+  expect draft(tab)[2]
+    == "Takes it off the top of the chat. It will no longer make Rico trust you 2 more each morning."
 }
 
 test "only a side chat's messages offer Pin, and a canceled draft costs nothing" {
