@@ -120,6 +120,7 @@ Where the ticket for numbers was silent, these were chosen, and the owner has si
 ## Pins
 A side chat can have one of its own messages pinned, whoever wrote it and however old it is. The club's chat and private chats can't.
 - **Pinning and unpinning** each cost a message, count as writing in the chat, and leave a small line there, which can't be pinned. A new pin replaces the old one.
+- **A draft** says whose trust the pin will move each morning, and what the old pin will stop doing, unless the new one does the same. If you haven't written in that chat today, it warns that outsiders may notice.
 - **The strip** is at the top of the chat, under the number's. It gives the author and up to two lines of the words, and says if it's a forward. Pressing it brings the message into view. It's on borrowed phones too.
 - **As each day dawns,** a member who finds your praise of them pinned trusts you 2 more, and one who finds your dig at them trusts you 2 less, whatever their nature. A forwarded copy counts as the original does, and each chat's pin counts separately.
 - **That's all it does.** A pin moves nobody else, does nothing at the moment that it's made, gives no grievance and coaxes nobody out.

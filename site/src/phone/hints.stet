@@ -7,6 +7,7 @@ import ../rules/numbers { Number, nights_needed, smallest_cast }
 import ../rules/people { Circle, Neighbor, names }
 import ../rules/pins
 import ../rules/reactions { intimate_size }
+import ../rules/slights { last_written }
 
 pub fn effect(meaning: Meaning, readers: [Neighbor], minds: Minds) -> Text {
   is_crowd = readers.size > intimate_size
@@ -68,19 +69,30 @@ pub fn addition(who: Neighbor, number: Number?) -> Text {
 }
 
 pub fn pin(messenger: Messenger, chat: ChatId, id: MessageId, today: Day) -> Text {
-  replacing = if messenger.pin_in(chat) is none { "" } else { ", in place of the old pin" }
-  outcome = match daily_effect(messenger, id, today) {
-    some(change) => "It will {change}."
-    none => "It won't change anyone's trust."
+  replaced = messenger.pin_in(chat)
+  replacing = if replaced is none { "" } else { ", in place of the old pin" }
+  var text = "Keeps it at the top of the chat{replacing}."
+  starting = daily_effect(messenger, id, today)
+  if starting is some(change) { text += " It will {change}." }
+  if replaced is some(was)
+      and daily_effect(messenger, was, today) is some(change)
+      and change != starting {
+    text += " The old one will no longer {change}."
   }
 
-  "Keeps it at the top of the chat{replacing}. {outcome}"
+  text + exposure(messenger, chat, today)
 }
 
-pub fn unpin(messenger: Messenger, id: MessageId, today: Day) -> Text {
-  removed = "Takes it off the top of the chat."
-  change = daily_effect(messenger, id, today) else return removed
-  "{removed} It will no longer {change}."
+pub fn unpin(messenger: Messenger, chat: ChatId, id: MessageId, today: Day) -> Text {
+  var text = "Takes it off the top of the chat."
+  if daily_effect(messenger, id, today) is some(change) { text += " It will no longer {change}." }
+  text + exposure(messenger, chat, today)
+}
+
+// A chat can only be spotted on a day when you write in it.
+fn exposure(messenger: Messenger, chat: ChatId, today: Day) -> Text {
+  if last_written(messenger, chat) == today { return "" }
+  " This counts as writing here today, so outsiders may notice the chat."
 }
 
 // What this message does to someone while it's pinned, if there's a morning left.

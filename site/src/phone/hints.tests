@@ -17,13 +17,20 @@ test "a call promises a show only while there are nights enough for one" {
 
 test "a pin's draft promises a change only for a member, and only while there's a morning left" {
   (meaning, day, promise) = each(
-    (Meaning.jab(:carmen), 9, "It will make Carmen trust you 2 less each morning."),
-    (:jab(:carmen), 10, "It won't change anyone's trust."),
-    (:praise(:mei), 1, "It won't change anyone's trust."),
+    (Meaning.jab(:carmen), 9, " It will make Carmen trust you 2 less each morning."),
+    (:jab(:carmen), 10, ""),
+    (:praise(:mei), 1, ""),
   )
+  warning = if day == 1 {
+    ""
+  } else {
+    " This counts as writing here today, so outsiders may notice the chat."
+  }
+
   var game = with_us()
   id = sent_by(edit game, :say(:group(us), meaning))
-  expect pin(game.club.messenger, us, id, day).ends_with(promise)
+  expect pin(game.club.messenger, us, id, day)
+    == "Keeps it at the top of the chat.{promise}{warning}"
 }
 
 // What the pins really do at dawn, in a draft's words.
@@ -74,7 +81,7 @@ test "a draft says what a change of pin starts and stops, warns if it shows the 
       after.set_pin(chat, now)
       draft = match (was, now) {
         (_, some(id)) => pin(before.messenger, chat, id, day)
-        (some(id), none) => unpin(before.messenger, id, day)
+        (some(id), none) => unpin(before.messenger, chat, id, day)
         else => panic("they differ")
       }
 

@@ -1,8 +1,8 @@
 // Pinning a message, and the strip above a chat that shows its pin.
 import icons { Icon }
 import ../game
-import ../rules/meaning { MessageId }
-import ../rules/messenger { Message }
+import ../rules/meaning { Day, MessageId }
+import ../rules/messenger { Message, Messenger }
 import ../rules/season { Turn }
 import ./hints
 import ./parts { Choice }
@@ -20,6 +20,15 @@ fn PinChange.verb(self) -> Str {
   if @is_unpin { "Unpin" } else { "Pin" }
 }
 
+fn PinChange.hint(self, messenger: Messenger, today: Day) -> Text {
+  (chat, id) = (@message.chat, @message.id)
+  if @is_unpin {
+    hints.unpin(messenger, chat, id, today)
+  } else {
+    hints.pin(messenger, chat, id, today)
+  }
+}
+
 pub view PinButton(change: PinChange, on.pick: PinChange) {
   if game.current.allows(change.turn()) {
     <button
@@ -33,16 +42,7 @@ pub view PinButton(change: PinChange, on.pick: PinChange) {
 }
 
 pub view PinDraft(change: PinChange, on.done) {
-  live hint = if change.is_unpin {
-    hints.unpin(game.current.club.messenger, change.message.id, game.current.day())
-  } else {
-    hints.pin(
-      game.current.club.messenger,
-      change.message.chat,
-      change.message.id,
-      game.current.day(),
-    )
-  }
+  live hint = change.hint(game.current.club.messenger, game.current.day())
 
   <header>
     <b>"{change.verb()} this message"</b>

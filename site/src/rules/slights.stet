@@ -1,6 +1,7 @@
 // What the neighbors notice at dusk without being told: silences, and chats that they aren't in.
 import ./club { Club, Question, main_chat }
-import ./meaning { ChatId }
+import ./meaning { ChatId, Day }
+import ./messenger { Messenger }
 import ./people { Neighbor }
 import ./reactions { feel_left_out, promise_heard, sting }
 
@@ -72,9 +73,13 @@ fn step_in(edit club: Club, understudy: Neighbor) {
   for who in Neighbor.all { club.minds.of(who).warm_to(understudy, 5) }
 }
 
+// The last day on which you wrote in a chat. Pinning and unpinning count.
+pub fn last_written(messenger: Messenger, chat: ChatId) -> Day? {
+  messenger.inbox(:you).last_where(it => it.chat == chat and it.sender == :you)?.time.day
+}
+
 fn notice_side_chat(edit club: Club, chat: ChatId) -> Slight? {
-  last_spoke =
-    try club.messenger.inbox(:you).last_where(it => it.chat == chat and it.sender == :you)?.time.day
+  last_spoke = try last_written(club.messenger, chat)
   quiet_days = club.time.day - last_spoke
   if quiet_days == 0 { return spot(edit club, chat) }
   if quiet_days != patience_days { return none }
