@@ -257,3 +257,52 @@ test "both strips fit a small phone, and leave room to read the messages" {
   tab.resize(300, 700)
   expect tab.bounding_box(css(".pin-strip")).height < 60.0
 }
+
+// The most crowded chat, where a new pin would start one thing and stop another.
+fn with_the_longest_draft(name: Str) -> (Season, Text) {
+  var played = most_crowded(name)
+  next_day(edit played)
+  dig = sent_by(edit played, :say(:group(us), :jab(:walter)))
+  say_and_pin(edit played, :praise(:carmen))
+  next_day(edit played)
+  (played, played.club.messenger.message_for(:you, dig)?.words.text else panic("you sent it"))
+}
+
+test "on a small phone, the whole of a pin's draft can be read without scrolling" {
+  set_time_limit(180s)
+  name = each("Us", "W".repeat(30))
+  (played, text) = if name == "Us" {
+    (on_day_two(), Text(carmens_greeting))
+  } else {
+    with_the_longest_draft(name)
+  }
+
+  tab = resume(played.turns)
+  open_chat(tab, name)
+  tab.click("Pin “{text}”")
+  expect draft(tab)[2].contains("no longer") and draft(tab)[2].ends_with(warning)
+  for height in [700, 560] {
+    tab.resize(360, height)
+    wait(1s)
+    (phone, frame) = (tab.bounding_box(css(".phone")), tab.bounding_box(css(".composer")))
+    for part in [
+      css(".composer header"), css(".choice"), css(".choice span"), css(".choice small"),
+    ] {
+      box = tab.bounding_box(part)
+      expect frame.y <= box.y and box.y + box.height <= frame.y + frame.height
+    }
+
+    expect frame.y + frame.height <= phone.y + phone.height
+    expect not tab.overflows_horizontally(css("html, .composer, .choice"))
+  }
+}
+
+test "Forward and Pin stand apart, and each is big enough to press" {
+  tab = in_us(on_day_two())
+  tab.resize(360, 700)
+  for (verb, text) in [("Pin", carmens_greeting), ("Unpin", praise)] {
+    (above, below) = (tab.bounding_box("Forward “{text}”"), tab.bounding_box("{verb} “{text}”"))
+    expect below.y - (above.y + above.height) >= 4.0
+    expect [above, below].all(it => it.width >= 24.0 and it.height >= 24.0)
+  }
+}
