@@ -72,9 +72,11 @@
 .sender small { margin-left: 0.4rem; font-size: 0.68rem; font-weight: 400; color: var(--soft) }
 .phone blockquote { margin: 0.15rem 0 0; padding: 0.3rem 0.55rem; border-left: 3px solid #c2366b; border-radius: 0.3rem; background: #c2366b14; color: inherit }
 .phone cite { font-size: 0.72rem; font-style: normal; font-weight: 700; color: #a32556 }
-.message-actions { display: grid; flex: none; align-self: center; justify-items: center }
+.message-actions { display: grid; flex: none; align-self: center; gap: 0.3rem }
 .message-actions button { color: var(--soft) }
-.message-actions:has(.pin) button { min-width: 2.4rem; height: 1.5rem; min-height: 0; padding: 0 0.2rem; font-size: 0.72rem }
+/* Where there are two, each has an edge of its own, so that Pin isn't read as the arrow's caption. */
+.message-actions:has(.pin) button { width: 100%; min-width: 2.7rem; height: 1.5rem; min-height: 0; padding: 0 0.2rem; border: 1px solid #b5a89b; border-radius: 1rem; background: #fffdf9; font-size: 0.72rem }
+.message-actions:has(.pin) button:hover { background: var(--mine) }
 .destinations { --gap: 0.3rem }
 .destinations button { max-width: 100%; white-space: normal }
 .divider { align-self: center; padding: 0.1rem 0.7rem; border-radius: 1rem; background: #fff9; font-size: 0.72rem; color: var(--soft) }
@@ -90,11 +92,13 @@
 /* If the strip leaves too little room to read, it's the choices below that give way and scroll. */
 .pin-strip ~ .messages { flex-basis: 10rem }
 .pin-strip ~ .composer { flex-shrink: 1000; min-height: 3rem }
+/* But a pin's draft has to be read whole, so the messages give way to that. */
+.messages:has(~ .composer .pin-draft) { flex-basis: 0 }
 .message.pinned { scroll-margin-block: 0.6rem }
 .pinned .bubble { box-shadow: 0 0 0 2px #d9a916 }
 
 /* Choosing what to send */
-.composer { max-height: 62%; overflow-y: auto; scrollbar-width: thin }
+.composer { grid-auto-rows: max-content; max-height: 62%; overflow-y: auto; scrollbar-width: thin }
 .choices { display: grid; gap: 0.3rem }
 .choice { display: grid; grid-template-columns: 1fr auto; gap: 0 0.4rem; align-items: center; padding: 0.35rem 0.7rem; border: 1px solid #ecd283; border-radius: 0.9rem 0.9rem 0.25rem; background: #fff7dc; line-height: 1.3; text-align: start; white-space: normal }
 .choice:hover:enabled { background: var(--mine) }

@@ -44,7 +44,7 @@ pub view PinButton(change: PinChange, on.pick: PinChange) {
 pub view PinDraft(change: PinChange, on.done) {
   live hint = change.hint(game.current.club.messenger, game.current.day())
 
-  <header>
+  <header class="pin-draft">
     <b>"{change.verb()} this message"</b>
     <button class="small ghost" autofocus on.click={on.done()}>"Cancel"</button>
   </header>
