@@ -1,7 +1,7 @@
 // How the season closes.
 import ./breakaways { trusting }
 import ./club { Club }
-import ./evening { Lineup, are_drawn_from_breakaways, is_all_of, is_proper }
+import ./evening { Lineup, are_drawn_from_breakaways, has_stand_in, is_all_of, is_proper }
 import ./meaning { last_day }
 import ./mind { Minds }
 import ./people { Neighbor }
@@ -78,6 +78,7 @@ pub fn favorite_in(minds: Minds) -> Favorite {
 // Returns the lineup to draw, and the ending if it's the last night, whose dance counts toward it.
 pub fn play_night(edit club: Club) -> (Ending?, Lineup) {
   claim is_proper(result.1)
+  claim has_stand_in(result.1, old club)
   claim (result.0 is not none) == (club.time.day == 10)
   claim if result.0 is some(ending) {
     is_as_promised(ending, club) and shows(result.1, ending)

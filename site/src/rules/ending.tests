@@ -54,3 +54,41 @@ test "the favorite has the most backers, and a tie goes to the first neighbor" {
   minds.of(:gus).warm_to(:rico, -41)
   expect favorite_in(minds) == Favorite { who: :olek, backers: 29 }
 }
+
+test "whoever accepts the last night's lead is in the lot, and nobody else's plans change" (
+  stand_in: Neighbor,
+  star: Neighbor?,
+  sulkers: Set<Neighbor>,
+  has_breakaway: Bool,
+) {
+  var club = Club(1)
+  if has_breakaway {
+    club.say(main_chat, :you, "Mei is bossy", :jab(:mei))
+    plotting.overnight(edit club)
+  }
+
+  for who in Neighbor.all {
+    if who == stand_in or sulkers.has(who) {
+      club.minds.of(who).warm_to_you(-100)
+    } else if star is some(it) {
+      club.minds.of(who).warm_to(it, 50)
+    }
+  }
+
+  // The offer changes no feelings here, so that it's the only difference between the two nights.
+  (unasked, minds) = (finale(club), copy club.minds)
+  club.say(club.chat_with(stand_in), :you, "You lead", :handover(stand_in))
+  club.minds = minds
+  (ending, lineup) = finale(club)
+  expect ending == unasked.0
+  for who in Neighbor.all {
+    was = unasked.1.whereabouts(who)
+    now: evening.Whereabouts = if who == stand_in and was == :at_home {
+      :with_the_club
+    } else {
+      was
+    }
+
+    expect (who, lineup.whereabouts(who)) == (who, now)
+  }
+}

@@ -90,6 +90,12 @@ pub fn stand_in(club: Club) -> Neighbor? {
   none
 }
 
+// Whoever has accepted tonight's lead is in the lot. They're with the club, unless with a rival.
+pub spec fn has_stand_in(lineup: Lineup, club: Club) -> Bool {
+  who = stand_in(club) else return true
+  is_in(lineup.main, :neighbor(who)) or any troupe in lineup.rivals { is_in(troupe, :neighbor(who)) }
+}
+
 fn keenness(club: Club, who: Neighbor) -> Int {
   mind = club.minds.of(who)
   mind.goodwill() + (if mind.is_invited { invitation_pull } else { 0 })

@@ -193,6 +193,16 @@ fn check_turn(before: Season, after: Season) {
   check_crowds(before, after)
   if after.evenings.get(before.evenings.size) is some(night) {
     check_rivals(after.club, night.lineup)
+    check_lead(before.club, night)
+  }
+}
+
+fn check_lead(club: Club, night: Evening) {
+  for message in club.messenger.inbox(:you) {
+    :handover(who) = message.words.meaning else continue
+    if message.time.day == night.day and message.copy_of is none {
+      expect not night.lineup.at_home().has(who)
+    }
   }
 }
 
