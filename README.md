@@ -53,6 +53,10 @@ Three gaps apply to all of these rules:
 - Proved, when a lineup is worked out: a rival troupe is led by a breakaway's founder, and has only members of that breakaway who still follow it. That means that they still hold its grievance, and trust its founder at least 60 and at least as much as they trust you.
 - Only tested: that the first nine nights record the rivals that were worked out, and that the drawing and the head counts match the lineup.
 
+**Whoever accepts a night's lead is in the lot that night.**
+- Proved, when any night is worked out, including the last: whoever is found to have today's lead is with the club or with a rival, and not at home.
+- Only tested: finding who that is, that the season records the night as it was worked out, that their profile says that they mean to come, and that the offer by itself changes neither the ending nor anyone else's plans on the last night.
+
 **The ending is the one that the instructions promise.**
 - Proved, for any season that's over: if 16 others trust one neighbor at least 60, and more than they trust you, the neighbor with the most such backers is the new leader. Otherwise, if 6 people still follow a breakaway, including its founder, the founder of the largest is your rival. Otherwise there's one troupe. The last lineup has that leader, that one rival, or no rival.
 - Proved, when a night is worked out: it gives an ending just when it's the tenth, and on that night a rival has all who still follow them.
@@ -143,7 +147,7 @@ Where the ticket for pins met an older rule, or was silent:
 - A neighbor's plan for tonight is as things stand. Silences, gossip and side chats that are noticed at dusk can still change it.
 - Two friends can write to each other without a grievance. That isn't a breakaway, and it's how forwards travel.
 - Phones may be borrowed once the season is over, and not while there's a move left to make. Each shows just what that neighbor received.
-- Asking a founder to lead the last night reunites the club only if it wins them back, which it may not if they've led before. If whoever you asked leaves with the rival, you lead those who stay.
+- Asking a founder to lead the last night reunites the club only if it wins them back, which it may not if they've led before. If whoever you asked leaves with the rival, you lead those who stay. If the club gets another leader, whoever you asked still comes, and dances with it.
 - A chat offers answers to its latest question first, and then to the one before.
 - A save is a seed and a list of turns. So changing the story or the numbers changes how a saved season replays, and it needn't come out the same. If a turn is no longer allowed, the season picks up just before it, and the page says so.
 

@@ -100,6 +100,7 @@ pub fn forecast(take club: Club) -> Lineup { play_night(edit club).1 }
 pub fn finale(club: Club) -> (Ending, Lineup) {
   claim is_as_promised(result.0, club)
   claim shows(result.1, result.0)
+  claim has_stand_in(result.1, club)
   claim is_proper(result.1) and are_drawn_from_breakaways(result.1.rivals, club)
   claim every troupe in result.1.rivals {
     any it in club.breakaways { is_all_of(troupe, club, it) }
@@ -120,13 +121,16 @@ pub fn finale(club: Club) -> (Ending, Lineup) {
   (:one_troupe, evening.line_up(club, []))
 }
 
-// Everyone falls in behind the new leader, with you at the back.
+// Everyone falls in behind the new leader, with you at the back. Whoever accepted tonight's lead
+// has promised to come, and does.
 fn behind(club: Club, leader: Neighbor) -> Lineup {
   claim is_proper(result) and shows(result, :new_leader(leader))
+  claim has_stand_in(result, club)
 
-  backers = supporters(club.minds, leader)
+  (backers, stand_in) = (supporters(club.minds, leader), evening.stand_in(club))
   dancers = Neighbor.all.filter(
-    who => who != leader and (backers.has(who) or evening.wants_to_come(club, who))
+    who => who != leader
+      and (backers.has(who) or who == stand_in or evening.wants_to_come(club, who))
   )
   prove dancers.all_distinct(who => who)
   var main = evening.form_up(club.minds, :neighbor(leader), dancers)

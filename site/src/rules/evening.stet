@@ -93,7 +93,8 @@ pub fn stand_in(club: Club) -> Neighbor? {
 // Whoever has accepted tonight's lead is in the lot. They're with the club, unless with a rival.
 pub spec fn has_stand_in(lineup: Lineup, club: Club) -> Bool {
   who = stand_in(club) else return true
-  is_in(lineup.main, :neighbor(who)) or any troupe in lineup.rivals { is_in(troupe, :neighbor(who)) }
+  is_in(lineup.main, :neighbor(who))
+    or any troupe in lineup.rivals { is_in(troupe, :neighbor(who)) }
 }
 
 fn keenness(club: Club, who: Neighbor) -> Int {
@@ -194,6 +195,7 @@ fn troupe_of(club: Club, breakaway: Breakaway, leader: Neighbor?) -> Troupe? {
 
 pub fn line_up(club: Club, take rivals: List<Troupe>) -> Lineup {
   claim result.rivals == rivals
+  claim has_stand_in(result, club)
   claim if are_proper_rivals(rivals) { is_proper(result) }
 
   leader = if stand_in(club) is some(who) and not dances_in(rivals, who) {
