@@ -1,6 +1,7 @@
 import test_tabs { BrowserTab, becomes_true, css, open_tab, role, wait }
 import ./rules/messenger { Message }
 import ./rules/people { Neighbor, Person }
+import ./rules/pinners { with_us }
 import ./rules/players { turns_of }
 import ./rules/season { Turn }
 import ./steps { choose, open_chat, pick, resume, save_of, saved_turns, visit, wait_for_replies }
@@ -159,6 +160,21 @@ test "a dig that's told to Lupe comes back from Mei, unaltered" {
   expect tab.texts(css("blockquote p")) == ["Honestly? Mei dances like she's directing traffic."]
   expect tab.texts(css(".choice span"))
     == ["I'm sorry for what I said about you. It was cheap.", "I stand by it."]
+}
+
+test "a dig that gives a side chat away comes back with the apology for the dig" {
+  tab = resume([:send(:start_chat("Us", [:kat, :omar])), :send(:say(:group(2), :jab(:mei)))])
+  open_chat(tab, "Mei")
+  expect tab.texts(css(".bubble > p")) == ["This was sent to me. Would you care to explain it?"]
+  choose(tab, "I'm sorry for what I said about you. It was cheap.")
+  tab.click(css("[data-who=mei]"))
+  expect tab.texts(css(".trust b")) == ["25 · Sore"]
+  expect tab.texts(css(".held")) == ["Upset about the secret chat “Us”."]
+}
+
+test "the recap doesn't name someone you've removed among those who spot the chat" {
+  tab = resume(with_us().turns + [Turn.send(:remove(2, :carmen)), :go_dancing])
+  expect tab.texts(css(".recap p")).last() == "Walter and Grace saw “Us” light up a friend's phone."
 }
 
 test "a canceled remark costs nothing, a sent one reads as its draft did, and five flatten the battery" {
