@@ -195,6 +195,7 @@ pub fn Club.open_side_chat(edit self, name: Str, guests: [Neighbor]) -> ChatId {
     @messenger.chats[result].members.has(:neighbor(who)) == guests.has(who)
   }
 
+  claim every who in guests { is_in_on(@minds.of(who), result) }
   claim if is_crowd(@messenger.chats[result]) { keeps_ties(old @minds, @minds) }
 
   chat = @messenger.open(Chat { name, kind: :side, members: [:you] })
@@ -209,6 +210,7 @@ pub fn Club.add(edit self, chat: ChatId, guest: Neighbor) {
       == (who == :neighbor(guest) or old @messenger.is_member(chat, who))
   }
 
+  claim is_in_on(@minds.of(guest), chat)
   claim if is_crowd(@messenger.chats[chat]) { keeps_ties(old @minds, @minds) }
 
   @bring_in(chat, [guest])
