@@ -31,7 +31,7 @@ Three gaps apply to all of these rules:
 - Only tested: that those who stayed do mind, and that no founder's speech talks someone who was removed into minding.
 
 **Nobody comes to resent being left out of a chat that they've been in.**
-- Proved: coming into a side chat, as a first guest or later, settles any grievance about being left out of it. Once that's settled, nothing that a neighbor sees or hears can give it to them again.
+- Proved: whoever comes into a side chat, as a first guest or later, no longer resents being left out of it. Nothing that they see or hear after that can make them, even once they've been removed.
 - Only tested: that such a person isn't one of the evening's two who spot the chat, and that outsiders do still resent it.
 
 **Forwarded text is never altered.**
@@ -55,7 +55,7 @@ Three gaps apply to all of these rules:
 
 **Whoever accepts a night's lead is in the lot that night.**
 - Proved, when any night is worked out, including the last: whoever is found to have today's lead is with the club or with a rival, and not at home.
-- Only tested: finding who that is, that the season records the night as it was worked out, that their profile says that they mean to come, and that the offer by itself changes neither the ending nor anyone else's plans on the last night.
+- Only tested: finding who that is, that the season records the night as it was worked out, that their profile says that they mean to come, and that their coming on the last night changes neither the ending nor anyone else's plans.
 
 **The ending is the one that the instructions promise.**
 - Proved, for any season that's over: if 16 others trust one neighbor at least 60, and more than they trust you, the neighbor with the most such backers is the new leader. Otherwise, if 6 people still follow a breakaway, including its founder, the founder of the largest is your rival. Otherwise there's one troupe. The last lineup has that leader, that one rival, or no rival.
@@ -129,7 +129,7 @@ A side chat can have one of its own messages pinned, whoever wrote it and howeve
 - **As each day dawns,** a member who finds your praise of them pinned trusts you 2 more, and one who finds your dig at them trusts you 2 less, whatever their nature. A forwarded copy counts as the original does, and each chat's pin counts separately.
 - **That's all it does.** A pin moves nobody else, does nothing at the moment that it's made, gives no grievance and coaxes nobody out.
 
-Where the ticket for pins met an older rule, or was silent:
+Where the ticket for pins met an older rule, or was silent, these were chosen, and the owner has since confirmed them:
 - People still see only what was sent while they belonged to a chat. So someone who was added after the pinned message has no strip, and isn't moved by it. Forwarding it into the chat and pinning the copy does reach them. For the same reason, the small line doesn't quote the message.
 - Someone who's removed is no longer moved by the chat's pin. Their phone keeps the pin as it stood when they left.
 - Nobody replies to a pin or an unpin, and gossip that's on its way waits for your next message, or for dusk.
@@ -140,6 +140,8 @@ Where the ticket for pins met an older rule, or was silent:
 ## Its rules where the brief was silent
 - A side chat changes feelings, and attendance follows from those. It needn't change that night's turnout.
 - An outsider can learn that a side chat exists, and its name, by seeing it light up a friend's phone. They see none of its messages that way.
+- A forward may give away the name of the side chat that it came from. The copy doesn't show the name, but an outsider who reads it can complain of the chat by name.
+- Two chats may have the same name.
 - Someone who's removed from a chat keeps the messages that they already had.
 - A founder's speech can spread a grievance about a silence to people who never saw the question. But it doesn't say which silence it means. So once someone is removed while a captain's question is waiting, no speech gives them a grievance about that captain being left on read. A silence that they see for themselves still does.
 - A forward is a leak if it goes to another chat, where there's someone who isn't in the one that it came from. Its author and their close friends resent each such message once, when they see it there.
@@ -151,10 +153,14 @@ Where the ticket for pins met an older rule, or was silent:
 - A chat offers answers to its latest question first, and then to the one before.
 - A save is a seed and a list of turns. So changing the story or the numbers changes how a saved season replays, and it needn't come out the same. If a turn is no longer allowed, the season picks up just before it, and the page says so.
 
+## Known limits
+- If a new side chat's name is just an invisible character, such as a zero-width space, "Start the chat" does nothing and gives no reason.
+- Someone who's forwarded your praise of another neighbor may reply as if it were about them. Only the words are wrong.
+
 ## The code
 | In site/src | What it has |
 |-|-|
-| rules/ | The game, with no vars or views. The main claims are in messenger.stet, club.stet, breakaways.stet, evening.stet and ending.stet. Numbers are in numbers.stet, rehearsals.stet and shop_talk.stet. Pins are kept in messenger.stet, and pins.stet has what they do. The story is in issues.stet and favors.stet, and season.stet ties it all together |
+| rules/ | The game, with no vars or views. The main claims are in messenger.stet, mind.stet, club.stet, breakaways.stet, evening.stet and ending.stet. Numbers are in numbers.stet, rehearsals.stet and shop_talk.stet. Pins are kept in messenger.stet, and pins.stet has what they do. The story is in issues.stet and favors.stet, and season.stet ties it all together |
 | phone/ | The phone's screens, whose styles are in site/phone.css |
 | scene/ | The drawing |
 | game.stet | The saved season |

@@ -1,4 +1,5 @@
 # Reviews
+The owner has settled every question below. Each bug is either fixed or among README.md's known limits.
 
 ## 2027-01-08, after pins (ed301e5)
 Two bugs, both small. Nothing lost a save or panicked, and no proved rule failed.
