@@ -66,6 +66,10 @@ table outcome_of(progress: Progress, counts: Bool, has_captain: Bool) -> Outcome
 }
 
 fn applaud(edit minds: Minds, shows: [Number], with_the_club: [Neighbor]) {
+  claim every who: Neighbor {
+    with_the_club.has(who) or minds.of(who) == (old minds).of(who)
+  }
+
   for who in Neighbor.all {
     if with_the_club.has(who) { enjoy(edit minds.of(who), who, shows) }
   }
