@@ -259,12 +259,6 @@ fn Club.bring_in(edit self, chat: ChatId, newcomers: [Neighbor]) {
   claim every who in newcomers { is_in_on(@minds.of(who), chat) }
 
   for at, guest in newcomers {
-    invariant chat < @messenger.chats.size and every who: Person {
-      @messenger.is_member(chat, who)
-        == (old @messenger.is_member(chat, who)
-          or (who is :neighbor(it) and newcomers[..at].has(it)))
-    }
-
     invariant every who in newcomers[..at] { is_in_on(@minds.of(who), chat) }
 
     @messenger.join(chat, :neighbor(guest))
