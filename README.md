@@ -144,6 +144,7 @@ Where the ticket for pins met an older rule, or was silent, these were chosen, a
 - Two chats may have the same name.
 - Someone who's removed from a chat keeps the messages that they already had.
 - A founder's speech can spread a grievance about a silence to people who never saw the question. But it doesn't say which silence it means. So once someone is removed while a captain's question is waiting, no speech gives them a grievance about that captain being left on read. A silence that they see for themselves still does.
+- A speech that can't give a removed person its grievance still changes what they think of the founder.
 - A forward is a leak if it goes to another chat, where there's someone who isn't in the one that it came from. Its author and their close friends resent each such message once, when they see it there.
 - If a forwarded dig upsets its reader and also tells them of a side chat, they resent both. Any challenge or complaint that they make at once is about the dig, even if they already resented an earlier one.
 - A neighbor's plan for tonight is as things stand. Silences, gossip and side chats that are noticed at dusk can still change it.
@@ -156,6 +157,7 @@ Where the ticket for pins met an older rule, or was silent, these were chosen, a
 ## Known limits
 - If a new side chat's name is just an invisible character, such as a zero-width space, "Start the chat" does nothing and gives no reason.
 - Someone who's forwarded your praise of another neighbor may reply as if it were about them. Only the words are wrong.
+- At 320 pixels wide, "New side chat" covers the end of "Neighbors".
 
 ## The code
 | In site/src | What it has |
