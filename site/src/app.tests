@@ -1,7 +1,7 @@
 import test_tabs { BrowserTab, becomes_true, css, open_tab, role, wait }
 import ./rules/messenger { Message }
+import ./rules/openings { with_us }
 import ./rules/people { Neighbor, Person }
-import ./rules/pinners { with_us }
 import ./rules/players { turns_of }
 import ./rules/season { Turn }
 import ./steps { choose, open_chat, pick, resume, save_of, saved_turns, visit, wait_for_replies }

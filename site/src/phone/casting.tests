@@ -1,8 +1,7 @@
 import test_tabs { BrowserTab, css, open_tab, role, wait }
+import ../rules/openings { on_day_two, the_four, us, with_number, with_us }
+import ../rules/playing { call, dance, next_day, send, start_chat }
 import ../rules/season { Season }
-import ../rules/troupers {
-  call, dance, next_day, on_day_two, opening, send, start_chat, the_four, us,
-}
 import ../steps { choose, open_chat, pick, resume, saved_turns }
 
 with test_tabs
@@ -18,7 +17,7 @@ fn playbill(tab: BrowserTab) -> List<Text> {
 }
 
 test "picking a captain puts on a number, which the chat and the profiles then show" {
-  tab = resume(opening().turns[..3])
+  tab = resume(with_us().turns)
   open_chat(tab, "Us")
   expect playbill(tab) == []
   tab.click("Put on a number")
@@ -29,7 +28,7 @@ test "picking a captain puts on a number, which the chat and the profiles then s
     "Casts Rico, Carmen, Hana and Omar, and coaxes them out tonight.",
   )
   choose(tab, "Let's put on a number! Hana, you're captain. We start tonight.")
-  expect saved_turns(tab) == opening().turns and tab.texts(css(".charge")) == ["1 message left"]
+  expect saved_turns(tab) == with_number().turns and tab.texts(css(".charge")) == ["1 message left"]
   expect playbill(tab)
     == ["Captain: Hana", "0 of 3 nights counted", "Cast: Rico, Carmen, Hana and Omar"]
 
@@ -42,7 +41,7 @@ test "picking a captain puts on a number, which the chat and the profiles then s
 }
 
 test "only a side chat offers a number" {
-  expect not in_chat(opening(), name: each("Parking Lot Dancers", "Lupe"))
+  expect not in_chat(with_number(), name: each("Parking Lot Dancers", "Lupe"))
     .is_visible("Put on a number")
 }
 
@@ -61,7 +60,7 @@ test "a refusal gives its reason, and sends nothing" {
     ([:mei, :dot], "A number takes 3 to 8 neighbors, and this chat has 2."),
     (Neighbor.all[21..], "A number takes 3 to 8 neighbors, and this chat has 9."),
   )
-  var played = on_day_two()
+  var played = on_day_two(with_number())
   _ = start_chat(edit played, "Them", guests)
   check_refused(in_chat(played, name: "Them"), why)
 }
@@ -69,7 +68,7 @@ test "a refusal gives its reason, and sends nothing" {
 test "so does one for a second number, or a late one" {
   set_time_limit(120s)
   check_refused(
-    in_chat(opening()),
+    in_chat(with_number()),
     "This chat has already put on a number, and each chat gets only one.",
   )
 
@@ -80,7 +79,7 @@ test "so does one for a second number, or a late one" {
 }
 
 test "the captain's question has two drafts that say what they'll do, and one drops the number" {
-  tab = in_chat(on_day_two())
+  tab = in_chat(on_day_two(with_number()))
   expect tab.texts(css(".choice small")) == [
     "Coaxes the cast out. The night counts if Hana and 2 others of them dance with the club.",
     "Ends the number for good. Upsets Rico, Carmen, Hana and Omar.",
@@ -97,7 +96,7 @@ test "the captain's question has two drafts that say what they'll do, and one dr
 }
 
 test "changing a chat's members says what it will do to the number" {
-  tab = in_chat(on_day_two())
+  tab = in_chat(on_day_two(with_number()))
   tab.click("Members")
   for (name, warning) in [
     ("Hana", "This drops the number, and upsets the rest of the cast."),
@@ -126,10 +125,10 @@ test "each night's recap says how the number went, and its chat keeps count" {
     (2, "rehearsed. That's 2 of its 3 nights.", "2 of 3 nights counted"),
     (3, "was shown, by Rico, Carmen, Hana and Omar.", "Shown · 3 of 3 nights counted"),
   )
-  var played = opening()
+  var played = with_number()
   while played.day() < night {
     next_day(edit played)
-    call(edit played)
+    call(edit played, us)
   }
 
   tab = resume(played.turns)
@@ -146,8 +145,8 @@ test "the recap says why a call didn't count, and nothing of a number that wasn'
     (true, true, "It was dropped before the dance."),
     (false, false, ""),
   )
-  var played = on_day_two(captain: :rico)
-  if is_called { call(edit played) }
+  var played = on_day_two(with_number(captain: :rico))
+  if is_called { call(edit played, us) }
   send(edit played, :say(:direct(:rico), :jab(:rico)))
   send(edit played, if is_removed { :remove(us, :rico) } else { :say(:direct(:rico), :jab(:rico)) })
   dance(edit played)
@@ -191,7 +190,7 @@ test "every screen of a number fits a small phone, with the widest name and the 
 test "pressing twice to put on a number, or to call its cast, sends just one message" {
   set_time_limit(120s)
   (is_call, by_keyboard) = (each(false, true), each(false, true))
-  turns = if is_call { on_day_two().turns } else { opening().turns[..3].map(it => it) }
+  turns = if is_call { on_day_two(with_number()).turns } else { with_us().turns }
   tab = resume(turns)
   open_chat(tab, "Us")
   if not is_call {
@@ -211,7 +210,7 @@ test "pressing twice to put on a number, or to call its cast, sends just one mes
 }
 
 test "a captain who's picked in one tab can't be cast once another tab has removed them" {
-  tabs = [resume(opening().turns[..3]), open_tab("/")]
+  tabs = [resume(with_us().turns), open_tab("/")]
   for tab in tabs { open_chat(tab, "Us") }
   tabs[0].click("Put on a number")
   pick(tabs[0], "Hana")

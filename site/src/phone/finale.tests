@@ -1,15 +1,14 @@
 import test_tabs { css }
 import ../rules/club { main_chat }
 import ../rules/people { Neighbor }
+import ../rules/playing { answer_in, next_morning, send }
 import ../rules/season { Season }
-import ../rules/troupers { dance, send }
 import ../steps { resume, visit }
 
 with test_tabs
 
 fn answer_and_let_lead(edit played: Season, who: Neighbor) {
-  issue = played.club.questions.first_where(it => it.chat == main_chat) else panic("nobody asked")
-  send(edit played, :answer(issue.id, 0))
+  answer_in(edit played, main_chat, 0)
   send(edit played, :say(:direct(who), :handover(who)))
 }
 
@@ -18,8 +17,7 @@ test "Rico accepts the last night's lead, and comes even though Walter takes ove
   var played = Season(1)
   for _ in 1..=9 {
     answer_and_let_lead(edit played, :walter)
-    dance(edit played)
-    expect played.play(:sleep)
+    next_morning(edit played)
   }
 
   answer_and_let_lead(edit played, :rico)

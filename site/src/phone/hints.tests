@@ -1,7 +1,7 @@
 import ../rules/club { Club }
-import ../rules/pinners { sent_by, with_us }
+import ../rules/openings { us, with_us }
+import ../rules/playing { sent_by }
 import ../rules/slights
-import ../rules/troupers { us }
 
 test "a call promises a show only while there are nights enough for one" {
   (nights, day, promise) = each(

@@ -1,10 +1,8 @@
 import test_tabs { BrowserTab, css, open_tab, wait }
+import ../rules/openings { carmens_greeting, on_day_two, praise, us, with_praise_pinned, with_us }
 import ../rules/people { Neighbor }
-import ../rules/pinners {
-  carmens_greeting, id_of, praise, say_and_pin, sent_by, with_praise_pinned, with_us,
-}
+import ../rules/playing { call, dance, id_of, next_day, say_and_pin, send, sent_by, start_chat }
 import ../rules/season { Season }
-import ../rules/troupers { call, dance, next_day, send, start_chat, us }
 import ../steps { choose, open_chat, pick, resume, saved_turns }
 
 with test_tabs
@@ -50,7 +48,8 @@ test "the strip says when it's a forward, and gives the author and not the sende
 test "each chat has its own strip, and the club's has none" {
   var played = with_praise_pinned()
   next_day(edit played)
-  say_and_pin(edit played, :praise(:rico), chat: start_chat(edit played, "Them", [:rico, :mei]))
+  them = start_chat(edit played, "Them", [:rico, :mei])
+  say_and_pin(edit played, them, :praise(:rico))
   tab = in_us(played)
   expect strip(tab) == ["You", praise]
 
@@ -69,7 +68,7 @@ test "a borrowed phone has the pin, and pressing it brings the message into view
   send(edit played, :put_on(us, :hana))
   for _ in 0..2 {
     next_day(edit played)
-    call(edit played)
+    call(edit played, us)
   }
 
   play_to_the_end(edit played)
@@ -103,12 +102,6 @@ test "a borrowed phone shows no pin that its owner came too late for, or that ca
   expect tab.is_visible("You pinned a message") and not tab.screen().contains(carmens_greeting)
 }
 
-fn on_day_two() -> Season {
-  var played = with_praise_pinned()
-  next_day(edit played)
-  played
-}
-
 fn draft(tab: BrowserTab) -> List<Text> {
   tab.texts(css(".composer b, .choice span, .choice small"))
 }
@@ -136,7 +129,7 @@ test "pinning has a draft, flattens the battery, and leaves a line and a strip t
 }
 
 test "a new pin replaces the old one, which offers Pin again" {
-  tab = in_us(on_day_two())
+  tab = in_us(on_day_two(with_praise_pinned()))
   expect tab.is_visible("Unpin “{praise}”")
   tab.click("Pin “{carmens_greeting}”")
   expect draft(tab)[2]
@@ -148,7 +141,7 @@ test "a new pin replaces the old one, which offers Pin again" {
 }
 
 test "unpinning has a draft too, and leaves two messages and no strip" {
-  tab = in_us(on_day_two())
+  tab = in_us(on_day_two(with_praise_pinned()))
   tab.click("Unpin “{praise}”")
   expect draft(tab) == [
     "Unpin this message",
@@ -161,7 +154,7 @@ test "unpinning has a draft too, and leaves two messages and no strip" {
 }
 
 test "neither draft warns of outsiders once you've written in the chat that day" {
-  var played = on_day_two()
+  var played = on_day_two(with_praise_pinned())
   send(edit played, :say(:group(us), :check_in))
   tab = in_us(played)
   tab.click("Pin “{carmens_greeting}”")
@@ -173,7 +166,7 @@ test "neither draft warns of outsiders once you've written in the chat that day"
 }
 
 test "only a side chat's messages offer Pin, and a canceled draft costs nothing" {
-  played = on_day_two()
+  played = on_day_two(with_praise_pinned())
   tab = in_us(played)
   expect tab.is_visible("You pinned a message")
     and tab.count(css(".pin")) == tab.count(css(".bubble"))
@@ -188,7 +181,7 @@ test "only a side chat's messages offer Pin, and a canceled draft costs nothing"
 }
 
 test "pressing a draft twice pins just once" {
-  played = on_day_two()
+  played = on_day_two(with_praise_pinned())
   tab = in_us(played)
   tab.click("Pin “{carmens_greeting}”")
   if each(false, true) {
@@ -202,7 +195,7 @@ test "pressing a draft twice pins just once" {
 }
 
 test "a draft to unpin goes away when another tab pins something else" {
-  tabs = [in_us(on_day_two()), open_tab("/")]
+  tabs = [in_us(on_day_two(with_praise_pinned())), open_tab("/")]
   tabs[0].click("Unpin “{praise}”")
   open_chat(tabs[1], "Us")
   for step in ["Pin “{carmens_greeting}”", css(".choice")] { tabs[1].click(step) }
@@ -227,7 +220,7 @@ fn most_crowded(name: Str) -> Season {
 test "both strips fit a small phone, and leave room to read the messages" {
   set_time_limit(180s)
   name = each("Us", "W".repeat(30))
-  var played = if name == "Us" { on_day_two() } else { most_crowded(name) }
+  var played = if name == "Us" { on_day_two(with_praise_pinned()) } else { most_crowded(name) }
   if name == "Us" { send(edit played, :put_on(us, :hana)) }
 
   tab = resume(played.turns)
@@ -263,7 +256,7 @@ fn with_the_longest_draft(name: Str) -> (Season, Text) {
   var played = most_crowded(name)
   next_day(edit played)
   dig = sent_by(edit played, :say(:group(us), :jab(:walter)))
-  say_and_pin(edit played, :praise(:carmen))
+  say_and_pin(edit played, us, :praise(:carmen))
   next_day(edit played)
   (played, played.club.messenger.message_for(:you, dig)?.words.text else panic("you sent it"))
 }
@@ -272,7 +265,7 @@ test "on a small phone, the whole of a pin's draft can be read without scrolling
   set_time_limit(180s)
   name = each("Us", "W".repeat(30))
   (played, text) = if name == "Us" {
-    (on_day_two(), Text(carmens_greeting))
+    (on_day_two(with_praise_pinned()), Text(carmens_greeting))
   } else {
     with_the_longest_draft(name)
   }
@@ -298,7 +291,7 @@ test "on a small phone, the whole of a pin's draft can be read without scrolling
 }
 
 test "Forward and Pin stand apart, and each is big enough to press" {
-  tab = in_us(on_day_two())
+  tab = in_us(on_day_two(with_praise_pinned()))
   tab.resize(360, 700)
   for (verb, text) in [("Pin", carmens_greeting), ("Unpin", praise)] {
     (above, below) = (tab.bounding_box("Forward “{text}”"), tab.bounding_box("{verb} “{text}”"))

@@ -3,16 +3,10 @@ import ./club { Club, main_chat }
 import ./grapevine
 import ./meaning { Grievance, MessageId }
 import ./moves
+import ./openings { us }
 import ./people { Neighbor }
-import ./pinners { sent_by }
+import ./playing { last_word, send, sent_by, start_chat, trust_of }
 import ./season { Season }
-import ./troupers { send, start_chat, trust_of, us }
-
-// The last that they wrote to you in private.
-fn last_word(game: Season, who: Neighbor) -> Text? {
-  chat = try game.club.messenger.find_direct(:you, :neighbor(who))
-  game.club.messenger.inbox(:you).last_where(it => it.chat == chat)?.words.text
-}
 
 test "Mei challenges you about the dig that Kat forwarded, and Joy about the chat" {
   var game = Season(1)

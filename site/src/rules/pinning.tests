@@ -1,10 +1,10 @@
 // Putting up a pin, and taking it down.
 import ./club { main_chat }
 import ./moves { Move }
+import ./openings { carmens_greeting, praise, us, with_praise_pinned }
 import ./people { Neighbor }
-import ./pinners { carmens_greeting, id_of, praise, sent_by, with_praise_pinned, with_us }
+import ./playing { dance, id_of, next_day, send, sent_by, start_chat }
 import ./season { Season }
-import ./troupers { dance, next_day, send, start_chat, us }
 
 fn last_line(game: Season) -> Text? { game.club.messenger.inbox(:you).last()?.words.text }
 

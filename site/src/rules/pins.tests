@@ -1,10 +1,10 @@
 import ./club { Club }
 import ./moves { Move }
-import ./pinners {
-  carmens_greeting, id_of, praise, say_and_pin, sent_by, with_praise_pinned, with_us,
+import ./openings { carmens_greeting, praise, the_four, us, with_praise_pinned, with_us }
+import ./playing {
+  begin_day, dance, id_of, next_day, say_and_pin, send, sent_by, start_chat, trust_of,
 }
 import ./season { Season }
-import ./troupers { begin_day, dance, next_day, send, start_chat, the_four, trust_of, us }
 
 // Plays on to the next day, and returns these neighbors' trust just before its dawn and just after.
 fn dawn(edit game: Season, people: [Neighbor]) -> List<(Int, Int)> {
@@ -44,7 +44,7 @@ test "it stops once another message is pinned, or it's unpinned" {
 
 test "a pinned dig costs touchy Carmen 2 each morning, and her friend Rico nothing" {
   var game = with_us()
-  say_and_pin(edit game, :jab(:carmen))
+  say_and_pin(edit game, us, :jab(:carmen))
   dance(edit game)
   expect game.evenings[0].lineup.at_home().has(:carmen)
   expect dawn(edit game, [:carmen, :rico]) == [(12, 10), (36, 36)]
@@ -63,7 +63,8 @@ test "a forwarded copy counts as the original does" {
 test "each chat's pin counts separately" {
   var game = with_praise_pinned()
   next_day(edit game)
-  say_and_pin(edit game, :praise(:rico), chat: start_chat(edit game, "Them", [:rico, :mei]))
+  them = start_chat(edit game, "Them", [:rico, :mei])
+  say_and_pin(edit game, them, :praise(:rico))
   expect dawn(edit game, [:rico]).map(it => it.1 - it.0) == [4]
 }
 
@@ -93,7 +94,7 @@ test "somebody else's dig moves nobody when it's pinned" {
 
 test "a pin doesn't move someone who was added too late to see it, until a copy is pinned" {
   var game = with_us()
-  say_and_pin(edit game, :praise(:paco))
+  say_and_pin(edit game, us, :praise(:paco))
   expect moved_at_dawn(edit game) == []
   original = game.club.messenger.pin_in(us) else panic("nothing is pinned")
   send(edit game, :add(us, :paco))

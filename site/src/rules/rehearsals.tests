@@ -1,7 +1,6 @@
+import ./openings { on_day_two, the_four, us, with_number }
+import ./playing { askers, call, dance, holders, next_day, send, trust_of }
 import ./season { Season }
-import ./troupers {
-  askers, call, dance, holders, next_day, on_day_two, opening, send, the_four, trust_of, us,
-}
 
 fn outcomes(game: Season) -> List<List<Outcome>> {
   game.evenings.map(night => night.rehearsals.map(it => it.outcome))
@@ -13,13 +12,13 @@ fn trust_in_hana(game: Season, people: [Neighbor]) -> List<Int> {
 
 // Calls them today and tomorrow, and stops just before tomorrow's dance.
 fn call_twice(edit game: Season) {
-  call(edit game)
+  call(edit game, us)
   next_day(edit game)
-  call(edit game)
+  call(edit game, us)
 }
 
 test "the third night is the show, which wins over the cast and those who see it" {
-  var game = on_day_two()
+  var game = on_day_two(with_number())
   call_twice(edit game)
   expect trust_of(game, [:rico, :carmen, :omar]) == [45, 47, 85]
   expect trust_in_hana(game, [:rico, :mei, :stan]) == [72, 62, 40]
@@ -35,11 +34,11 @@ test "the third night is the show, which wins over the cast and those who see it
   expect game.evenings[2].lineup.at_home().has(:stan) and holders(game, :left_out(us)).has(:stan)
 
   next_day(edit game)
-  expect askers(game) == [] and the_four.all(who => game.club.number_of(who) is none)
+  expect askers(game, us) == [] and the_four.all(who => game.club.number_of(who) is none)
 }
 
 test "Paco, who was added later, sees the show but isn't in it" {
-  var game = on_day_two()
+  var game = on_day_two(with_number())
   send(edit game, :add(us, :paco))
   call_twice(edit game)
   expect (trust_of(game, [:paco]), trust_in_hana(game, [:paco])) == ([65], [72])
@@ -50,7 +49,7 @@ test "Paco, who was added later, sees the show but isn't in it" {
 }
 
 test "silence calls nobody and hurts, and the show forgives only the oldest grievance" {
-  var game = on_day_two()
+  var game = on_day_two(with_number())
   expect trust_of(game, [:hana, :rico]) == [85, 48]
   dance(edit game)
   expect trust_of(game, [:hana, :rico]) == [79, 46] and holders(game, :ignored(:hana)) == [:hana]
@@ -72,8 +71,8 @@ test "a call brings Rico out after one dig, but not after two, and nothing count
     (false, 1, :at_home, 1),
     (true, 2, :at_home, 1),
   )
-  var game = on_day_two(captain: :rico)
-  if is_called { call(edit game) }
+  var game = on_day_two(with_number(captain: :rico))
+  if is_called { call(edit game, us) }
   for _ in 0..digs { send(edit game, :say(:direct(:rico), :jab(:rico))) }
   dance(edit game)
   expect game.evenings[1].lineup.whereabouts(:rico) == whereabouts
@@ -94,7 +93,7 @@ test "a night takes the captain and two others, leading the club or behind it, a
     (lineup_of(:lou, [:hana, :omar], apart: [:rico, :carmen]), Outcome.too_few),
     (lineup_of(:lou, [:rico, :carmen, :omar], apart: [:hana]), Outcome.no_captain),
   )
-  var club = opening().club
+  var club = with_number().club
   expect hold(edit club, lineup).map(it => it.outcome) == [outcome]
 }
 

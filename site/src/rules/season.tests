@@ -2,13 +2,8 @@ import random
 import ./meaning { ChatId, Grievance, Meaning }
 import ./people { Person }
 import ./players { Player, ending_for, next_turn, turns_of }
+import ./playing { answer_in, next_morning }
 import ./wording
-
-fn Season.answer(edit self, is_public: Bool, choice: Size) -> Bool {
-  question =
-    @club.questions.first_where(it => (it.chat == main_chat) == is_public) else return false
-  @play(:send(:answer(question.id, choice)))
-}
 
 test "the battery lasts five messages, and is full again in the morning" {
   var season = Season(1)
@@ -22,9 +17,9 @@ test "the battery lasts five messages, and is full again in the morning" {
 test "a broken promise is forwarded to the whole club, and a kept one isn't" {
   choice = each(0, 1)
   var season = replay(1, [:go_dancing, :sleep, :go_dancing, :sleep])
-  expect season.answer(is_public: false, choice: 0)
-  expect season.play(:go_dancing) and season.play(:sleep)
-  expect season.answer(is_public: true, choice: choice)
+  answer_in(edit season, season.club.questions[0].chat, 0)
+  next_morning(edit season)
+  answer_in(edit season, main_chat, choice)
 
   seen_by_gus = season.club.messenger.inbox(:neighbor(:gus)).map(it => it.words.text)
   expect seen_by_gus.has("The smooth patch is yours, Rico. I promise.") == (choice == 1)

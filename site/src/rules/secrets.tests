@@ -1,8 +1,8 @@
 // Who can come to resent a side chat as a secret.
 import ./club { Club, main_chat }
-import ./pinners { sent_by, with_us }
+import ./openings { us, with_us }
+import ./playing { dance, send, sent_by, start_chat, trust_of }
 import ./season { Season }
-import ./troupers { dance, send, start_chat, trust_of, us }
 
 test "once she's removed, Carmen doesn't spot the chat, and two who were never in it do" {
   var game = with_us()

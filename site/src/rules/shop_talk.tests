@@ -1,5 +1,6 @@
+import ./openings { on_day_two, the_four, us, with_number }
+import ./playing { call, dance, next_day, next_morning, send }
 import ./season { Season }
-import ./troupers { call, dance, next_day, on_day_two, send, the_four, us }
 
 // What's said in "Us" as the next day dawns.
 fn talk_after(edit game: Season) -> List<Text> {
@@ -14,8 +15,8 @@ fn talk_after(edit game: Season) -> List<Text> {
 const hanas_question = "Hana: Shall we meet tonight? Say the word, and I'll round them up."
 
 test "two of the cast talk over a rehearsal, and then the captain asks whether to meet" {
-  var game = on_day_two()
-  call(edit game)
+  var game = on_day_two(with_number())
+  call(edit game, us)
   expect talk_after(edit game) == [
     "Carmen: We got through it, Hana. Was it me who was late on the turn? Be honest.",
     "Hana: You were lovely, Carmen. We won't let anybody down. That's 2 down, 1 to go.",
@@ -24,15 +25,15 @@ test "two of the cast talk over a rehearsal, and then the captain asks whether t
 }
 
 test "there's nothing to talk over without a call" {
-  var game = on_day_two()
+  var game = on_day_two(with_number())
   expect talk_after(edit game) == [hanas_question]
 }
 
 test "after the show they talk about it, once, and nobody asks whether to meet" {
-  var game = on_day_two()
-  call(edit game)
+  var game = on_day_two(with_number())
+  call(edit game, us)
   next_day(edit game)
-  call(edit game)
+  call(edit game, us)
   expect talk_after(edit game) == [
     "Hana: What a show, Omar. I was so proud of us.",
     "Omar: I wouldn't have missed it, Hana. And that was our show.",
@@ -41,8 +42,8 @@ test "after the show they talk about it, once, and nobody asks whether to meet" 
 }
 
 test "the talk names a captain who stayed home" {
-  var game = on_day_two(captain: :rico)
-  call(edit game)
+  var game = on_day_two(with_number(captain: :rico))
+  call(edit game, us)
   for _ in 0..2 { send(edit game, :say(:direct(:rico), :jab(:rico))) }
   expect talk_after(edit game)[..2] == [
     "Hana: I was there at seven, Omar, but it never got going. It's a shame that Rico missed it.",
@@ -52,9 +53,9 @@ test "the talk names a captain who stayed home" {
 
 test "a number that's called and then dropped is talked over, if two of its cast are left" {
   (removed, lines) = each((1, 2), (2, 2), (3, 0), (4, 0))
-  var game = troupers.opening(captain: :rico)
-  expect game.play(:go_dancing) and game.play(:sleep)
-  call(edit game)
+  var game = with_number(captain: :rico)
+  next_morning(edit game)
+  call(edit game, us)
   for who in the_four[..removed] { send(edit game, :remove(us, who)) }
   expect talk_after(edit game).size == lines
 }
@@ -63,7 +64,7 @@ test "whoever came, two different people talk, and name all who missed it" (
   came: [Bool; 4],
   outcome: Outcome,
 ) {
-  var club = troupers.opening().club
+  var club = with_number().club
   present = List.filled_by(4, at => at).filter(at => came[at]).map(at => the_four[at])
   first = club.messenger.message_count()
   look_back(edit club, Rehearsal { ordinal: 0, number: club.numbers[0], present, outcome })

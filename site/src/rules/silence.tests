@@ -1,26 +1,17 @@
 // Who minds a question that you leave unanswered in a side chat.
 import ./club { Club, main_chat }
 import ./meaning { ChatId }
+import ./openings { on_day_two, us, with_number }
 import ./people { Neighbor }
+import ./playing { call, dance, next_day, send, trust_of }
 import ./season { Season }
 import ./slights
-import ./troupers { begin_day, call, dance, next_day, send, start_chat, trust_of, us }
-
-// Day 2, while the captain is waiting to hear whether to meet.
-fn asked_by(captain: Neighbor, cast: [Neighbor]) -> Season {
-  var game = Season(1)
-  begin_day(edit game)
-  expect start_chat(edit game, "Us", cast) == us
-  send(edit game, :put_on(us, captain))
-  next_day(edit game)
-  game
-}
 
 test "once he's removed, Walter feels the same whether or not you answer Hana" {
   is_answered = each(true, false)
-  var game = asked_by(:hana, [:rico, :carmen, :hana, :walter])
+  var game = on_day_two(with_number(captain: :hana, cast: [:rico, :carmen, :hana, :walter]))
   send(edit game, :remove(us, :walter))
-  if is_answered { call(edit game) }
+  if is_answered { call(edit game, us) }
   dance(edit game)
   expect trust_of(game, [:walter, :hana]) == [48, if is_answered { 82 } else { 76 }]
   expect game.club.minds.of(:walter).grievances == [:removed(:walter)]
@@ -28,7 +19,7 @@ test "once he's removed, Walter feels the same whether or not you answer Hana" {
 }
 
 test "nor does he mind the silence if he's added straight back" {
-  var game = asked_by(:hana, [:rico, :carmen, :hana, :walter])
+  var game = on_day_two(with_number(captain: :hana, cast: [:rico, :carmen, :hana, :walter]))
   send(edit game, :remove(us, :walter))
   send(edit game, :add(us, :walter))
   expect trust_of(game, [:walter]) == [53]
@@ -38,7 +29,8 @@ test "nor does he mind the silence if he's added straight back" {
 }
 
 test "nor can Stan's speech talk Pearl into minding a silence that she was removed from" {
-  var game = asked_by(:stan, [:stan, :vera, :gus, :lou, :edna, :olek, :pearl])
+  var game =
+    on_day_two(with_number(captain: :stan, cast: [:stan, :vera, :gus, :lou, :edna, :olek, :pearl]))
   send(edit game, :remove(us, :pearl))
   for _ in 0..2 { next_day(edit game) }
   pearl = game.club.minds.of(:pearl)

@@ -1,4 +1,4 @@
-fn holders(club: Club) -> List<Neighbor> {
+fn upset_neighbors(club: Club) -> List<Neighbor> {
   Neighbor.all.filter(who => not club.minds.of(who).grievances.is_empty())
 }
 
@@ -6,7 +6,7 @@ test "silence in the main chat offends the asker's friends, and someone else ste
   var club = Club(1)
   club.ask(main_chat, :mei, "Well?", :issue(1))
   expect notice(edit club, :olek) == [:unanswered(:mei), :stepped_in(:olek)]
-  expect holders(club) == [:mei, :pearl, :dot, :bao, :hana, :walter, :priya]
+  expect upset_neighbors(club) == [:mei, :pearl, :dot, :bao, :hana, :walter, :priya]
   expect club.minds.of(:rico).trust_in(:olek) == 45
   expect notice(edit club, :olek) == []
 }
@@ -15,7 +15,7 @@ test "silence in a private chat is known only to the one who asked" {
   var club = Club(1)
   club.ask(club.chat_with(:dot), :dot, "Well?", :favor(1))
   expect notice(edit club, :olek) == [:unanswered(:dot)]
-  expect holders(club) == [:dot]
+  expect upset_neighbors(club) == [:dot]
 }
 
 test "a side chat is missed on its third silent day" {
@@ -38,6 +38,6 @@ test "every side chat makes all its members feel trusted, and somebody feel excl
   _ = club.open_side_chat("Us", guests)
   _ = notice(edit club, :olek)
   expect guests.all(who => club.minds.of(who).trust_in_you > before.minds.of(who).trust_in_you)
-  expect holders(club).is_empty() == (guests.size == 30)
-  expect not holders(club).any(who => guests.has(who))
+  expect upset_neighbors(club).is_empty() == (guests.size == 30)
+  expect not upset_neighbors(club).any(who => guests.has(who))
 }

@@ -1,7 +1,8 @@
 import test_tabs { BrowserTab, css }
+import ../rules/openings { on_day_two, us, with_number }
 import ../rules/people { Neighbor }
+import ../rules/playing { call, dance, next_day, send, start_chat }
 import ../rules/season { Season }
-import ../rules/troupers { call, dance, next_day, on_day_two, send, start_chat, us }
 import ../steps { resume }
 
 with test_tabs
@@ -9,10 +10,10 @@ with test_tabs
 fn in_sashes(tab: BrowserTab) -> List<Text> { tab.texts(css(".dancer:has(.sash)")).sorted() }
 
 test "the four wear sashes as two pairs on all three nights, and only the show has a spotlight" {
-  var played = on_day_two()
+  var played = on_day_two(with_number())
   send(edit played, :add(us, :paco))
   for _ in 0..2 {
-    call(edit played)
+    call(edit played, us)
     next_day(edit played)
   }
 
@@ -33,20 +34,20 @@ test "the four wear sashes as two pairs on all three nights, and only the show h
 }
 
 test "nobody wears a sash on a night that doesn't count" {
-  var played = on_day_two(captain: :rico)
-  call(edit played)
+  var played = on_day_two(with_number(captain: :rico))
+  call(edit played, us)
   for _ in 0..2 { send(edit played, :say(:direct(:rico), :jab(:rico))) }
   dance(edit played)
   expect in_sashes(resume(played.turns)) == []
 }
 
 test "each number has a sash of its own, which a leader wears too" {
-  var played = on_day_two()
-  call(edit played)
+  var played = on_day_two(with_number())
+  call(edit played, us)
   chat = start_chat(edit played, "Them", [:tito, :amara, :edna])
   send(edit played, :put_on(chat, :edna))
   next_day(edit played)
-  for called in [us, chat] { call(edit played, chat: called) }
+  for called in [us, chat] { call(edit played, called) }
   send(edit played, :say(:group(chat), :handover(:edna)))
   dance(edit played)
 
@@ -74,7 +75,7 @@ test "a season of as many numbers as there are neighbors for opens, and every ni
       started += 1
     } else if played.can_send()
         and played.club.questions.last_where(it => it.meaning == :whether_to_meet) is some(asked) {
-      call(edit played, chat: asked.chat)
+      call(edit played, asked.chat)
     } else {
       dance(edit played)
     }
