@@ -4,7 +4,10 @@ import ./rules/openings { with_us }
 import ./rules/people { Neighbor, Person }
 import ./rules/players { turns_of }
 import ./rules/season { Turn }
-import ./steps { choose, open_chat, pick, resume, save_of, saved_turns, visit, wait_for_replies }
+import ./steps {
+  choose, open_chat, open_save, pick, press_twice, resume, save_of, saved_turns, stored_save, visit,
+  wait_for_replies,
+}
 
 with test_tabs
 
@@ -44,8 +47,7 @@ test "an answer is sent once, costs a message, and clouds the windows of the hou
 test "pressing an answer twice doesn't make a promise to the same neighbor's other question" {
   tab = resume([:go_dancing, :sleep, :go_dancing, :sleep, :send(:say(:direct(:kat), :jab(:rico)))])
   open_chat(tab, "Rico")
-  tab.press_in(css(".choice:first-child"), "enter")
-  tab.press("enter")
+  press_twice(tab, css(".choice:first-child"), by_keyboard: true)
   wait_for_replies(tab)
   expect tab.texts(css(".own p")) == ["I'm sorry for what I said about you. It was cheap."]
   expect tab.texts(css(".choice span"))[0] == "The smooth patch is yours, Rico. I promise."
@@ -74,13 +76,7 @@ test "every control that plays a turn plays just one when it's pressed twice" {
   for done, route in routes {
     control = route[route.size - 1]
     for step in route[..route.size - 1] { tab.click(step) }
-    if by_keyboard {
-      tab.press_in(control, "enter")
-      tab.press("enter")
-    } else {
-      tab.double_click(control)
-    }
-
+    press_twice(tab, control, by_keyboard: by_keyboard)
     expect (control, saved_turns(tab).size) == (control, done + 2)
     tab.reload()
   }
@@ -518,7 +514,7 @@ test "a save that no longer replays says so, and is kept whole until you play on
   set_time_limit(120s)
   tab = resume([:go_dancing, :sleep, :go_dancing, :sleep])
   open_chat(tab, "Parking Lot Dancers")
-  save = tab.stored(:local, "season") else panic("nothing was saved")
+  save = stored_save(tab)
   tab.store(:local, "season", save.replace(`"sleep","go_dancing"`, `"sleep","sleep","go_dancing"`))
   tab.reload()
   open_chat(tab, "Walter")
@@ -536,9 +532,7 @@ test "a save that no longer replays says so, and is kept whole until you play on
 }
 
 test "a save that can't be read says so" {
-  tab = open_tab("/")
-  tab.store(:local, "season", `{"seed": 1, "turns": ["nap"]}`)
-  tab.reload()
+  tab = open_save(`{"seed": 1, "turns": ["nap"]}`)
   expect tab.texts(role(:alert)) == ["Your saved season couldn't be read, so this is a new one."]
 }
 

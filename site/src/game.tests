@@ -1,6 +1,6 @@
 import random
 import test_tabs { BrowserTab, css, open_tab, role, wait }
-import ./steps { choose, open_chat, pick, save_of, visit }
+import ./steps { choose, open_chat, open_save, pick, save_of, stored_save, visit }
 
 with test_tabs
 
@@ -12,16 +12,7 @@ const old_save_with_no_turns = `{"seed":1,"turns":[],"first_unread":[[0,6]]}`
 const old_save_on_day_two = `{"seed":1,"turns":["go_dancing","sleep"],"first_unread":[]}`
 const old_save_of_priyas_club: Str = embed "old_saves/chat_of_twenty.json"
 
-fn open_save(save: Str) -> BrowserTab {
-  tab = open_tab("/")
-  tab.store(:local, "season", save)
-  tab.reload()
-  tab
-}
-
-fn saved_in(tab: BrowserTab) -> Saved {
-  json.decode<Saved>(tab.stored(:local, "season") else panic("nothing was saved"))
-}
+fn saved_in(tab: BrowserTab) -> Saved { json.decode<Saved>(stored_save(tab)) }
 
 test "an old save says that the rules have changed, until you play a turn" {
   tab = open_save(old_save_on_day_two)

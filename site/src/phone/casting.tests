@@ -2,23 +2,16 @@ import test_tabs { BrowserTab, css, open_tab, role, wait }
 import ../rules/openings { on_day_two, the_four, us, with_number, with_us }
 import ../rules/playing { call, dance, next_day, send, start_chat }
 import ../rules/season { Season }
-import ../steps { choose, open_chat, pick, resume, saved_turns }
+import ../steps { choose, in_chat, open_chat, pick, press_twice, resume, saved_turns }
 
 with test_tabs
-
-fn in_chat(played: Season, name: Str = "Us") -> BrowserTab {
-  tab = resume(played.turns)
-  open_chat(tab, name)
-  tab
-}
 
 fn playbill(tab: BrowserTab) -> List<Text> {
   tab.texts(css(".playbill b, .playbill span, .playbill p:last-child"))
 }
 
 test "picking a captain puts on a number, which the chat and the profiles then show" {
-  tab = resume(with_us().turns)
-  open_chat(tab, "Us")
+  tab = in_chat(with_us())
   expect playbill(tab) == []
   tab.click("Put on a number")
   expect tab.texts(css(".face")) == ["Rico", "Carmen", "Hana", "Omar"]
@@ -199,13 +192,7 @@ test "pressing twice to put on a number, or to call its cast, sends just one mes
   }
 
   control = css(".choice", showing: "tonight")
-  if by_keyboard {
-    tab.press_in(control, "enter")
-    tab.press("enter")
-  } else {
-    tab.double_click(control)
-  }
-
+  press_twice(tab, control, by_keyboard: by_keyboard)
   expect saved_turns(tab).size == turns.size + 1
 }
 

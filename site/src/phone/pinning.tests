@@ -3,17 +3,11 @@ import ../rules/openings { carmens_greeting, on_day_two, praise, us, with_praise
 import ../rules/people { Neighbor }
 import ../rules/playing { call, dance, id_of, next_day, say_and_pin, send, sent_by, start_chat }
 import ../rules/season { Season }
-import ../steps { choose, open_chat, pick, resume, saved_turns }
+import ../steps { choose, in_chat, open_chat, pick, press_twice, resume, saved_turns }
 
 with test_tabs
 
 const warning = "This counts as writing here today, so outsiders may notice the chat."
-
-fn in_us(played: Season) -> BrowserTab {
-  tab = resume(played.turns)
-  open_chat(tab, "Us")
-  tab
-}
 
 fn strip(tab: BrowserTab) -> List<Text> { tab.texts(css(".pin-strip b, .pin-strip .words")) }
 
@@ -42,7 +36,7 @@ test "the strip says when it's a forward, and gives the author and not the sende
   forwarded = sent_by(edit played, :forward(original, :group(us)))
   next_day(edit played)
   send(edit played, :pin(us, forwarded))
-  expect strip(in_us(played)) == ["Forwarded · {author} wrote", text]
+  expect strip(in_chat(played)) == ["Forwarded · {author} wrote", text]
 }
 
 test "each chat has its own strip, and the club's has none" {
@@ -50,7 +44,7 @@ test "each chat has its own strip, and the club's has none" {
   next_day(edit played)
   them = start_chat(edit played, "Them", [:rico, :mei])
   say_and_pin(edit played, them, :praise(:rico))
-  tab = in_us(played)
+  tab = in_chat(played)
   expect strip(tab) == ["You", praise]
 
   tab.click("Back")
@@ -129,7 +123,7 @@ test "pinning has a draft, flattens the battery, and leaves a line and a strip t
 }
 
 test "a new pin replaces the old one, which offers Pin again" {
-  tab = in_us(on_day_two(with_praise_pinned()))
+  tab = in_chat(on_day_two(with_praise_pinned()))
   expect tab.is_visible("Unpin “{praise}”")
   tab.click("Pin “{carmens_greeting}”")
   expect draft(tab)[2]
@@ -141,7 +135,7 @@ test "a new pin replaces the old one, which offers Pin again" {
 }
 
 test "unpinning has a draft too, and leaves two messages and no strip" {
-  tab = in_us(on_day_two(with_praise_pinned()))
+  tab = in_chat(on_day_two(with_praise_pinned()))
   tab.click("Unpin “{praise}”")
   expect draft(tab) == [
     "Unpin this message",
@@ -156,7 +150,7 @@ test "unpinning has a draft too, and leaves two messages and no strip" {
 test "neither draft warns of outsiders once you've written in the chat that day" {
   var played = on_day_two(with_praise_pinned())
   send(edit played, :say(:group(us), :check_in))
-  tab = in_us(played)
+  tab = in_chat(played)
   tab.click("Pin “{carmens_greeting}”")
   expect draft(tab)[2]
     == "Keeps it at the top of the chat, in place of the old pin. The old one will no longer make Rico trust you 2 more each morning."
@@ -167,7 +161,7 @@ test "neither draft warns of outsiders once you've written in the chat that day"
 
 test "only a side chat's messages offer Pin, and a canceled draft costs nothing" {
   played = on_day_two(with_praise_pinned())
-  tab = in_us(played)
+  tab = in_chat(played)
   expect tab.is_visible("You pinned a message")
     and tab.count(css(".pin")) == tab.count(css(".bubble"))
   tab.click("Pin “{carmens_greeting}”")
@@ -182,20 +176,14 @@ test "only a side chat's messages offer Pin, and a canceled draft costs nothing"
 
 test "pressing a draft twice pins just once" {
   played = on_day_two(with_praise_pinned())
-  tab = in_us(played)
+  tab = in_chat(played)
   tab.click("Pin “{carmens_greeting}”")
-  if each(false, true) {
-    tab.press_in(css(".choice"), "enter")
-    tab.press("enter")
-  } else {
-    tab.double_click(css(".choice"))
-  }
-
+  press_twice(tab, css(".choice"), by_keyboard: each(false, true))
   expect saved_turns(tab).size == played.turns.size + 1
 }
 
 test "a draft to unpin goes away when another tab pins something else" {
-  tabs = [in_us(on_day_two(with_praise_pinned())), open_tab("/")]
+  tabs = [in_chat(on_day_two(with_praise_pinned())), open_tab("/")]
   tabs[0].click("Unpin “{praise}”")
   open_chat(tabs[1], "Us")
   for step in ["Pin “{carmens_greeting}”", css(".choice")] { tabs[1].click(step) }
@@ -270,8 +258,7 @@ test "on a small phone, the whole of a pin's draft can be read without scrolling
     with_the_longest_draft(name)
   }
 
-  tab = resume(played.turns)
-  open_chat(tab, name)
+  tab = in_chat(played, name: name)
   tab.click("Pin “{text}”")
   expect draft(tab)[2].contains("no longer") and draft(tab)[2].ends_with(warning)
   for height in [700, 560] {
@@ -291,7 +278,7 @@ test "on a small phone, the whole of a pin's draft can be read without scrolling
 }
 
 test "Forward and Pin stand apart, and each is big enough to press" {
-  tab = in_us(on_day_two(with_praise_pinned()))
+  tab = in_chat(on_day_two(with_praise_pinned()))
   tab.resize(360, 700)
   for (verb, text) in [("Pin", carmens_greeting), ("Unpin", praise)] {
     (above, below) = (tab.bounding_box("Forward “{text}”"), tab.bounding_box("{verb} “{text}”"))
