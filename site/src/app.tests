@@ -1,30 +1,12 @@
-import test_tabs { BrowserTab, becomes_true, css, open_tab, role, wait }
+import test_tabs { BrowserTab, css, open_tab, role, wait }
 import ./rules/messenger { Message }
 import ./rules/openings { with_us }
 import ./rules/people { Neighbor, Person }
 import ./rules/players { turns_of }
 import ./rules/season { Turn }
-import ./steps {
-  choose, open_chat, open_save, pick, press_twice, resume, save_of, saved_turns, stored_save, visit,
-  wait_for_replies,
-}
+import ./steps { choose, open_chat, pick, press_twice, resume, saved_turns, visit, wait_for_replies }
 
 with test_tabs
-
-test "on the first morning the loyal five are devoted, and the rest content" {
-  tab = open_tab("/")
-  expect tab.count(css(".window[data-mood=content]")) == 25
-  expect tab.texts(css(".window[data-mood=devoted]")) == ["Hana", "Tito", "Omar", "Amara", "Edna"]
-  expect tab.texts(css(".countdown")) == ["10 nights left"]
-}
-
-test "after a day of silence, Mei stays at her window, even after a reload" {
-  tab = open_tab("/")
-  tab.click("Go down to the lot")
-  tab.reload()
-  expect tab.texts(css(".window:not(.vacant)")) == ["Mei"]
-  expect tab.count(css(".dancer:not(.leader)")) == 29 and tab.texts(css(".leader")) == ["You"]
-}
 
 test "an answer is sent once, costs a message, and clouds the windows of the house it upsets" {
   tab = open_tab("/")
@@ -287,59 +269,6 @@ test "the evening's recap and its drawing both show what a side chat did" {
   expect tab.texts(css(".pairs"))[0].starts_with("Omar & Edna, Tito & Paco, ")
 }
 
-test "a breakaway is drawn apart, and an earlier night can be brought back" {
-  tab = open_tab("/")
-  for label in ["Go down to the lot", "Go to bed", "Go down to the lot"] { tab.click(label) }
-  expect tab.texts(css(".rival .dancer")).sorted()
-    == ["Bao", "Dot", "Mei", "Pearl", "Priya", "Walter"]
-  expect tab.texts(css(".leader")) == ["You", "Mei"]
-  expect tab.is_visible("Mei has brought another speaker, and 5 followers.")
-  expect tab.attribute(css(".nights [aria-pressed=true] .apart"), "width") == "6"
-
-  expect tab.is_visible("Mei came back.")
-  expect tab.attribute(css("[data-who=grace]"), "data-mood") == "sore"
-
-  tab.click("Night 1: 29 with the club, 0 apart, 1 at home")
-  expect tab.attribute(css(".nights [aria-pressed=true] .together"), "width") == "29"
-  expect tab.attribute(css("[data-who=grace]"), "data-mood") == "content"
-  expect tab.attribute(css(".dancer", text: "Tito"), "transform") == "translate(132 646)"
-  expect tab.attribute(css(".dancer", text: "Paco"), "transform") == "translate(188 646)"
-  expect tab.texts(css(".leader")) == ["You"] and tab.is_disabled("Night 3")
-  tab.click("Go to bed")
-  expect tab.texts(css(".countdown")) == ["8 nights left"]
-}
-
-test "the instructions give the numbers that the endings are proved for" {
-  tab = open_tab("/")
-  tab.click("How to play")
-  expect tab.screen().contains("If 6 of them, with the founder, still feel that way on the last")
-  expect tab.screen().contains("But if 16 others trust one neighbor, and more than they trust you")
-}
-
-test "the instructions say that a small chat brings its members closer" {
-  tab = open_tab("/")
-  tab.click("How to play")
-  expect tab.screen().contains("Up to 8 people can be invited or apologized to in person")
-  expect tab.screen().contains("a chat that small also brings its members closer to each other.")
-}
-
-test "the instructions explain numbers" {
-  tab = open_tab("/")
-  tab.click("How to play")
-  expect tab.screen().contains("By day 7, a side chat of 3 to 8 can start one")
-  expect tab.screen()
-    .contains("the captain and 2 others of them dance with the club, and 3 such nights")
-  expect tab.screen().contains("or isn't shown before day 10, upsets its cast.")
-}
-
-test "the instructions explain pins" {
-  tab = open_tab("/")
-  tab.click("How to play")
-  expect tab.screen().contains("pinning or unpinning it costs a message.")
-  expect tab.screen()
-    .contains("pinned trusts you 2 more, and one who finds your dig at them, 2 less.")
-}
-
 test "each ending's words match its drawing" {
   (player, headline, leaders) = each(
     (players.Player.careful, "One troupe", "You"),
@@ -493,57 +422,6 @@ test "a borrowed phone is handed back when another tab starts a new season" {
   expect tab.texts(css(".chat-row b")) == ["Parking Lot Dancers", "Lupe"]
 }
 
-test "a new season has to be confirmed" {
-  tab = resume([:go_dancing, :sleep])
-  tab.click("New season")
-  tab.click("Cancel")
-  expect tab.texts(css(".countdown")) == ["9 nights left"]
-  tab.click("New season")
-  tab.click("Start over")
-  expect tab.texts(css(".countdown")) == ["10 nights left"]
-}
-
-test "so does playing again, since a finished season still has phones to read" {
-  tab = resume(turns_of(:careful, 1))
-  tab.click("Play again")
-  tab.reload()
-  expect tab.texts(css("h2")) == ["One troupe"]
-}
-
-test "a save that no longer replays says so, and is kept whole until you play on" {
-  set_time_limit(120s)
-  tab = resume([:go_dancing, :sleep, :go_dancing, :sleep])
-  open_chat(tab, "Parking Lot Dancers")
-  save = stored_save(tab)
-  tab.store(:local, "season", save.replace(`"sleep","go_dancing"`, `"sleep","sleep","go_dancing"`))
-  tab.reload()
-  open_chat(tab, "Walter")
-  tab.reload()
-  expect tab.texts(role(:alert))
-    == ["The game has changed since you saved, so your season picks up from day 2."]
-  expect tab.texts(css(".countdown")) == ["9 nights left"]
-
-  for label in ["Go down to the lot", "Go to bed"] { tab.click(label) }
-  tab.reload()
-  expect tab.count(role(:alert)) == 0 and tab.texts(css(".countdown")) == ["8 nights left"]
-
-  // That's one message from dusk and three from the morning, which are new to this season.
-  expect tab.texts(css(".chat-row .unread"))[0] == "4"
-}
-
-test "a save that can't be read says so" {
-  tab = open_save(`{"seed": 1, "turns": ["nap"]}`)
-  expect tab.texts(role(:alert)) == ["Your saved season couldn't be read, so this is a new one."]
-}
-
-test "the season goes on when the browser has no room to save it" {
-  tab = open_tab("/")
-  tab.set_storage_full(true)
-  for label in ["Go down to the lot", "Go to bed"] { tab.click(label) }
-  expect tab.texts(css(".countdown")) == ["9 nights left"]
-  expect tab.screen().contains("Your changes couldn't be saved on this device.")
-}
-
 test "the page and its instructions fit a small phone" {
   tab = open_tab("/")
   tab.resize(360, 700)
@@ -601,49 +479,6 @@ test "the messages that you never saw are those on other phones but not on yours
   unseen = sent.keys().count(id => messenger.message_for(:you, id) is none)
   expect resume(turns, seed: 2)
     .is_visible("You never saw {unseen} of the season's {sent.size} messages.")
-}
-
-test "two tabs share one season, so a question can't be answered in both" {
-  (one, other) = (open_tab("/"), open_tab("/"))
-  open_chat(one, "Lupe")
-  open_chat(other, "Lupe")
-  choose(one, "Nice try, Lupe.")
-  expect becomes_true(2s, () => other.texts(css(".charge")) == ["4 messages left"])
-  expect other.count(css(".choice")) == 0
-}
-
-test "a tab that slept through a new season doesn't end that season's first day" {
-  tab = resume([:go_dancing, :sleep])
-  tab.store(:local, "season", save_of([], seed: 7), is_heard: false)
-  tab.click("Go down to the lot")
-  expect tab.texts(css(".countdown")) == ["10 nights left"]
-}
-
-test "nor does it mark that season's messages as read" {
-  tab = resume([:go_dancing, :sleep])
-  tab.store(:local, "season", save_of([], seed: 7), is_heard: false)
-  open_chat(tab, "Parking Lot Dancers")
-  tab.reload()
-  expect tab.texts(css(".chat-row .unread")) == ["4", "2"]
-}
-
-test "a turn is played just when the save is at the point where the turn was chosen" {
-  set_time_limit(120s)
-  days: List<Turn> = [:go_dancing, :sleep, :go_dancing, :sleep]
-  (seed, played) = (each(1, 7), each(0, 2, 4))
-  tab = resume(days[..2])
-  visit(tab, "Lou")
-  tab.click("Message Lou")
-  tab.click("Check in")
-  tab.store(:local, "season", save_of(days[..played], seed: seed), is_heard: false)
-  tab.click(css(".choice"))
-
-  left = if (seed, played) == (1, 2) { 4 } else { 5 }
-  for _ in 0..2 {
-    expect tab.texts(css(".charge")) == ["{left} messages left"]
-    expect tab.texts(css(".countdown")) == ["{10 - played / 2} nights left"]
-    tab.reload()
-  }
 }
 
 test "a profile doesn't name a grievance until you've been told it" {

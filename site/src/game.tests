@@ -1,6 +1,7 @@
 import random
-import test_tabs { BrowserTab, css, open_tab, role, wait }
-import ./steps { choose, open_chat, open_save, pick, save_of, stored_save, visit }
+import test_tabs { BrowserTab, becomes_true, css, open_tab, role, wait }
+import ./rules/players { turns_of }
+import ./steps { choose, open_chat, open_save, pick, resume, save_of, stored_save, visit }
 
 with test_tabs
 
@@ -115,4 +116,98 @@ test "every tab has the notice just while the last turn is from other rules" {
 
 fn alternating_turns(count: Size) -> List<Turn> {
   List.filled_by(count, at => if at % 2 == 0 { Turn.go_dancing } else { :sleep })
+}
+
+test "a save that no longer replays says so, and is kept whole until you play on" {
+  set_time_limit(120s)
+  tab = resume([:go_dancing, :sleep, :go_dancing, :sleep])
+  open_chat(tab, "Parking Lot Dancers")
+  save = stored_save(tab)
+  tab.store(:local, "season", save.replace(`"sleep","go_dancing"`, `"sleep","sleep","go_dancing"`))
+  tab.reload()
+  open_chat(tab, "Walter")
+  tab.reload()
+  expect tab.texts(role(:alert))
+    == ["The game has changed since you saved, so your season picks up from day 2."]
+  expect tab.texts(css(".countdown")) == ["9 nights left"]
+
+  for label in ["Go down to the lot", "Go to bed"] { tab.click(label) }
+  tab.reload()
+  expect tab.count(role(:alert)) == 0 and tab.texts(css(".countdown")) == ["8 nights left"]
+
+  // That's one message from dusk and three from the morning, which are new to this season.
+  expect tab.texts(css(".chat-row .unread"))[0] == "4"
+}
+
+test "a save that can't be read says so" {
+  tab = open_save(`{"seed": 1, "turns": ["nap"]}`)
+  expect tab.texts(role(:alert)) == ["Your saved season couldn't be read, so this is a new one."]
+}
+
+test "the season goes on when the browser has no room to save it" {
+  tab = open_tab("/")
+  tab.set_storage_full(true)
+  for label in ["Go down to the lot", "Go to bed"] { tab.click(label) }
+  expect tab.texts(css(".countdown")) == ["9 nights left"]
+  expect tab.screen().contains("Your changes couldn't be saved on this device.")
+}
+
+test "a new season has to be confirmed" {
+  tab = resume([:go_dancing, :sleep])
+  tab.click("New season")
+  tab.click("Cancel")
+  expect tab.texts(css(".countdown")) == ["9 nights left"]
+  tab.click("New season")
+  tab.click("Start over")
+  expect tab.texts(css(".countdown")) == ["10 nights left"]
+}
+
+test "so does playing again, since a finished season still has phones to read" {
+  tab = resume(turns_of(:careful, 1))
+  tab.click("Play again")
+  tab.reload()
+  expect tab.texts(css("h2")) == ["One troupe"]
+}
+
+test "two tabs share one season, so a question can't be answered in both" {
+  (one, other) = (open_tab("/"), open_tab("/"))
+  open_chat(one, "Lupe")
+  open_chat(other, "Lupe")
+  choose(one, "Nice try, Lupe.")
+  expect becomes_true(2s, () => other.texts(css(".charge")) == ["4 messages left"])
+  expect other.count(css(".choice")) == 0
+}
+
+test "a tab that slept through a new season doesn't end that season's first day" {
+  tab = resume([:go_dancing, :sleep])
+  tab.store(:local, "season", save_of([], seed: 7), is_heard: false)
+  tab.click("Go down to the lot")
+  expect tab.texts(css(".countdown")) == ["10 nights left"]
+}
+
+test "nor does it mark that season's messages as read" {
+  tab = resume([:go_dancing, :sleep])
+  tab.store(:local, "season", save_of([], seed: 7), is_heard: false)
+  open_chat(tab, "Parking Lot Dancers")
+  tab.reload()
+  expect tab.texts(css(".chat-row .unread")) == ["4", "2"]
+}
+
+test "a turn is played just when the save is at the point where the turn was chosen" {
+  set_time_limit(120s)
+  days: List<Turn> = [:go_dancing, :sleep, :go_dancing, :sleep]
+  (saved_seed, played) = (each(1, 7), each(0, 2, 4))
+  tab = resume(days[..2])
+  visit(tab, "Lou")
+  tab.click("Message Lou")
+  tab.click("Check in")
+  tab.store(:local, "season", save_of(days[..played], seed: saved_seed), is_heard: false)
+  tab.click(css(".choice"))
+
+  left = if (saved_seed, played) == (1, 2) { 4 } else { 5 }
+  for _ in 0..2 {
+    expect tab.texts(css(".charge")) == ["{left} messages left"]
+    expect tab.texts(css(".countdown")) == ["{10 - played / 2} nights left"]
+    tab.reload()
+  }
 }
