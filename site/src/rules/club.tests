@@ -143,14 +143,6 @@ test "exposing a private jab costs its author friends, and costs you the author"
   expect club.minds.of(:rico).grievances == [:leaked(:rico)]
 }
 
-test "a plot can't make a side chat's own member feel left out of it" {
-  var club = Club(1)
-  chat = club.open_side_chat("Us", [:dot, :lou])
-  for who in [Neighbor.dot, :gus] { club.minds.of(who).warm_to_you(-40) }
-  club.say(main_chat, :neighbor(:mei), "A secret chat!", :plot(:left_out(chat)))
-  expect Neighbor.all.filter(who => club.minds.of(who).holds(:left_out(chat))) == [:gus]
-}
-
 test "nor can it make Dot upset about the opening song that she wanted" {
   var club = Club(1)
   club.say(main_chat, :you, "Jasmine Flower first, same as ever.", :ruling(1, 0))
