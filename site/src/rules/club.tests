@@ -1,34 +1,12 @@
-fn Club.trust(self, who: Neighbor) -> Int { @minds.of(who).trust_in_you }
-
-test "a ruling pleases one house and upsets another, each neighbor by their nature" {
-  var club = Club(1)
-  club.say(main_chat, :you, "Salsa first!", :ruling(1, 1))
-  expect [Neighbor.rico, :mei, :pearl, :hana, :bao, :stan].map(who => club.trust(who))
-    == [53, 38, 37, 65, 56, 48]
-  expect Neighbor.all.filter(who => club.minds.of(who).holds(:overruled(1)))
-    == [:mei, :pearl, :dot, :hana, :walter]
-}
-
-test "a jab hurts nobody until it's forwarded, and then only once" {
-  var club = Club(1)
-  chat = club.chat_with(:kat)
-  club.say(chat, :you, "Mei is bossy", :jab(:mei))
-  expect (club.trust(:kat), club.trust(:mei)) == (66, 48)
-
-  onward = club.chat_between(:kat, :mei)
-  club.forward(onward, :neighbor(:kat), 0)
-  club.forward(onward, :neighbor(:kat), 0)
-  expect club.trust(:mei) == 26 and club.minds.of(:mei).grievances == [:mocked(:mei)]
-  expect club.trust(:pearl) == 52
-}
+import ./playing { trust }
 
 test "a side chat flatters its members, and stings an outsider who sees it until they're added" {
   var club = Club(1)
   chat = club.open_side_chat("Us", [:dot, :lou])
-  expect club.trust(:dot) == 68 and club.minds.of(:dot).trust_in(:lou) == 72
+  expect trust(club, :dot) == 68 and club.minds.of(:dot).trust_in(:lou) == 72
 
   club.forward(club.chat_between(:dot, :lupe), :neighbor(:dot), 0)
-  expect club.trust(:lupe) == 48 and club.minds.of(:lupe).grievances == [:left_out(chat)]
+  expect trust(club, :lupe) == 48 and club.minds.of(:lupe).grievances == [:left_out(chat)]
   club.add(chat, :lupe)
   expect club.minds.of(:lupe).grievances == []
 }
@@ -43,16 +21,16 @@ fn Club.ties_to_mei(self, others: [Neighbor]) -> List<Int> {
 
 test "a chat of eight brings its guests closer" {
   var club = Club(1)
-  expect club.ties_to_mei([:rico, :dot, :pearl]) == [40, 62, 70] and club.trust(:mei) == 48
+  expect club.ties_to_mei([:rico, :dot, :pearl]) == [40, 62, 70] and trust(club, :mei) == 48
   _ = club.open_side_chat("Us", the_eight)
-  expect club.ties_to_mei([:rico, :dot, :pearl]) == [72, 76, 78] and club.trust(:mei) == 54
+  expect club.ties_to_mei([:rico, :dot, :pearl]) == [72, 76, 78] and trust(club, :mei) == 54
 }
 
 test "a chat of nine brings nobody closer, even once it has shrunk to eight" {
   var club = Club(1)
   chat = club.open_side_chat("Us", the_eight + [Neighbor.lupe])
   expect club.ties_to_mei([:rico, :dot, :pearl, :lupe]) == [40, 62, 70, 40]
-  expect club.trust(:mei) == 53
+  expect trust(club, :mei) == 53
   club.remove(chat, :lupe)
   expect club.ties_to_mei([:rico, :dot, :pearl, :lupe]) == [40, 62, 70, 40]
 }
@@ -80,7 +58,7 @@ test "Lupe's first side chat means as much after she has been left out of one" {
   _ = club.open_side_chat("Us", [:dot, :lou])
   club.forward(club.chat_between(:dot, :lupe), :neighbor(:dot), 0)
   _ = club.open_side_chat("Others", [:lupe, :gus])
-  expect club.trust(:lupe) == 56 - 8 + 12
+  expect trust(club, :lupe) == 56 - 8 + 12
 }
 
 type Part = founding_member | added_later | left_out
@@ -100,7 +78,7 @@ test "a welcome is worth less just for the earlier ones, whatever has been forwa
     }
 
     chat = club.open_side_chat("Us", guests)
-    var gain = club.trust(:lupe) - 50
+    var gain = trust(club, :lupe) - 50
     if is_told {
       club.forward(club.chat_between(:dot, :lupe), :neighbor(:dot), opening)
     }
@@ -108,7 +86,7 @@ test "a welcome is worth less just for the earlier ones, whatever has been forwa
     if role == :added_later {
       club.reset_trust(:lupe)
       club.add(chat, :lupe)
-      gain = club.trust(:lupe) - 50
+      gain = trust(club, :lupe) - 50
     }
 
     if role != :left_out { welcomes += 1 }
@@ -117,7 +95,7 @@ test "a welcome is worth less just for the earlier ones, whatever has been forwa
 }
 
 fn Club.reset_trust(edit self, who: Neighbor) {
-  change = 50 - @trust(who)
+  change = 50 - trust(self, who)
   @minds.of(who).warm_to_you(change)
 }
 
@@ -129,28 +107,6 @@ test "someone who's removed is told so, and hears nothing after that" {
   expect club.minds.of(:dot).grievances == [:removed(:dot)]
 }
 
-test "praise wears thin" {
-  var club = Club(1)
-  for _ in 0..3 { club.say(main_chat, :you, "Bravo", :praise(:lou)) }
-  expect club.trust(:lou) == 56 + 12 + 6 + 4
-}
-
-test "exposing a private jab costs its author friends, and costs you the author" {
-  var club = Club(1)
-  club.say(club.chat_with(:rico), :neighbor(:rico), "Pearl is asleep", :jab(:pearl))
-  club.forward(main_chat, :you, 0)
-  expect club.minds.of(:pearl).trust_in(:rico) == 15
-  expect club.minds.of(:rico).grievances == [:leaked(:rico)]
-}
-
-test "nor can it make Dot upset about the opening song that she wanted" {
-  var club = Club(1)
-  club.say(main_chat, :you, "Jasmine Flower first, same as ever.", :ruling(1, 0))
-  club.minds.of(:dot).warm_to_you(-40)
-  club.say(main_chat, :neighbor(:rico), "That song!", :plot(:overruled(1)))
-  expect club.minds.of(:dot).grievances == []
-}
-
 test "someone who would follow two founders stays with the first" {
   var club = Club(1)
   for who in [Neighbor.mei, :priya] { club.say(main_chat, :you, "Bossy", :jab(who)) }
@@ -160,21 +116,4 @@ test "someone who would follow two founders stays with the first" {
   second = club.breakaways[1]
   expect club.neighbors_in(1).has(:priya) and second.keeps(club.minds, :priya)
   expect not club.admit(second, :priya) and not club.neighbors_in(2).has(:priya)
-}
-
-test "an apology for one leak doesn't cover the next" {
-  var club = Club(1)
-  chat = club.chat_with(:mei)
-  for secret in ["I want the solo", "My hip is bad"] { club.say(chat, :neighbor(:mei), secret) }
-  club.forward(main_chat, :you, 0)
-  club.say(chat, :you, "Sorry", :apology(:leaked(:mei)))
-  club.forward(main_chat, :you, 1)
-  expect club.minds.of(:mei).grievances == [:leaked(:mei)]
-}
-
-test "showing someone their own words isn't a leak" {
-  var club = Club(1)
-  club.say(club.open_side_chat("Us", [:mei, :omar]), :neighbor(:mei), "My hip is bad")
-  club.forward(club.chat_with(:mei), :you, 1)
-  expect club.minds.of(:mei).grievances == []
 }

@@ -1,5 +1,5 @@
 // The steps that tests take in any season, and what they ask about it.
-import ./club { main_chat }
+import ./club { Club, main_chat }
 import ./meaning { ChatId, Grievance, Meaning, MessageId }
 import ./moves { Move }
 import ./people { Neighbor }
@@ -62,8 +62,11 @@ pub fn next_day(edit game: Season) {
   begin_day(edit game)
 }
 
+// A neighbor's trust in you.
+pub fn trust(club: Club, who: Neighbor) -> Int { club.minds.of(who).trust_in_you }
+
 pub fn trust_of(game: Season, people: [Neighbor]) -> List<Int> {
-  people.map(who => Int(game.club.minds.of(who).trust_in_you))
+  people.map(who => trust(game.club, who))
 }
 
 pub fn holders(game: Season, grievance: Grievance) -> List<Neighbor> {

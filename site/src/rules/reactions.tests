@@ -1,12 +1,70 @@
-// What people say when a dig from a side chat reaches them, and gives that chat away too.
 import ./club { Club, main_chat }
 import ./grapevine
-import ./meaning { Grievance, MessageId }
 import ./moves
 import ./openings { us }
-import ./people { Neighbor }
-import ./playing { last_word, send, sent_by, start_chat, trust_of }
+import ./playing { last_word, send, sent_by, start_chat, trust, trust_of }
 import ./season { Season }
+
+test "a ruling pleases one house and upsets another, each neighbor by their nature" {
+  var club = Club(1)
+  club.say(main_chat, :you, "Salsa first!", :ruling(1, 1))
+  expect [Neighbor.rico, :mei, :pearl, :hana, :bao, :stan].map(who => trust(club, who))
+    == [53, 38, 37, 65, 56, 48]
+  expect Neighbor.all.filter(who => club.minds.of(who).holds(:overruled(1)))
+    == [:mei, :pearl, :dot, :hana, :walter]
+}
+
+test "a jab hurts nobody until it's forwarded, and then only once" {
+  var club = Club(1)
+  chat = club.chat_with(:kat)
+  club.say(chat, :you, "Mei is bossy", :jab(:mei))
+  expect (trust(club, :kat), trust(club, :mei)) == (66, 48)
+
+  onward = club.chat_between(:kat, :mei)
+  club.forward(onward, :neighbor(:kat), 0)
+  club.forward(onward, :neighbor(:kat), 0)
+  expect trust(club, :mei) == 26 and club.minds.of(:mei).grievances == [:mocked(:mei)]
+  expect trust(club, :pearl) == 52
+}
+
+test "praise wears thin" {
+  var club = Club(1)
+  for _ in 0..3 { club.say(main_chat, :you, "Bravo", :praise(:lou)) }
+  expect trust(club, :lou) == 56 + 12 + 6 + 4
+}
+
+test "exposing a private jab costs its author friends, and costs you the author" {
+  var club = Club(1)
+  club.say(club.chat_with(:rico), :neighbor(:rico), "Pearl is asleep", :jab(:pearl))
+  club.forward(main_chat, :you, 0)
+  expect club.minds.of(:pearl).trust_in(:rico) == 15
+  expect club.minds.of(:rico).grievances == [:leaked(:rico)]
+}
+
+test "an apology for one leak doesn't cover the next" {
+  var club = Club(1)
+  chat = club.chat_with(:mei)
+  for secret in ["I want the solo", "My hip is bad"] { club.say(chat, :neighbor(:mei), secret) }
+  club.forward(main_chat, :you, 0)
+  club.say(chat, :you, "Sorry", :apology(:leaked(:mei)))
+  club.forward(main_chat, :you, 1)
+  expect club.minds.of(:mei).grievances == [:leaked(:mei)]
+}
+
+test "showing someone their own words isn't a leak" {
+  var club = Club(1)
+  club.say(club.open_side_chat("Us", [:mei, :omar]), :neighbor(:mei), "My hip is bad")
+  club.forward(club.chat_with(:mei), :you, 1)
+  expect club.minds.of(:mei).grievances == []
+}
+
+test "nor can it make Dot upset about the opening song that she wanted" {
+  var club = Club(1)
+  club.say(main_chat, :you, "Jasmine Flower first, same as ever.", :ruling(1, 0))
+  club.minds.of(:dot).warm_to_you(-40)
+  club.say(main_chat, :neighbor(:rico), "That song!", :plot(:overruled(1)))
+  expect club.minds.of(:dot).grievances == []
+}
 
 test "Mei challenges you about the dig that Kat forwarded, and Joy about the chat" {
   var game = Season(1)
