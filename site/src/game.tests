@@ -162,7 +162,7 @@ test "a new season has to be confirmed" {
   expect tab.texts(css(".countdown")) == ["10 nights left"]
 }
 
-test "so does playing again, since a finished season still has phones to read" {
+test "playing again has to be confirmed, since a finished season still has phones to read" {
   tab = resume(turns_of(:careful, 1))
   tab.click("Play again")
   tab.reload()
@@ -185,7 +185,7 @@ test "a tab that slept through a new season doesn't end that season's first day"
   expect tab.texts(css(".countdown")) == ["10 nights left"]
 }
 
-test "nor does it mark that season's messages as read" {
+test "a tab that slept through a new season doesn't mark that season's messages as read" {
   tab = resume([:go_dancing, :sleep])
   tab.store(:local, "season", save_of([], seed: 7), is_heard: false)
   open_chat(tab, "Parking Lot Dancers")

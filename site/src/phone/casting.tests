@@ -46,7 +46,7 @@ fn check_refused(tab: BrowserTab, why: Str) {
   expect saved_turns(tab) == before
 }
 
-test "a refusal gives its reason, and sends nothing" {
+test "a number that's refused for its cast or its size gives the reason, and sends nothing" {
   set_time_limit(120s)
   (guests, why) = each<(List<Neighbor>, Text)>(
     ([:rico, :mei, :dot], "Rico is already in another cast."),
@@ -58,7 +58,7 @@ test "a refusal gives its reason, and sends nothing" {
   check_refused(in_chat(played, name: "Them"), why)
 }
 
-test "so does one for a second number, or a late one" {
+test "a second number, or a late one, is refused with its reason, and sends nothing" {
   set_time_limit(120s)
   check_refused(
     in_chat(with_number()),

@@ -22,7 +22,7 @@ fn is_in_view(tab: BrowserTab, text: Str) -> Bool {
   frame.y <= bubble.y and bubble.y + bubble.height <= frame.y + frame.height
 }
 
-test "the strip says when it's a forward, and gives the author and not the sender" {
+test "a pin's strip says when it's a forward, and gives the author and not the sender" {
   set_time_limit(120s)
   var played = with_us()
   (original, author, text) = if each(true, false) {
@@ -39,7 +39,7 @@ test "the strip says when it's a forward, and gives the author and not the sende
   expect strip(in_chat(played)) == ["Forwarded · {author} wrote", text]
 }
 
-test "each chat has its own strip, and the club's has none" {
+test "each side chat has a strip for its own pin, and the club's chat has none" {
   var played = with_praise_pinned()
   next_day(edit played)
   them = start_chat(edit played, "Them", [:rico, :mei])
@@ -134,7 +134,7 @@ test "a new pin replaces the old one, which offers Pin again" {
   expect tab.texts(css(".pin")).count(it => it == "Unpin") == 1
 }
 
-test "unpinning has a draft too, and leaves two messages and no strip" {
+test "unpinning has a draft, costs a message and takes the strip away" {
   tab = in_chat(on_day_two(with_praise_pinned()))
   tab.click("Unpin “{praise}”")
   expect draft(tab) == [
@@ -147,7 +147,7 @@ test "unpinning has a draft too, and leaves two messages and no strip" {
   expect tab.texts(css(".divider")).last() == "You unpinned a message"
 }
 
-test "neither draft warns of outsiders once you've written in the chat that day" {
+test "a draft to pin or unpin doesn't warn of outsiders once you've written in the chat that day" {
   var played = on_day_two(with_praise_pinned())
   send(edit played, :say(:group(us), :check_in))
   tab = in_chat(played)
@@ -174,7 +174,7 @@ test "only a side chat's messages offer Pin, and a canceled draft costs nothing"
   }
 }
 
-test "pressing a draft twice pins just once" {
+test "pressing a pin's draft twice pins just once" {
   played = on_day_two(with_praise_pinned())
   tab = in_chat(played)
   tab.click("Pin “{carmens_greeting}”")
@@ -205,7 +205,7 @@ fn most_crowded(name: Str) -> Season {
   played
 }
 
-test "both strips fit a small phone, and leave room to read the messages" {
+test "a number's strip and a pin's fit a small phone together, and leave room for the messages" {
   set_time_limit(180s)
   name = each("Us", "W".repeat(30))
   var played = if name == "Us" { on_day_two(with_praise_pinned()) } else { most_crowded(name) }

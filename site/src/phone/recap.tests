@@ -1,6 +1,6 @@
 import ../rules/numbers { Number }
 
-test "a night with too few says who stayed home and who danced apart" {
+test "the recap of a rehearsal with too few says who stayed home and who danced apart" {
   lineup = Lineup {
     main: Troupe { leader: :you, dancers: [:neighbor(:mei), :neighbor(:dot)] },
     rivals: [Troupe { leader: :neighbor(:stan), dancers: [:neighbor(:gus)] }],

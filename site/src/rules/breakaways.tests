@@ -19,7 +19,7 @@ test "a breakaway leaves out strangers, loyalists and those with some other grie
   expect made.admit(edit messenger, minds, :rico)
 }
 
-test "two aren't enough, and nor are three without their founder" {
+test "two aren't enough for a breakaway, and nor are three without their founder" {
   var messenger = Messenger()
   expect found(edit messenger, aggrieved([:mei, :pearl]), :mei, song, Neighbor.all, "Us") is none
   expect found(edit messenger, aggrieved([:pearl, :dot, :bao]), :mei, song, Neighbor.all, "Us")

@@ -19,7 +19,7 @@ test "a loyal neighbor keeps a confidence" (seed: u8) {
   expect club.messenger.message_count() == 1
 }
 
-test "praise behind someone's back travels too" {
+test "praise behind someone's back travels to them" {
   var club = Club(1)
   club.say(club.chat_with(:dot), :you, "Mei is a marvel", :praise(:mei))
   spread(edit club)
@@ -45,7 +45,7 @@ test "a private message that you show to a gossip gets back to its author" {
   expect club.minds.of(:mei).grievances == [:leaked(:mei)]
 }
 
-test "so does one from a side chat" {
+test "a side chat's message that you show to a gossip gets back to its author" {
   var club = Club(1)
   club.say(club.open_side_chat("Us", [:mei, :omar]), :neighbor(:mei), "My hip is bad")
   club.forward(club.chat_with(:kat), :you, 1)

@@ -1,4 +1,5 @@
-// A slow model of numbers, written from the ticket's words, which follows whole seasons.
+// A slow model of numbers, which follows whole seasons. It restates README.md's rules for them,
+// and has to stay apart from the code that it checks.
 import random
 import ./ending
 import ./grapevine
@@ -190,7 +191,7 @@ test "numbers follow the model through twenty seasons, which meet every way for 
     == ["called off", "counted", "dropped", "no_captain", "out of time", "shown", "too_few"]
 }
 
-test "and through any other" (seed: u16) {
+test "numbers follow the model through a season with any seed" (seed: u16) {
   set_time_limit(120s)
   _ = check_season(seed)
 }

@@ -51,7 +51,7 @@ test "a number can start on day 7, and not on day 8" {
   expect game.club.refusal_of_number(chat) == if day == 7 { Refusal.has_had_one } else { :too_late }
 }
 
-test "whoever is added later isn't in the cast, even if they once were" {
+test "whoever is added after a number starts isn't in its cast, even if they once were" {
   var game = on_day_two(with_number())
   for move in [moves.Move.add(us, :paco), :remove(us, :omar), :add(us, :omar)] {
     send(edit game, move)

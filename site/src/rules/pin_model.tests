@@ -1,4 +1,5 @@
-// A slow model of pins, written from the ticket's words, which follows whole seasons.
+// A slow model of pins, which follows whole seasons. It restates README.md's rules for them,
+// and has to stay apart from the code that it checks.
 import random
 import ./meaning { ChatId, MessageId }
 import ./messenger { Message }
@@ -91,7 +92,7 @@ test "pins follow the model through twenty seasons, which meet every way for one
     == ["came too late", "copy", "dig", "not a member", "not yours", "praise", "two pins"]
 }
 
-test "and through any other" (seed: u16) {
+test "pins follow the model through a season with any seed" (seed: u16) {
   set_time_limit(120s)
   _ = check_season(seed)
 }

@@ -22,7 +22,7 @@ test "a pin costs a message, leaves a line, and is replaced by the next" {
   expect not game.allows(:send(:unpin(us, id_of(game, praise))))
 }
 
-test "unpinning costs a message too, and leaves a line and no pin" {
+test "unpinning costs a message, and leaves a line and no pin" {
   var game = with_praise_pinned()
   next_day(edit game)
   send(edit game, :unpin(us, id_of(game, praise)))
@@ -30,7 +30,7 @@ test "unpinning costs a message too, and leaves a line and no pin" {
   expect last_line(game) == "You unpinned a message"
 }
 
-test "each counts as writing, so it puts off the night on which the chat has gone quiet" {
+test "a pin or an unpin counts as writing, and puts off the night on which the chat has gone quiet" {
   (move, night) = each(("none", 4), ("pin", 5), ("unpin", 5))
   var game = with_praise_pinned()
   next_day(edit game)
@@ -115,7 +115,7 @@ test "pinned praise does nothing at once, and then wins Rico's trust each mornin
   expect dawn(edit game, [:rico, :carmen]) == [(62, 64), (49, 49)]
 }
 
-test "it stops once another message is pinned, or it's unpinned" {
+test "pinned praise stops winning trust once it's replaced or unpinned" {
   var game = with_praise_pinned()
   next_day(edit game)
   send(
@@ -134,7 +134,7 @@ test "a pinned dig costs touchy Carmen 2 each morning, and her friend Rico nothi
   expect dawn(edit game, [:carmen, :rico]) == [(10, 8), (36, 36)]
 }
 
-test "a forwarded copy counts as the original does" {
+test "a pinned forward of your praise counts as the original does" {
   var game = with_us()
   original = sent_by(edit game, :say(:direct(:rico), :praise(:rico)))
   forwarded = sent_by(edit game, :forward(original, :group(us)))
@@ -151,7 +151,7 @@ test "each chat's pin counts separately" {
   expect dawn(edit game, [:rico]).map(it => it.1 - it.0) == [4]
 }
 
-test "a praise and a dig cancel in either order, even for someone who's at 0 or 100" {
+test "pinned praise and a pinned dig cancel in either order, even for someone who's at 0 or 100" {
   (change, is_praise_first) = (each(-100, 100), each(false, true))
   var club = Club(1)
   for is_praise in [is_praise_first, not is_praise_first] {
@@ -186,7 +186,7 @@ test "a pin doesn't move someone who was added too late to see it, until a copy 
   expect dawn(edit game, [:paco]).map(it => it.1 - it.0) == [2]
 }
 
-test "nor someone who has been removed, until they're back" {
+test "a pin doesn't move someone who has been removed, until they're back" {
   var game = with_praise_pinned()
   expect moved_at_dawn(edit game) == [(:rico, 2)]
   send(edit game, :remove(us, :rico))

@@ -58,7 +58,7 @@ test "showing someone their own words isn't a leak" {
   expect club.minds.of(:mei).grievances == []
 }
 
-test "nor can it make Dot upset about the opening song that she wanted" {
+test "a speech can't make Dot upset about the opening song that she wanted" {
   var club = Club(1)
   club.say(main_chat, :you, "Jasmine Flower first, same as ever.", :ruling(1, 0))
   club.minds.of(:dot).warm_to_you(-40)
@@ -131,7 +131,7 @@ test "whoever you forward a dig to complains of it if it upsets them, and otherw
   }
 }
 
-test "so does whoever speaks up when it's forwarded to the club, or by a neighbor" (
+test "whoever speaks up about a spreading dig names it if it upsets them, and otherwise the chat" (
   seed: u8,
   target: Neighbor,
   is_the_second: Bool,

@@ -24,12 +24,12 @@ test "two of the cast talk over a rehearsal, and then the captain asks whether t
   ]
 }
 
-test "there's nothing to talk over without a call" {
+test "a cast has nothing to talk over without a call" {
   var game = on_day_two(with_number())
   expect talk_after(edit game) == [hanas_question]
 }
 
-test "after the show they talk about it, once, and nobody asks whether to meet" {
+test "a cast talks about its show once, and nobody asks whether to meet" {
   var game = on_day_two(with_number())
   call(edit game, us)
   next_day(edit game)
@@ -41,7 +41,7 @@ test "after the show they talk about it, once, and nobody asks whether to meet" 
   expect talk_after(edit game) == []
 }
 
-test "the talk names a captain who stayed home" {
+test "a cast's morning talk names a captain who stayed home" {
   var game = on_day_two(with_number(captain: :rico))
   call(edit game, us)
   for _ in 0..2 { send(edit game, :say(:direct(:rico), :jab(:rico))) }
@@ -60,7 +60,7 @@ test "a number that's called and then dropped is talked over, if two of its cast
   expect talk_after(edit game).size == lines
 }
 
-test "whoever came, two different people talk, and name all who missed it" (
+test "whoever came to a rehearsal, two different people talk it over, and name all who missed it" (
   came: [Bool; 4],
   outcome: Outcome,
 ) {

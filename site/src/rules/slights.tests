@@ -33,7 +33,7 @@ test "once he's removed, Walter feels the same whether or not you answer Hana" {
   expect game.evenings[1].lineup.whereabouts(:walter) == :with_the_club
 }
 
-test "nor does he mind the silence if he's added straight back" {
+test "Walter doesn't mind a silence if he's removed after the question, and added straight back" {
   var game = on_day_two(with_number(captain: :hana, cast: [:rico, :carmen, :hana, :walter]))
   send(edit game, :remove(us, :walter))
   send(edit game, :add(us, :walter))
@@ -43,7 +43,7 @@ test "nor does he mind the silence if he's added straight back" {
   expect game.club.minds.of(:walter).grievances == [:removed(:walter)]
 }
 
-test "nor can Stan's speech talk Pearl into minding a silence that she was removed from" {
+test "Stan's speech can't talk Pearl into minding a silence that she was removed from" {
   var game =
     on_day_two(with_number(captain: :stan, cast: [:stan, :vera, :gus, :lou, :edna, :olek, :pearl]))
   send(edit game, :remove(us, :pearl))
@@ -133,7 +133,7 @@ test "once she's removed, Carmen doesn't spot the chat, and two who were never i
   expect game.club.minds.of(:carmen).grievances == [:overruled(1), :removed(:carmen)]
 }
 
-test "nor does she complain of it when she's forwarded your praise from there" {
+test "once she's removed, Carmen doesn't resent the chat when she's forwarded your praise from it" {
   var game = Season(1)
   expect start_chat(edit game, "Us", [:hana, :omar, :carmen]) == us
   send(edit game, :remove(us, :carmen))
@@ -147,7 +147,7 @@ test "nor does she complain of it when she's forwarded your praise from there" {
     .any(it => it.id > forwarded and it.words.meaning is :complaint(_))
 }
 
-test "nor can a founder's speech talk her into it" {
+test "once she's removed, no speech can talk Carmen into resenting the chat as a secret" {
   var club = Club(1)
   chat = club.open_side_chat("Us", [:hana, :omar, :carmen])
   club.remove(chat, :carmen)
@@ -155,7 +155,7 @@ test "nor can a founder's speech talk her into it" {
   expect club.minds.of(:carmen).grievances == [:removed(:carmen)]
 }
 
-test "a plot can't make a side chat's own member feel left out of it" {
+test "a speech can't make a side chat's own member feel left out of it" {
   var club = Club(1)
   chat = club.open_side_chat("Us", [:dot, :lou])
   for who in [Neighbor.dot, :gus] { club.minds.of(who).warm_to_you(-40) }

@@ -9,7 +9,7 @@ with test_tabs
 
 fn in_sashes(tab: BrowserTab) -> List<Text> { tab.texts(css(".dancer:has(.sash)")).sorted() }
 
-test "the four wear sashes as two pairs on all three nights, and only the show has a spotlight" {
+test "a cast of four wears sashes as two pairs on all three nights, and only the show has a spotlight" {
   var played = on_day_two(with_number())
   send(edit played, :add(us, :paco))
   for _ in 0..2 {
