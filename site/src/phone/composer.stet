@@ -7,7 +7,7 @@ import ../rules/season { Turn }
 import ./casting { Casting }
 import ./hints
 import ./parts { Choice }
-import ./pinning { PinChange, PinDraft }
+import ./pin_controls { PinChange, PinDraft }
 import ./remarks { Intent, Intents, Remark }
 
 pub view Composer(place: Place, chat: ChatId?, edit pin_change: PinChange?) {

@@ -9,7 +9,7 @@ import ./casting { Playbill }
 import ./composer { Composer }
 import ./nav
 import ./parts { ChatPicture, Portrait, Quote, TitleBar }
-import ./pinning { PinButton, PinChange, PinStrip, anchor_of }
+import ./pin_controls { PinButton, PinChange, PinStrip, anchor_of }
 import ./threads { clock }
 
 const typing_time = 800ms
