@@ -174,6 +174,16 @@ test "only a side chat's messages offer Pin, and a canceled draft costs nothing"
   }
 }
 
+test "a pin's draft covers a remark that's half made, and canceling it brings the remark back" {
+  tab = in_chat(with_us())
+  for label in ["Praise", "Pin “{carmens_greeting}”"] { tab.click(label) }
+  expect draft(tab)[0] == "Pin this message"
+  tab.click("Cancel")
+  expect draft(tab) == ["Say something nice about someone"]
+  tab.click("Cancel")
+  expect draft(tab) == [] and tab.texts(css(".charge")) == ["2 messages left"]
+}
+
 test "pressing a pin's draft twice pins just once" {
   played = on_day_two(with_praise_pinned())
   tab = in_chat(played)

@@ -1,5 +1,5 @@
 import test_tabs { css, open_tab, role }
-import ../steps { pick }
+import ../steps { pick, resume }
 
 with test_tabs
 
@@ -39,4 +39,23 @@ test "a side chat that's abandoned half made leaves nothing behind" {
   expect tab.count(css(".chat-row")) == 2 and tab.count(css(".window.lit")) == 0
   tab.click("New side chat")
   expect tab.is_disabled("Start the chat") and tab.texts(css(".charge")) == ["5 messages left"]
+}
+
+test "side chats that you don't name take five stock names, and then a number" {
+  set_time_limit(120s)
+  tab = resume([])
+  for started, name in [
+    "Inner Circle", "Snack Committee", "The Sensible Ones", "Quick Question", "Not A Clique",
+    "Side Chat 6",
+  ] {
+    if started == 5 {
+      for label in ["Go down to the lot", "Go to bed"] { tab.click(label) }
+    }
+
+    tab.click("New side chat")
+    for guest in ["Hana", "Omar"] { pick(tab, guest) }
+    tab.click("Start the chat")
+    expect tab.texts(css(".title-bar h2")) == [name]
+    tab.click("Back")
+  }
 }

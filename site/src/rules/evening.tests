@@ -1,4 +1,6 @@
 import ./club { main_chat }
+import ./playing { begin_day, holders, send, trust_of }
+import ./season { Season }
 
 test "the most trusting stand in front, each beside their favorite" {
   troupe = form_up(Minds(), :you, [:mei, :walter, :dot, :pearl, :hana])
@@ -79,4 +81,16 @@ test "a cast pairs up only on a night that counts, and leaves out whoever is lea
 
 fn are_paired(lineup: Lineup, one: Neighbor, other: Neighbor) -> Bool {
   lineup.main.dancers.chunks(2).any(pair => pair.has(:neighbor(one)) and pair.has(:neighbor(other)))
+}
+
+test "the proud who dance behind Walter resent it, unless they're of his house" {
+  var game = Season(1)
+  begin_day(edit game)
+  send(edit game, :say(:direct(:walter), :handover(:walter)))
+  expect trust_of(game, [:grace, :priya, :stan, :mei]) == [48, 48, 48, 53]
+
+  playing.dance(edit game)
+  expect trust_of(game, [:grace, :priya, :stan, :mei]) == [44, 44, 44, 53]
+  expect holders(game, :favored(:walter)) == [:grace, :priya, :stan]
+  expect game.evenings[0].lineup.at_home().has(:rico)
 }

@@ -1,7 +1,7 @@
 // The seasons that many tests start from. Each has seed 1, and a side chat that's called "Us".
 import ./meaning { ChatId }
 import ./people { Neighbor }
-import ./playing { begin_day, next_day, say_and_pin, send, start_chat }
+import ./playing { begin_day, is_challenged_by, next_day, say_and_pin, send, start_chat, trust_of }
 import ./season { Season }
 
 pub const us: ChatId = 2
@@ -28,6 +28,14 @@ pub fn with_number(captain: Neighbor = :hana, cast: [Neighbor] = the_four) -> Se
 pub fn with_praise_pinned() -> Season {
   var game = with_us()
   say_and_pin(edit game, us, :praise(:rico))
+  game
+}
+
+// Day 1, just after Vera has told Pearl about "Us", and with no other move made.
+pub fn challenged_by_pearl() -> Season {
+  var game = Season(1)
+  expect start_chat(edit game, "Us", [:vera, :hana]) == us
+  expect trust_of(game, [:pearl]) == [40] and is_challenged_by(game, :pearl)
   game
 }
 

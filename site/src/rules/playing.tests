@@ -78,14 +78,22 @@ pub fn askers(game: Season, chat: ChatId) -> List<Neighbor> {
   game.club.questions.filter(it => it.chat == chat).map(it => it.asker)
 }
 
+pub fn is_challenged_by(game: Season, who: Neighbor) -> Bool {
+  game.club.questions.any(it => it.asker == who and it.meaning is :complaint(_))
+}
+
 // The latest message on your phone with these words.
 pub fn id_of(game: Season, text: Str) -> MessageId {
   game.club.messenger.inbox(:you).last_where(it => it.words.text == text)?.id
     else panic("nobody wrote that")
 }
 
+pub fn private_chat(game: Season, who: Neighbor) -> ChatId {
+  game.club.messenger.find_direct(:you, :neighbor(who)) else panic("you two have never written")
+}
+
 // The latest message in your private chat with this neighbor.
 pub fn last_word(game: Season, who: Neighbor) -> Text? {
-  chat = try game.club.messenger.find_direct(:you, :neighbor(who))
+  chat = private_chat(game, who)
   game.club.messenger.inbox(:you).last_where(it => it.chat == chat)?.words.text
 }

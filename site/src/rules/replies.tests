@@ -1,4 +1,6 @@
 import ./club { main_chat }
+import ./playing { answer_in, last_word, send, sent_by, trust_of }
+import ./season { Season }
 
 // Sends a message of yours, and gives the meanings and the texts of the replies.
 fn replies_to(edit club: Club, chat: ChatId, meaning: Meaning) -> List<(Meaning, Text)> {
@@ -37,4 +39,20 @@ test "only someone who means to come accepts an invitation" {
   club.minds.of(:suki).resent(:ignored(:suki), cost)
   chat = club.chat_with(:suki)
   expect replies_to(edit club, chat, :invitation).map(it => it.1) == [reply]
+}
+
+test "a forwarded check-in asks nothing, so Carmen only opens up when she gets one of her own" {
+  var game = Season(1)
+  answer_in(edit game, main_chat, 0)
+  check_in = sent_by(edit game, :say(:direct(:lou), :check_in))
+  expect last_word(game, :lou) == "Nothing's wrong here. Nice to be asked, though."
+
+  forwarded = sent_by(edit game, :forward(check_in, :direct(:carmen)))
+  expect game.club.messenger.inbox(:you).last()?.id == forwarded
+  expect trust_of(game, [:carmen]) == [37]
+
+  send(edit game, :say(:direct(:carmen), :check_in))
+  expect trust_of(game, [:carmen]) == [38]
+  expect last_word(game, :carmen)
+    == "I'm not upset about the opening song. It's fine. It's completely fine."
 }

@@ -1,8 +1,11 @@
 import random
 import ./meaning { ChatId, Grievance, Meaning }
+import ./openings { challenged_by_pearl, us }
 import ./people { Person }
 import ./players { Player, ending_for, next_turn, turns_of }
-import ./playing { answer_in, next_morning }
+import ./playing {
+  answer_in, dance, is_challenged_by, last_word, next_morning, private_chat, send, trust_of,
+}
 import ./wording
 
 test "the battery lasts five messages, and is full again in the morning" {
@@ -17,7 +20,7 @@ test "the battery lasts five messages, and is full again in the morning" {
 test "a broken promise is forwarded to the whole club, and a kept one isn't" {
   choice = each(0, 1)
   var season = replay(1, [:go_dancing, :sleep, :go_dancing, :sleep])
-  answer_in(edit season, season.club.questions[0].chat, 0)
+  answer_in(edit season, private_chat(season, :rico), 0)
   next_morning(edit season)
   answer_in(edit season, main_chat, choice)
 
@@ -309,9 +312,48 @@ fn check_lineup(lineup: Lineup) {
 }
 
 test "adding someone to the chat that they complained about answers their challenge" {
-  var season = Season(1)
-  expect season.play(:send(:start_chat("Us", [:vera, :hana])))
-  expect season.club.questions.any(it => it.asker == :pearl)
-  expect season.play(:send(:add(2, :pearl)))
+  var season = challenged_by_pearl()
+  send(edit season, :add(us, :pearl))
   expect not season.club.questions.any(it => it.asker == :pearl)
+}
+
+test "gossip from your last message waits for dusk, so its challenge isn't counted as ignored" {
+  (check_ins, by_day, by_night) = each((4, 48, 22), (3, 26, 10))
+  is_battery_flat = check_ins == 4
+  var game = Season(1)
+  for _ in 0..check_ins { send(edit game, :say(:direct(:lou), :check_in)) }
+  send(edit game, :say(:direct(:kat), :jab(:rico)))
+  expect trust_of(game, [:rico]) == [by_day] and is_challenged_by(game, :rico) != is_battery_flat
+
+  dance(edit game)
+  expect trust_of(game, [:rico]) == [by_night]
+  expect game.evenings[0].slights.has(:unanswered(:rico)) != is_battery_flat
+  next_morning(edit game)
+  expect is_challenged_by(game, :rico) == is_battery_flat
+}
+
+test "Gus turns down a third apology and keeps his grievance, but his challenge is answered" {
+  var game = Season(1)
+  sorry = Move.say(:direct(:gus), :apology(:mocked(:gus)))
+  for _ in 0..2 {
+    send(edit game, :say(:direct(:gus), :jab(:gus)))
+    send(edit game, sorry)
+  }
+
+  expect trust_of(game, [:gus]) == [7] and game.club.minds.of(:gus).grievances == []
+  next_morning(edit game)
+  send(edit game, :say(:direct(:kat), :jab(:gus)))
+  expect is_challenged_by(game, :gus)
+
+  send(edit game, sorry)
+  expect last_word(game, :gus) == "You say sorry a lot. I've stopped counting on it."
+  expect game.club.minds.of(:gus).holds(:mocked(:gus)) and not is_challenged_by(game, :gus)
+}
+
+test "standing by a side chat answers Pearl's challenge, and stings her" {
+  var game = challenged_by_pearl()
+  answer_in(edit game, private_chat(game, :pearl), 1)
+  expect game.club.minds.of(:pearl).heard.any(it => it.text == "I stand by it.")
+  expect last_word(game, :pearl) == "I see."
+  expect trust_of(game, [:pearl]) == [36] and not is_challenged_by(game, :pearl)
 }

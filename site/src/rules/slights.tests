@@ -1,5 +1,8 @@
-import ./openings { on_day_two, us, with_number, with_us }
-import ./playing { call, dance, next_day, send, sent_by, start_chat, trust_of }
+import ./openings { challenged_by_pearl, on_day_two, us, with_number, with_us }
+import ./playing {
+  answer_in, begin_day, call, dance, next_day, next_morning, private_chat, send, sent_by,
+  start_chat, trust_of,
+}
 import ./season { Season }
 
 fn upset_neighbors(club: Club) -> List<Neighbor> {
@@ -51,6 +54,28 @@ test "Stan's speech can't talk Pearl into minding a silence that she was removed
   pearl = game.club.minds.of(:pearl)
   expect pearl.heard.any(it => it.meaning == :plot(:ignored(:stan)))
   expect not pearl.holds(:ignored(:stan))
+}
+
+test "silence on the day that a promise is due breaks it, but only for whoever has heard it" {
+  var game = Season(1)
+  begin_day(edit game)
+  next_day(edit game)
+  next_morning(edit game)
+  answer_in(edit game, main_chat, 0)
+  answer_in(edit game, private_chat(game, :rico), 0)
+  next_morning(edit game)
+  answer_in(edit game, private_chat(game, :kat), 2)
+  before = copy game.club.minds
+  expect trust_of(game, [:rico, :carmen]) == [48, 33]
+
+  dance(edit game)
+  expect trust_of(game, [:rico, :carmen]) == [24, 24]
+  gained = [Neighbor.rico, :carmen].map(
+    who => game.club.minds.of(who).grievances.filter(it => not before.of(who).holds(it))
+  )
+  expect gained == [[:ignored(:rico), :broken_promise(4)], [:ignored(:rico)]]
+  expect not game.club.messenger.inbox(:you)
+    .any(it => it.chat == main_chat and it.words.meaning is :promise(_, _))
 }
 
 // Rico and Carmen are of the captain's house, and Hana and Omar aren't.
@@ -161,4 +186,15 @@ test "a speech can't make a side chat's own member feel left out of it" {
   for who in [Neighbor.dot, :gus] { club.minds.of(who).warm_to_you(-40) }
   club.say(main_chat, :neighbor(:mei), "A secret chat!", :plot(:left_out(chat)))
   expect Neighbor.all.filter(who => club.minds.of(who).holds(:left_out(chat))) == [:gus]
+}
+
+test "once she has forgiven a side chat, Pearl neither minds a forward from it nor spots it" {
+  var game = challenged_by_pearl()
+  send(edit game, :say(:direct(:pearl), :apology(:left_out(us))))
+  expect trust_of(game, [:pearl]) == [47] and game.club.minds.of(:pearl).grievances == []
+
+  send(edit game, :forward(sent_by(edit game, :say(:group(us), :check_in)), :direct(:pearl)))
+  expect trust_of(game, [:pearl]) == [47]
+  dance(edit game)
+  expect game.evenings[0].slights.has(:spotted(us, [:walter, :stan]))
 }
