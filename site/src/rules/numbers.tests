@@ -132,6 +132,21 @@ test "a dropped number can found a breakaway" {
   expect club.breakaways.map(it => (it.founder, it.grievance)) == [(:rico, :dropped(chat))]
 }
 
+test "a chat hears one complaint about its dropped number, even if a speech wins over a newcomer" {
+  var club = Club(1)
+  chat = club.open_side_chat("Us", [:rico, :inez, :gus])
+  club.put_on(chat, :gus)
+  club.drop(chat)
+  club.add(chat, :joy)
+  club.minds.of(:joy).warm_to_you(-40)
+
+  speech = club.messenger.message_count()
+  club.say(club.chat_with(:rico), :neighbor(:rico), "Our number!", :plot(:dropped(chat)))
+  moves.make(edit club, :forward(speech, :group(chat)))
+  expect club.minds.of(:joy).holds(:dropped(chat))
+  expect club.messenger.inbox(:you).count(it => it.words.meaning == :complaint(:dropped(chat))) == 1
+}
+
 test "a chat that dropped its number can't have another, but a new chat of the same four can" {
   var game = on_day_two(with_number())
   drop(edit game, us)

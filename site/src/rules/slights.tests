@@ -56,6 +56,14 @@ test "Stan's speech can't talk Pearl into minding a silence that she was removed
   expect not pearl.holds(:ignored(:stan))
 }
 
+test "a removal that drops the number leaves no question behind, and so rules out no speech" {
+  var club = on_day_two(with_number()).club
+  club.remove(us, :hana)
+  club.minds.of(:hana).warm_to_you(-100)
+  club.say(main_chat, :neighbor(:mei), "Poor Hana!", :plot(:ignored(:hana)))
+  expect club.minds.of(:hana).holds(:ignored(:hana))
+}
+
 test "silence on the day that a promise is due breaks it, but only for whoever has heard it" {
   var game = Season(1)
   begin_day(edit game)
@@ -197,4 +205,15 @@ test "once she has forgiven a side chat, Pearl neither minds a forward from it n
   expect trust_of(game, [:pearl]) == [47]
   dance(edit game)
   expect game.evenings[0].slights.has(:spotted(us, [:walter, :stan]))
+}
+
+test "a speech about a secret chat passes its members by, but sways those who were removed" {
+  (is_removed, change, trust_in_mei) = each((false, -100, 40), (true, -100, 60), (true, 100, 30))
+  var club = Club(1)
+  chat = club.open_side_chat("Us", [:hana, :omar, :carmen])
+  if is_removed { club.remove(chat, :carmen) }
+  club.minds.of(:carmen).warm_to_you(change)
+  club.say(main_chat, :neighbor(:mei), "A secret chat!", :plot(:left_out(chat)))
+  expect club.minds.of(:carmen).trust_in(:mei) == trust_in_mei
+  expect not club.minds.of(:carmen).holds(:left_out(chat))
 }
