@@ -8,6 +8,9 @@ with test_tabs
 const rules_notice =
   "The rules have changed since you saved, so this season may not be just as you left it."
 
+// A whole season with every kind of move, as it was saved under an earlier build's rules.
+const old_save_of_every_move: Str = embed "old_saves/every_move.json"
+
 // Saves as the page wrote them before they said which rules they were played under.
 const old_save_with_no_turns = `{"seed":1,"turns":[],"first_unread":[[0,6]]}`
 const old_save_on_day_two = `{"seed":1,"turns":["go_dancing","sleep"],"first_unread":[]}`
@@ -39,6 +42,13 @@ test "a season that Priya won by a big chat is now one troupe, and says that it 
 
   for label in ["Play again", "Start over"] { tab.click(label) }
   expect tab.texts(css(".countdown")) == ["10 nights left"] and tab.count(role(:alert)) == 0
+}
+
+test "an earlier build's save with every kind of move replays to the same season, with the notice" {
+  tab = open_save(old_save_of_every_move)
+  expect tab.texts(role(:alert)) == [rules_notice] and tab.texts(css("h2")) == ["Suki's club"]
+  expect tab.texts(css(".turnout dd")) == ["30", "0", "0"]
+  expect tab.is_visible("You never saw 204 of the season's 389 messages.")
 }
 
 test "an old save with no turns gets no notice" {

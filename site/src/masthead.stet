@@ -1,9 +1,9 @@
 import icons { Icon }
 import widgets/dialog
 import ./game
+import ./rules/club { largest_cast, last_day_to_start, nights_needed, smallest_cast }
 import ./rules/ending { lasting_size, majority }
 import ./rules/meaning { last_day }
-import ./rules/numbers { largest_cast, last_day_to_start, nights_needed, smallest_cast }
 import ./rules/pins { daily_pull }
 import ./rules/reactions { intimate_size }
 import ./rules/season { full_battery }

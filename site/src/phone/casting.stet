@@ -1,9 +1,9 @@
 // Putting on a number, and the strip above a chat that says how its number is going.
 import ../game
-import ../rules/meaning { ChatId }
-import ../rules/numbers {
+import ../rules/club {
   Number, Progress, Refusal, largest_cast, last_day_to_start, nights_needed, smallest_cast,
 }
+import ../rules/meaning { ChatId }
 import ../rules/people { Neighbor, names }
 import ../rules/wording
 import ./hints

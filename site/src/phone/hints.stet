@@ -1,9 +1,9 @@
 // What you can expect of a message before you send it.
+import ../rules/club { Number, nights_needed, smallest_cast }
 import ../rules/issues { issue_of }
 import ../rules/meaning { ChatId, Day, Meaning, MessageId, last_day }
 import ../rules/messenger { Messenger }
 import ../rules/mind { Minds }
-import ../rules/numbers { Number, nights_needed, smallest_cast }
 import ../rules/people { Circle, Neighbor, names }
 import ../rules/pins
 import ../rules/reactions { intimate_size }

@@ -1,8 +1,8 @@
 // An evening, told in sentences.
+import ../rules/club { nights_needed, smallest_cast }
 import ../rules/ending { Favorite, majority }
 import ../rules/evening { Lineup, Troupe, Whereabouts }
 import ../rules/messenger { Chat }
-import ../rules/numbers { nights_needed, smallest_cast }
 import ../rules/people { Neighbor, names }
 import ../rules/rehearsals { Rehearsal }
 import ../rules/season { Evening }

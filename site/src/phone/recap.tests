@@ -1,4 +1,4 @@
-import ../rules/numbers { Number }
+import ../rules/club { Number }
 
 test "the recap of a rehearsal with too few says who stayed home and who danced apart" {
   lineup = Lineup {

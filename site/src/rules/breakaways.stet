@@ -1,5 +1,5 @@
 // Chats that neighbors start without you. `found` and `admit` are the only ways into one, which is
-// proved in club.stet.
+// proved in club.stet and club/breakaway_chats.stet.
 import ./meaning { ChatId, Grievance }
 import ./messenger { Chat, Messenger }
 import ./mind { Minds }

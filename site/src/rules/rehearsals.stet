@@ -1,9 +1,8 @@
 // How the numbers get on, from one day to the next.
-import ./club { Club, Question }
+import ./club { Club, Number, Progress, Question }
 import ./evening { Lineup, is_in }
 import ./meaning { last_day }
 import ./mind { Mind, Minds }
-import ./numbers { Number, Progress }
 import ./people { Neighbor }
 import ./wording
 

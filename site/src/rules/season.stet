@@ -1,6 +1,6 @@
 // A season of ten days, and the moves that play it. The same seed and moves give the same season.
 import json { Json }
-import ./club { Club, main_chat, morning }
+import ./club { Club, adds_to_no_cast, main_chat, morning }
 import ./ending { Ending, Favorite, is_as_promised, shows }
 import ./evening { Lineup, is_proper }
 import ./favors { favor_of }
@@ -10,7 +10,6 @@ import ./meaning { Day, last_day }
 import ./messenger { keeps_history }
 import ./mind { Mood }
 import ./moves { Move }
-import ./numbers { adds_to_no_cast }
 import ./people { Neighbor }
 import ./pins
 import ./plotting

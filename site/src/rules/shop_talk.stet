@@ -1,6 +1,5 @@
 // What two of a cast say to each other on the morning after a call. It changes nobody's mind.
-import ./club { Club }
-import ./numbers { nights_needed, smallest_cast }
+import ./club { Club, nights_needed, smallest_cast }
 import ./people { Nature, Neighbor, names }
 import ./rehearsals { Outcome, Rehearsal }
 

@@ -1,4 +1,4 @@
-import ../rules/numbers { last_day_to_start }
+import ../rules/club { last_day_to_start }
 import ../rules/season { full_battery }
 
 test "any two of a season's sashes differ in tone, or by a sixth of the color wheel" {

@@ -1,9 +1,8 @@
-import ./club { Club, main_chat }
-import ./moves
-import ./openings { on_day_two, the_four, us, with_number, with_us }
-import ./playing { askers, call, dance, drop, holders, next_day, send, start_chat, trust_of }
-import ./plotting
-import ./season { Season }
+import ../moves
+import ../openings { on_day_two, the_four, us, with_number, with_us }
+import ../playing { askers, call, dance, drop, holders, next_day, send, start_chat, trust_of }
+import ../plotting
+import ../season { Season }
 
 fn invited(club: Club) -> List<Neighbor> {
   Neighbor.all.filter(who => club.minds.of(who).is_invited)

@@ -1,0 +1,90 @@
+// Starting your side chats, and changing who's in them.
+part of club
+
+// The number is written out, so that a slip in a constant can't change the promise too.
+spec fn is_crowd(chat: Chat) -> Bool { chat.members.count(member => member != :you) > 8 }
+
+pub fn Club.open_side_chat(edit self, name: Str, guests: [Neighbor]) -> ChatId {
+  claim every who: Neighbor {
+    @messenger.chats[result].members.has(:neighbor(who)) == guests.has(who)
+  }
+
+  claim every who in guests { is_in_on(@minds.of(who), result) }
+  claim if is_crowd(@messenger.chats[result]) { keeps_ties(old @minds, @minds) }
+
+  chat = @messenger.open(Chat { name, kind: :side, members: [:you] })
+  @bring_in(chat, guests)
+  @say(chat, :you, "Just us in here. You're the ones I can really talk to.", :opened)
+  chat
+}
+
+pub fn Club.add(edit self, chat: ChatId, guest: Neighbor) {
+  claim every who: Person {
+    @messenger.is_member(chat, who)
+      == (who == :neighbor(guest) or old @messenger.is_member(chat, who))
+  }
+
+  claim is_in_on(@minds.of(guest), chat)
+  claim if is_crowd(@messenger.chats[chat]) { keeps_ties(old @minds, @minds) }
+
+  @bring_in(chat, [guest])
+  @say(chat, :you, "I've added {guest.label}, who should have been here all along.", :added(guest))
+}
+
+pub fn Club.remove(edit self, chat: ChatId, who: Neighbor) {
+  claim every other: Person {
+    @messenger.is_member(chat, other)
+      == (other != :neighbor(who) and old @messenger.is_member(chat, other))
+  }
+
+  @say(chat, :you, "{who.label}, I'm taking you off this chat.", :removed(who))
+  @leave(chat, who)
+
+  // If a question that they leave behind goes unanswered, no speech can make them mind that.
+  for question in @questions {
+    if question.chat == chat { @minds.of(who).rule_out(:ignored(question.asker)) }
+  }
+}
+
+pub fn Club.leave(edit self, chat: ChatId, who: Neighbor) {
+  claim every other: Person {
+    @messenger.is_member(chat, other)
+      == (other != :neighbor(who) and old @messenger.is_member(chat, other))
+  }
+
+  @messenger.leave(chat, :neighbor(who))
+  at = @numbers.find_where(it => it.chat == chat) else return
+  is_the_end = @numbers[at].holds(who) and not @numbers[at].can_spare(who)
+  @numbers[at].cast.retain(member => member != who)
+  if is_the_end { @drop(chat) }
+}
+
+// The newcomers and the members grow closer, if the chat is small once they're all in it.
+fn Club.bring_in(edit self, chat: ChatId, newcomers: [Neighbor]) {
+  require @messenger.chats[chat].kind == :side
+  claim every who: Person {
+    @messenger.is_member(chat, who)
+      == (old @messenger.is_member(chat, who) or (who is :neighbor(it) and newcomers.has(it)))
+  }
+
+  claim if is_crowd(@messenger.chats[chat]) { keeps_ties(old @minds, @minds) }
+
+  // This is the only way into a side chat, so nobody who has been in one resents it as a secret.
+  claim every who in newcomers { is_in_on(@minds.of(who), chat) }
+
+  for at, guest in newcomers {
+    invariant every who in newcomers[..at] { is_in_on(@minds.of(who), chat) }
+
+    @messenger.join(chat, :neighbor(guest))
+    @minds.of(guest).settle(:left_out(chat))
+    @minds.of(guest).rule_out(:left_out(chat))
+  }
+
+  members = @neighbors_in(chat)
+  if members.size > intimate_size { return }
+  for who in members {
+    for other in members {
+      if newcomers.has(who) or newcomers.has(other) { @minds.of(who).draw_close_to(other) }
+    }
+  }
+}
