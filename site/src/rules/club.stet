@@ -112,6 +112,11 @@ pub fn Club.ask(edit self, chat: ChatId, asker: Neighbor, text: Str, meaning: Me
   @say(chat, :neighbor(asker), text, meaning)
 }
 
+pub fn Club.complain(edit self, chat: ChatId, who: Neighbor, grievance: Grievance) {
+  text = wording.complaint(who, grievance, @messenger.chats)
+  @say(chat, :neighbor(who), text, :complaint(grievance))
+}
+
 pub fn Club.forward(edit self, chat: ChatId, sender: Person, source: MessageId) {
   claim @messenger.message_for(sender, old @messenger.message_count()) is some(sent)
     and (sent.chat, sent.sender) == (chat, sender)

@@ -74,7 +74,7 @@ fn thin_out(edit club: Club, breakaway: Breakaway) {
   for who in club.neighbors_in(breakaway.chat) {
     if staying.has(who) { continue }
     club.say(breakaway.chat, :neighbor(who), "{who.label} left", :notice)
-    club.leave(breakaway.chat, who)
+    club.leave_breakaway(breakaway.chat, who)
   }
 }
 

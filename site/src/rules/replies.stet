@@ -1,5 +1,5 @@
 // What the neighbors write back, which is how you learn what a message of yours has done.
-import ./club { Club }
+import ./club { Club, can_bring_up }
 import ./ending
 import ./evening { Whereabouts }
 import ./meaning { ChatId, Grievance, Meaning }
@@ -79,10 +79,9 @@ fn object(
       return club.say(chat, :neighbor(reader), "You say sorry a lot. I've stopped counting on it.")
     }
 
-    // Dropping this chat's number has brought its own complaint.
-    known = before[Int(reader)].grievances + [Grievance.dropped(chat)]
-    if held.first_where(it => not known.has(it)) is some(fresh) {
-      return complain(edit club, chat, reader, sore_point(reader, sent.words, fresh))
+    known = before[Int(reader)].grievances
+    if held.first_where(it => not known.has(it) and can_bring_up(it, chat)) is some(fresh) {
+      return club.complain(chat, reader, sore_point(reader, sent.words, fresh))
     }
   }
 }
@@ -98,16 +97,11 @@ fn open_up(edit club: Club, chat: ChatId, readers: [Neighbor]) -> Bool {
   for reader in readers {
     for grievance in copy club.minds.of(reader).grievances {
       if aired.has(grievance) { continue }
-      complain(edit club, chat, reader, grievance)
+      club.complain(chat, reader, grievance)
       aired.push(grievance)
       if readers.size > intimate_size { return true }
     }
   }
 
   not aired.is_empty()
-}
-
-fn complain(edit club: Club, chat: ChatId, who: Neighbor, grievance: Grievance) {
-  text = wording.complaint(who, grievance, club.messenger.chats)
-  club.say(chat, :neighbor(who), text, :complaint(grievance))
 }

@@ -58,6 +58,16 @@ pub fn Club.admit(edit self, breakaway: Breakaway, who: Neighbor) -> Bool {
   @is_unattached(who) and breakaway.admit(edit @messenger, @minds, who)
 }
 
+pub fn Club.leave_breakaway(edit self, chat: ChatId, who: Neighbor) {
+  require @messenger.chats[chat].kind == :breakaway
+  claim every other: Person {
+    @messenger.is_member(chat, other)
+      == (other != :neighbor(who) and old @messenger.is_member(chat, other))
+  }
+
+  @messenger.leave(chat, :neighbor(who))
+}
+
 // Forgets the breakaways that everyone has left.
 pub fn Club.disband_empty(edit self) {
   @breakaways = @breakaways.filter(it => not @messenger.chats[it.chat].members.is_empty())

@@ -102,6 +102,14 @@ pub fn Club.count_night(edit self, chat: ChatId) {
   if @numbers[at].nights == nights_needed { @numbers[at].progress = :shown }
 }
 
+// Returns whether the chat's number can't go on without them.
+fn Club.cut_from_cast(edit self, chat: ChatId, who: Neighbor) -> Bool {
+  at = @numbers.find_where(it => it.chat == chat) else return false
+  is_the_end = @numbers[at].holds(who) and not @numbers[at].can_spare(who)
+  @numbers[at].cast.retain(member => member != who)
+  is_the_end
+}
+
 pub fn Club.drop(edit self, chat: ChatId) {
   claim @messenger.chats == old @messenger.chats
 
@@ -112,9 +120,12 @@ pub fn Club.drop(edit self, chat: ChatId) {
   (cast, grievance) = (copy @numbers[at].cast, Grievance.dropped(chat))
   for who in cast { @minds.of(who).resent(grievance, sting(who, letdown)) }
   sorest = cast.min_by(who => @minds.of(who).goodwill()) else panic("a cast leaves one at a time")
-  text = wording.complaint(sorest, grievance, @messenger.chats)
-  @say(chat, :neighbor(sorest), text, :complaint(grievance))
+  @complain(chat, sorest, grievance)
 }
+
+// A chat hears one complaint about its own number, which is made as it's dropped. No reply there
+// brings it up unasked, even from someone whom a forwarded speech has only just won over.
+pub fn can_bring_up(grievance: Grievance, chat: ChatId) -> Bool { grievance != :dropped(chat) }
 
 // Where the chat's number is in `numbers`.
 fn Club.rehearsing_in(self, chat: ChatId) -> Size {

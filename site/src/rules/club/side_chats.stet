@@ -38,25 +38,16 @@ pub fn Club.remove(edit self, chat: ChatId, who: Neighbor) {
   }
 
   @say(chat, :you, "{who.label}, I'm taking you off this chat.", :removed(who))
-  @leave(chat, who)
+
+  // They go before the number does, so they neither resent its end nor hear the complaint.
+  is_the_end = @cut_from_cast(chat, who)
+  @messenger.leave(chat, :neighbor(who))
+  if is_the_end { @drop(chat) }
 
   // If a question that they leave behind goes unanswered, no speech can make them mind that.
   for question in @questions {
     if question.chat == chat { @minds.of(who).rule_out(:ignored(question.asker)) }
   }
-}
-
-pub fn Club.leave(edit self, chat: ChatId, who: Neighbor) {
-  claim every other: Person {
-    @messenger.is_member(chat, other)
-      == (other != :neighbor(who) and old @messenger.is_member(chat, other))
-  }
-
-  @messenger.leave(chat, :neighbor(who))
-  at = @numbers.find_where(it => it.chat == chat) else return
-  is_the_end = @numbers[at].holds(who) and not @numbers[at].can_spare(who)
-  @numbers[at].cast.retain(member => member != who)
-  if is_the_end { @drop(chat) }
 }
 
 // The newcomers and the members grow closer, if the chat is small once they're all in it.
