@@ -1,5 +1,6 @@
 // Everything that you can do with your phone.
 import json { Json }
+import ./challenges
 import ./club { Club, Question, main_chat }
 import ./evening
 import ./favors { Line, favor_of }
@@ -175,18 +176,12 @@ pub fn make(edit club: Club, move: Move) {
   sent = club.messenger.message_for(:you, first) else panic("every move sends a message")
   meaning = if sent.copy_of is none { sent.words.meaning } else { :chatter }
   replies.write_back(edit club, sent, meaning, before)
-  drop_answered_challenges(edit club, sent.chat, meaning)
-  if meaning is :ruling(day, choice) { expose_promise(edit club, day, choice) }
-}
+  challenges.close_settled(edit club)
+  if meaning is :apology(grievance) {
+    challenges.close_apologized_for(edit club, grievance, sent.chat)
+  }
 
-// A challenge needs no reply once it's been put right, or apologized for in any chat.
-fn drop_answered_challenges(edit club: Club, chat: ChatId, meaning: Meaning) {
-  present = club.neighbors_in(chat)
-  club.questions = club.questions.filter(question => {
-    :complaint(grievance) = question.meaning else return true
-    has_apology = meaning == :apology(grievance) and present.has(question.asker)
-    club.minds.of(question.asker).holds(grievance) and not has_apology
-  })
+  if meaning is :ruling(day, choice) { expose_promise(edit club, day, choice) }
 }
 
 fn chat_at(edit club: Club, place: Place) -> ChatId {

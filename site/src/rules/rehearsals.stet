@@ -1,5 +1,6 @@
 // How the numbers get on, from one day to the next.
-import ./club { Club, Number, Progress, Question }
+import ./challenges
+import ./club { Club, Number, Progress }
 import ./evening { Lineup, is_in }
 import ./meaning { last_day }
 import ./mind { Mind, Minds }
@@ -50,7 +51,9 @@ pub fn hold(edit club: Club, lineup: Lineup) -> List<Rehearsal> {
   shows = held.filter(it => it.outcome == :shown).map(it => it.number)
   if not shows.is_empty() {
     applaud(edit club.minds, shows, with_the_club)
-    club.questions = club.questions.filter(it => needs_answer(it, club.minds))
+
+    // A challenge that came at dusk may be about something that the show has put right.
+    challenges.close_settled(edit club)
   }
 
   held
@@ -85,12 +88,6 @@ fn enjoy(edit mind: Mind, who: Neighbor, shows: [Number]) {
     mind.settle(:left_out(show.chat))
     mind.warm_to(show.captain, stardom)
   }
-}
-
-// A challenge that came at dusk may be about something that the show has put right.
-fn needs_answer(question: Question, minds: Minds) -> Bool {
-  :complaint(grievance) = question.meaning else return true
-  minds.of(question.asker).holds(grievance)
 }
 
 // Each captain asks whether to meet, until time runs out.

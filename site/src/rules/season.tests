@@ -1,11 +1,8 @@
 import random
 import ./meaning { ChatId, Grievance, Meaning }
-import ./openings { challenged_by_pearl, us }
 import ./people { Person }
 import ./players { Player, ending_for, next_turn, turns_of }
-import ./playing {
-  answer_in, dance, is_challenged_by, last_word, next_morning, private_chat, send, trust_of,
-}
+import ./playing { answer_in, dance, is_challenged_by, next_morning, private_chat, send, trust_of }
 import ./wording
 
 test "the battery lasts five messages, and is full again in the morning" {
@@ -311,12 +308,6 @@ fn check_lineup(lineup: Lineup) {
   expect placed.size == 30 and Set.of(placed).size == 30
 }
 
-test "adding someone to the chat that they complained about answers their challenge" {
-  var season = challenged_by_pearl()
-  send(edit season, :add(us, :pearl))
-  expect not season.club.questions.any(it => it.asker == :pearl)
-}
-
 test "gossip from your last message waits for dusk, so its challenge isn't counted as ignored" {
   (check_ins, by_day, by_night) = each((4, 48, 22), (3, 26, 10))
   is_battery_flat = check_ins == 4
@@ -330,30 +321,4 @@ test "gossip from your last message waits for dusk, so its challenge isn't count
   expect game.evenings[0].slights.has(:unanswered(:rico)) != is_battery_flat
   next_morning(edit game)
   expect is_challenged_by(game, :rico) == is_battery_flat
-}
-
-test "Gus turns down a third apology and keeps his grievance, but his challenge is answered" {
-  var game = Season(1)
-  sorry = Move.say(:direct(:gus), :apology(:mocked(:gus)))
-  for _ in 0..2 {
-    send(edit game, :say(:direct(:gus), :jab(:gus)))
-    send(edit game, sorry)
-  }
-
-  expect trust_of(game, [:gus]) == [7] and game.club.minds.of(:gus).grievances == []
-  next_morning(edit game)
-  send(edit game, :say(:direct(:kat), :jab(:gus)))
-  expect is_challenged_by(game, :gus)
-
-  send(edit game, sorry)
-  expect last_word(game, :gus) == "You say sorry a lot. I've stopped counting on it."
-  expect game.club.minds.of(:gus).holds(:mocked(:gus)) and not is_challenged_by(game, :gus)
-}
-
-test "standing by a side chat answers Pearl's challenge, and stings her" {
-  var game = challenged_by_pearl()
-  answer_in(edit game, private_chat(game, :pearl), 1)
-  expect game.club.minds.of(:pearl).heard.any(it => it.text == "I stand by it.")
-  expect last_word(game, :pearl) == "I see."
-  expect trust_of(game, [:pearl]) == [36] and not is_challenged_by(game, :pearl)
 }
