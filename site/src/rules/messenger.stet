@@ -19,6 +19,12 @@ pub data Message {
   copy_of: MessageId?,  // The message that was forwarded to make this one.
 }
 
+// What the sender means by it. A forward's words keep their author's meaning, but passing on a
+// check-in asks nothing, and passing on an apology isn't saying sorry.
+pub fn Message.senders_meaning(self) -> Meaning {
+  if @copy_of is none { @words.meaning } else { :chatter }
+}
+
 data Delivery { message: Message, audience: List<Person> }
 
 // What a chat has pinned, from the line that announced it until the chat's next such line.

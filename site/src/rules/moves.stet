@@ -1,13 +1,11 @@
 // Everything that you can do with your phone.
 import json { Json }
-import ./challenges
 import ./club { Club, Question, main_chat }
 import ./evening
 import ./favors { Line, favor_of }
 import ./issues { issue_of }
-import ./meaning { ChatId, Day, Grievance, Meaning, MessageId }
+import ./meaning { ChatId, Grievance, Meaning, MessageId }
 import ./people { Neighbor }
-import ./replies
 import ./wording
 
 pub const longest_chat_name = 30
@@ -152,10 +150,8 @@ fn can_say(club: Club, place: Place, meaning: Meaning) -> Bool {
   }
 }
 
-// The move has to be one that's allowed.
+// Does just what the move says, which has to be allowed. What follows it is in aftermath.stet.
 pub fn make(edit club: Club, move: Move) {
-  before = replies.standings(club.minds)
-  first = club.messenger.message_count()
   match move {
     :answer(id, choice) => answer(edit club, id, choice)
     :say(place, meaning) => {
@@ -167,21 +163,9 @@ pub fn make(edit club: Club, move: Move) {
     :add(chat, who) => club.add(chat, who)
     :remove(chat, who) => club.remove(chat, who)
     :put_on(chat, captain) => club.put_on(chat, captain)
-
-    // Nobody writes back to these.
-    :pin(chat, id) => return club.set_pin(chat, id)
-    :unpin(chat, _) => return club.set_pin(chat, none)
+    :pin(chat, id) => club.set_pin(chat, id)
+    :unpin(chat, _) => club.set_pin(chat, none)
   }
-
-  sent = club.messenger.message_for(:you, first) else panic("every move sends a message")
-  meaning = if sent.copy_of is none { sent.words.meaning } else { :chatter }
-  replies.write_back(edit club, sent, meaning, before)
-  challenges.close_settled(edit club)
-  if meaning is :apology(grievance) {
-    challenges.close_apologized_for(edit club, grievance, sent.chat)
-  }
-
-  if meaning is :ruling(day, choice) { expose_promise(edit club, day, choice) }
 }
 
 fn chat_at(edit club: Club, place: Place) -> ChatId {
@@ -198,20 +182,4 @@ fn answer(edit club: Club, id: MessageId, choice: Size) {
   club.say(question.chat, :you, line.text, line.meaning)
   if line.meaning == :call { club.call(question.chat) }
   if line.meaning == :drop { club.drop(question.chat) }
-}
-
-// Whoever was promised another ruling forwards that promise to the whole club.
-fn expose_promise(edit club: Club, day: Day, choice: Size) {
-  for message in club.messenger.inbox(:you) {
-    if message.words.meaning is :promise(due, promised) and due == day and promised != choice {
-      wronged = favor_of(day - 1).asker
-      club.forward(main_chat, :neighbor(wronged), message.id)
-      return club.say(
-        main_chat,
-        :neighbor(wronged),
-        "This was yesterday. I'll just leave it here.",
-        :complaint(:broken_promise(day)),
-      )
-    }
-  }
 }

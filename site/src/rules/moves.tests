@@ -1,4 +1,5 @@
 import random
+import ./aftermath
 
 // Each of these is a chat's id in `club_with_every_kind_of_chat`.
 const side_chat: ChatId = 1
@@ -64,7 +65,7 @@ test "only newcomers to a chat of up to eight grow closer to its members, and no
     }
 
     expect is_allowed(club, move)
-    make(edit club, move)
+    aftermath.play_out(edit club, move, is_battery_flat: true)
     for who in Neighbor.all {
       for other in Neighbor.all {
         have_met =

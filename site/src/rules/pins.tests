@@ -76,19 +76,6 @@ test "the line that a pin leaves can't be forwarded" {
   expect not game.allows(:send(:forward(id_of(game, "You pinned a message"), :group(main_chat))))
 }
 
-test "nothing happens at the moment of a pin or an unpin, even with gossip on its way" {
-  var game = Season(1)
-  chat = start_chat(edit game, "Us", [:lupe, :lou])
-  dig = sent_by(edit game, :say(:group(chat), :jab(:mei)))
-  before = copy game.club
-  expect before.first_fresh < before.messenger.message_count()
-
-  for move in [Move.pin(chat, dig), :unpin(chat, dig)] { send(edit game, move) }
-  expect Neighbor.all.all(who => game.club.minds.of(who) == before.minds.of(who))
-  expect game.club.messenger.message_count() == before.messenger.message_count() + 2
-  expect game.club.first_fresh == before.first_fresh
-}
-
 // Plays on to the next day, and returns these neighbors' trust just before its dawn and just after.
 fn dawn(edit game: Season, people: [Neighbor]) -> List<(Int, Int)> {
   if game.phase == :daytime { dance(edit game) }

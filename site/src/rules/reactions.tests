@@ -1,6 +1,6 @@
+import ./aftermath
 import ./club { Club, main_chat }
 import ./grapevine
-import ./moves
 import ./openings { us }
 import ./playing { last_word, send, sent_by, start_chat, trust, trust_of }
 import ./season { Season }
@@ -126,7 +126,7 @@ test "whoever you forward a dig to complains of it if it upsets them, and otherw
   (before, dig) = with_a_dig(1, target, is_the_second)
   for reader in Neighbor.all.filter(who => who is not (:kat | :dot | :vera)) {
     var club = copy before
-    moves.make(edit club, :forward(dig, :direct(reader)))
+    aftermath.play_out(edit club, :forward(dig, :direct(reader)), is_battery_flat: true)
     expect check_complaints(club, dig, target) == [reader]
   }
 }
@@ -138,7 +138,10 @@ test "whoever speaks up about a spreading dig names it if it upsets them, and ot
   is_to_the_club: Bool,
 ) {
   var (club, dig) = with_a_dig(seed, target, is_the_second)
-  if is_to_the_club { moves.make(edit club, :forward(dig, :group(main_chat))) }
+  if is_to_the_club {
+    aftermath.play_out(edit club, :forward(dig, :group(main_chat)), is_battery_flat: true)
+  }
+
   for _ in 0..3 { grapevine.spread(edit club) }
   speakers = check_complaints(club, dig, target)
   if is_to_the_club {

@@ -20,8 +20,8 @@ pub fn standings(minds: Minds) -> List<Standing> {
 }
 
 // `before` is how you stood just before they read the message.
-pub fn write_back(edit club: Club, sent: Message, meaning: Meaning, before: [Standing]) {
-  chat = sent.chat
+pub fn write_back(edit club: Club, sent: Message, before: [Standing]) {
+  (chat, meaning) = (sent.chat, sent.senders_meaning())
   var readers = club.neighbors_in(chat)
   club.luck.shuffle(edit readers)
   match meaning {
@@ -30,9 +30,13 @@ pub fn write_back(edit club: Club, sent: Message, meaning: Meaning, before: [Sta
     :casting(_) | :call if club.number_in(chat) is some(number) =>
       rsvp(edit club, chat, readers.filter(who => number.cast.has(who)))
     :rebuff if readers.first() is some(reader) => club.say(chat, :neighbor(reader), "I see.")
+    :apology(grievance) => {
+      thank(edit club, chat, readers, meaning, before)
+      turn_down_apology(edit club, chat, readers, grievance)
+    }
     else => {
       thank(edit club, chat, readers, meaning, before)
-      object(edit club, sent, readers, meaning, before)
+      object(edit club, sent, readers, before)
     }
   }
 }
@@ -65,24 +69,19 @@ fn thank(edit club: Club, chat: ChatId, readers: [Neighbor], meaning: Meaning, b
   }
 }
 
-fn object(
-  edit club: Club,
-  sent: Message,
-  readers: [Neighbor],
-  meaning: Meaning,
-  before: [Standing],
-) {
-  chat = sent.chat
-  for reader in readers {
-    held = copy club.minds.of(reader).grievances
-    if meaning is :apology(grievance) and held.has(grievance) {
-      return club.say(chat, :neighbor(reader), "You say sorry a lot. I've stopped counting on it.")
-    }
+// Whoever still holds a grievance after your apology for it has accepted as many as they will.
+fn turn_down_apology(edit club: Club, chat: ChatId, readers: [Neighbor], grievance: Grievance) {
+  reader = readers.first_where(it => club.minds.of(it).holds(grievance)) else return
+  club.say(chat, :neighbor(reader), "You say sorry a lot. I've stopped counting on it.")
+}
 
-    known = before[Int(reader)].grievances
-    if held.first_where(it => not known.has(it) and can_bring_up(it, chat)) is some(fresh) {
-      return club.complain(chat, reader, sore_point(reader, sent.words, fresh))
-    }
+// The first reader with a fresh grievance complains. It's the words that upset them, so a forward
+// draws a complaint as the original would.
+fn object(edit club: Club, sent: Message, readers: [Neighbor], before: [Standing]) {
+  for reader in readers {
+    (known, held) = (before[Int(reader)].grievances, club.minds.of(reader).grievances)
+    fresh = held.first_where(it => not known.has(it) and can_bring_up(it, sent.chat)) else continue
+    return club.complain(sent.chat, reader, sore_point(reader, sent.words, fresh))
   }
 }
 

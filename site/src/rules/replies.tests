@@ -8,7 +8,7 @@ fn replies_to(edit club: Club, chat: ChatId, meaning: Meaning) -> List<(Meaning,
   club.say(chat, :you, "…", meaning)
   first = club.messenger.message_count()
   sent = club.messenger.message_for(:you, first - 1) else panic("you sent it")
-  write_back(edit club, sent, meaning, before)
+  write_back(edit club, sent, before)
   club.messenger.inbox(:you)
     .filter(it => it.id >= first)
     .map(it => (it.words.meaning, it.words.text))

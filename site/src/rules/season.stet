@@ -1,5 +1,6 @@
 // A season of ten days, and the moves that play it. The same seed and moves give the same season.
 import json { Json }
+import ./aftermath
 import ./club { Club, adds_to_no_cast, main_chat, morning }
 import ./ending { Ending, Favorite, is_as_promised, shows }
 import ./evening { Lineup, is_proper }
@@ -124,11 +125,7 @@ fn Season.send(edit self, move: Move) {
 
   @battery -= 1
   @club.time.minute += minutes_a_move
-  moves.make(edit @club, move)
-
-  // Gossip waits while your phone is flat, so that nobody asks a question you've no way to answer.
-  // It waits through a pin too, which does nothing at the moment that it's made.
-  if @battery > 0 and move is not (:pin(_, _) | :unpin(_, _)) { grapevine.spread(edit @club) }
+  aftermath.play_out(edit @club, move, is_battery_flat: @battery == 0)
 }
 
 fn Season.go_dancing(edit self) {

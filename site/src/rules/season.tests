@@ -2,7 +2,6 @@ import random
 import ./meaning { ChatId, Grievance, Meaning }
 import ./people { Person }
 import ./players { Player, ending_for, next_turn, turns_of }
-import ./playing { answer_in, dance, is_challenged_by, next_morning, private_chat, send, trust_of }
 import ./wording
 
 test "the battery lasts five messages, and is full again in the morning" {
@@ -12,18 +11,6 @@ test "the battery lasts five messages, and is full again in the morning" {
   expect not season.play(hello) and not season.play(:sleep)
   expect season.play(:go_dancing) and not season.play(:go_dancing)
   expect season.play(:sleep) and season.day() == 2 and season.battery == 5
-}
-
-test "a broken promise is forwarded to the whole club, and a kept one isn't" {
-  choice = each(0, 1)
-  var season = replay(1, [:go_dancing, :sleep, :go_dancing, :sleep])
-  answer_in(edit season, private_chat(season, :rico), 0)
-  next_morning(edit season)
-  answer_in(edit season, main_chat, choice)
-
-  seen_by_gus = season.club.messenger.inbox(:neighbor(:gus)).map(it => it.words.text)
-  expect seen_by_gus.has("The smooth patch is yours, Rico. I promise.") == (choice == 1)
-  expect season.club.minds.of(:carmen).holds(:broken_promise(4)) == (choice == 1)
 }
 
 test "only one neighbor can be asked to lead each night" {
@@ -306,19 +293,4 @@ fn check_phones(club: Club) {
 fn check_lineup(lineup: Lineup) {
   placed = lineup.main.neighbors() + lineup.rivals.flat_map(it => it.neighbors()) + lineup.at_home()
   expect placed.size == 30 and Set.of(placed).size == 30
-}
-
-test "gossip from your last message waits for dusk, so its challenge isn't counted as ignored" {
-  (check_ins, by_day, by_night) = each((4, 48, 22), (3, 26, 10))
-  is_battery_flat = check_ins == 4
-  var game = Season(1)
-  for _ in 0..check_ins { send(edit game, :say(:direct(:lou), :check_in)) }
-  send(edit game, :say(:direct(:kat), :jab(:rico)))
-  expect trust_of(game, [:rico]) == [by_day] and is_challenged_by(game, :rico) != is_battery_flat
-
-  dance(edit game)
-  expect trust_of(game, [:rico]) == [by_night]
-  expect game.evenings[0].slights.has(:unanswered(:rico)) != is_battery_flat
-  next_morning(edit game)
-  expect is_challenged_by(game, :rico) == is_battery_flat
 }

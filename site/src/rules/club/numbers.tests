@@ -1,3 +1,4 @@
+import ../aftermath
 import ../moves
 import ../openings { on_day_two, the_four, us, with_number, with_us }
 import ../playing { askers, call, dance, drop, holders, next_day, send, start_chat, trust_of }
@@ -141,7 +142,7 @@ test "a chat hears one complaint about its dropped number, even if a speech wins
 
   speech = club.messenger.message_count()
   club.say(club.chat_with(:rico), :neighbor(:rico), "Our number!", :plot(:dropped(chat)))
-  moves.make(edit club, :forward(speech, :group(chat)))
+  aftermath.play_out(edit club, :forward(speech, :group(chat)), is_battery_flat: true)
   expect club.minds.of(:joy).holds(:dropped(chat))
   expect club.messenger.inbox(:you).count(it => it.words.meaning == :complaint(:dropped(chat))) == 1
 }
