@@ -6,9 +6,10 @@ import ./meaning { ChatId, Day, Grievance, Meaning, MessageId }
 import ./messenger {
   Chat, Messenger, Time, changes_only_members_of, is_just_between, keeps_history,
 }
-import ./mind { Minds, is_in_on, keeps_ties }
+import ./mind { Minds, cannot_feel_left_out, keeps_ties }
 import ./people { Neighbor, Person }
 import ./reactions { can_sway, intimate_size, sting }
+import ./slights
 import ./wording
 
 part club/side_chats, club/breakaway_chats, club/numbers

@@ -19,13 +19,16 @@ pub type Mind {
   pub heard: List<Words> = [],
   pub known_leaks: List<MessageId> = [],  // Private messages that they know you passed on.
 }
-  // Once a chat is no secret to someone, they never resent it as one, whatever they see or hear.
+  // Once being left out of a chat is settled, they never resent it, whatever they see or hear.
   claim every it in @grievances { it is not :left_out(_) or not @settled.has(it) }
   claim every method {
     every it in old @settled { @settled.has(it) }
   }
 
-pub spec fn is_in_on(mind: Mind, chat: ChatId) -> Bool { mind.settled.has(:left_out(chat)) }
+// They've been in the chat, or else have forgiven you for it.
+pub spec fn cannot_feel_left_out(mind: Mind, chat: ChatId) -> Bool {
+  mind.settled.has(:left_out(chat))
+}
 
 pub fn Mind.new(who: Neighbor) -> Mind {
   var trust_in_others: [Trust; 30] = [0; 30]
@@ -88,15 +91,24 @@ pub fn Mind.resent_afresh(edit self, grievance: Grievance, cost: Int) {
   @warm_to_you(-cost)
 }
 
+// Forgives a grievance, if they hold it. One that they don't hold can still arise.
 pub fn Mind.settle(edit self, grievance: Grievance) {
   if not @holds(grievance) { return }
   @grievances.retain(held => held != grievance)
   @settled.push(grievance)
 }
 
-// If they don't hold it yet, it's as if they had forgiven it.
+// Keeps `resent` from ever giving them a grievance. One that they already hold stays.
 pub fn Mind.rule_out(edit self, grievance: Grievance) {
   if @is_open_to(grievance) { @settled.push(grievance) }
+}
+
+// A newcomer to a side chat may or may not resent it already, so this covers both.
+pub fn Mind.come_into(edit self, chat: ChatId) {
+  claim cannot_feel_left_out(self, chat)
+
+  @settle(:left_out(chat))
+  @rule_out(:left_out(chat))
 }
 
 pub fn Mind.hear_apology(edit self, grievance: Grievance, gain: Int) {

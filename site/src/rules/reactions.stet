@@ -38,10 +38,7 @@ pub fn react(edit mind: Mind, reader: Neighbor, message: Message, chats: [Chat])
   }
 
   mind.heard.push(words)
-  source = chats[words.chat]
-  if source.kind == :side and not source.members.has(:neighbor(reader)) {
-    feel_left_out(edit mind, reader, words.chat)
-  }
+  if chats[words.chat].kind == :side { feel_left_out(edit mind, reader, words.chat) }
 
   match words.author {
     :you => react_to_you(edit mind, reading, words.meaning)
@@ -60,6 +57,7 @@ pub fn sting(who: Neighbor, usual: Int) -> Int {
   }
 }
 
+// This does nothing to someone who has been in the chat, since `Mind.come_into` has ruled it out.
 pub fn feel_left_out(edit mind: Mind, who: Neighbor, chat: ChatId) {
   mind.resent(:left_out(chat), sting(who, 8))
 }
@@ -218,7 +216,9 @@ fn react_to_neighbor(
 ) {
   match meaning {
     :jab(target) => mind.warm_to(author, if reader.cares_about(target) { -25 } else { -8 })
-    // Nobody can be talked into resenting their own good fortune.
+    // A speech against someone's own good fortune passes them by, and being in a chat is one. A
+    // former member has lost that, so they listen like anyone else. They can't take on the
+    // grievance, but the arms below still change what they think of the founder.
     :plot(:left_out(chat)) if chats[chat].members.has(:neighbor(reader)) => {}
     :plot(:favored(who)) if who == reader => {}
     :plot(:overruled(day)) if got_their_way(mind, reader, day) => {}

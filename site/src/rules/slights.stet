@@ -2,6 +2,7 @@
 import ./club { Club, Question, main_chat }
 import ./meaning { ChatId, Day }
 import ./messenger { Messenger }
+import ./mind { Mind }
 import ./people { Neighbor }
 import ./reactions { feel_left_out, promise_heard, sting }
 
@@ -61,6 +62,14 @@ fn resent_silence(edit club: Club, question: Question) {
     if question.meaning is :issue(day) and promise_heard(mind, day) is not none {
       mind.resent(:broken_promise(day), sting(who, 12))
     }
+  }
+}
+
+// No speech can make someone who's removed mind a silence over a question that they leave behind.
+// A speech names only the asker, so this rules out one about any silence over their questions.
+pub fn rule_out_silences(edit mind: Mind, chat: ChatId, waiting: [Question]) {
+  for question in waiting {
+    if question.chat == chat { mind.rule_out(:ignored(question.asker)) }
   }
 }
 

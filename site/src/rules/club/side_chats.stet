@@ -9,7 +9,7 @@ pub fn Club.open_side_chat(edit self, name: Str, guests: [Neighbor]) -> ChatId {
     @messenger.chats[result].members.has(:neighbor(who)) == guests.has(who)
   }
 
-  claim every who in guests { is_in_on(@minds.of(who), result) }
+  claim every who in guests { cannot_feel_left_out(@minds.of(who), result) }
   claim if is_crowd(@messenger.chats[result]) { keeps_ties(old @minds, @minds) }
 
   chat = @messenger.open(Chat { name, kind: :side, members: [:you] })
@@ -24,7 +24,7 @@ pub fn Club.add(edit self, chat: ChatId, guest: Neighbor) {
       == (who == :neighbor(guest) or old @messenger.is_member(chat, who))
   }
 
-  claim is_in_on(@minds.of(guest), chat)
+  claim cannot_feel_left_out(@minds.of(guest), chat)
   claim if is_crowd(@messenger.chats[chat]) { keeps_ties(old @minds, @minds) }
 
   @bring_in(chat, [guest])
@@ -43,11 +43,7 @@ pub fn Club.remove(edit self, chat: ChatId, who: Neighbor) {
   is_the_end = @cut_from_cast(chat, who)
   @messenger.leave(chat, :neighbor(who))
   if is_the_end { @drop(chat) }
-
-  // If a question that they leave behind goes unanswered, no speech can make them mind that.
-  for question in @questions {
-    if question.chat == chat { @minds.of(who).rule_out(:ignored(question.asker)) }
-  }
+  slights.rule_out_silences(edit @minds.of(who), chat, @questions)
 }
 
 // The newcomers and the members grow closer, if the chat is small once they're all in it.
@@ -61,14 +57,13 @@ fn Club.bring_in(edit self, chat: ChatId, newcomers: [Neighbor]) {
   claim if is_crowd(@messenger.chats[chat]) { keeps_ties(old @minds, @minds) }
 
   // This is the only way into a side chat, so nobody who has been in one resents it as a secret.
-  claim every who in newcomers { is_in_on(@minds.of(who), chat) }
+  claim every who in newcomers { cannot_feel_left_out(@minds.of(who), chat) }
 
   for at, guest in newcomers {
-    invariant every who in newcomers[..at] { is_in_on(@minds.of(who), chat) }
+    invariant every who in newcomers[..at] { cannot_feel_left_out(@minds.of(who), chat) }
 
     @messenger.join(chat, :neighbor(guest))
-    @minds.of(guest).settle(:left_out(chat))
-    @minds.of(guest).rule_out(:left_out(chat))
+    @minds.of(guest).come_into(chat)
   }
 
   members = @neighbors_in(chat)
