@@ -58,7 +58,7 @@ view Answers(place: Place, question: Question) {
       turn = Turn.send(:answer(question.id, choice))
       is_allowed = game.current.allows(turn)
       hint = if line.meaning is :call | :drop and @number is some(number) {
-        hints.effect_on(number, line.meaning, game.current.day())
+        hints.answer_to_captain(number, line.meaning, game.current.day())
       } else if is_allowed {
         hints.effect(line.meaning, @readers, game.current.club.minds)
       } else {

@@ -39,8 +39,8 @@ pub fn casting(captain: Neighbor, cast: [Neighbor]) -> Text {
   "Casts {names(cast)}, and coaxes them out tonight. {nights_needed} nights that count make a show, which wins you their trust and makes a star of {captain.label}. Dropping it will upset them."
 }
 
-// The same, for an answer to a captain's question.
-pub fn effect_on(number: Number, meaning: Meaning, today: Day) -> Text {
+// What it will do to call a cast tonight, or to drop its number.
+pub fn answer_to_captain(number: Number, meaning: Meaning, today: Day) -> Text {
   if meaning == :drop {
     return "Ends the number for good. Upsets {names(number.cast)}."
   }

@@ -12,7 +12,7 @@ test "a call promises a show only while there are nights enough for one" {
     (2, 9, "It's the show"),
   )
   number = Number { chat: 2, captain: :mei, cast: [:mei, :dot, :bao], last_called: 1, nights }
-  expect effect_on(number, :call, day).contains(promise)
+  expect answer_to_captain(number, :call, day).contains(promise)
 }
 
 test "a pin's draft promises a change only for a member, and only while there's a morning left" {
@@ -53,7 +53,7 @@ fn at_dawn(club: Club) -> List<Text> {
 }
 
 fn is_spotted_at_dusk(take club: Club) -> Bool {
-  slights.notice(edit club, :olek).any(it => it is :spotted(_, _))
+  slights.count_at_dusk(edit club, :olek).any(it => it is :spotted(_, _))
 }
 
 test "a draft says what a change of pin starts and stops, warns if it shows the chat, and no more" {

@@ -39,7 +39,7 @@ spec fn backing(minds: Minds, candidate: Neighbor) -> Int {
   })
 }
 
-pub spec fn shows(lineup: Lineup, ending: Ending) -> Bool {
+pub spec fn is_lineup_for(lineup: Lineup, ending: Ending) -> Bool {
   match ending {
     :one_troupe => lineup.rivals.is_empty()
     :two_rivals(rival) => lineup.rivals.size == 1 and lineup.rivals[0].leader == :neighbor(rival)
@@ -48,7 +48,7 @@ pub spec fn shows(lineup: Lineup, ending: Ending) -> Bool {
 }
 
 // The others who trust this neighbor, and more than they trust you.
-pub fn supporters(minds: Minds, candidate: Neighbor) -> List<Neighbor> {
+pub fn backers_of(minds: Minds, candidate: Neighbor) -> List<Neighbor> {
   claim result.size == backing(minds, candidate)
 
   Neighbor.all.filter(who => {
@@ -67,12 +67,12 @@ pub fn favorite_in(minds: Minds) -> Favorite {
     Int(other) >= Int(result.who) or backing(minds, other) < result.backers
   }
 
-  favorite = Neighbor.all.max_by(who => supporters(minds, who).size) else panic("no neighbors")
+  favorite = Neighbor.all.max_by(who => backers_of(minds, who).size) else panic("no neighbors")
   prove every who: Neighbor { backing(minds, who) <= backing(minds, favorite) } by {
     prove Neighbor.all[Int(who)] == who
   }
 
-  Favorite { who: favorite, backers: supporters(minds, favorite).size }
+  Favorite { who: favorite, backers: backers_of(minds, favorite).size }
 }
 
 // Returns the lineup to draw, and the ending if it's the last night, whose dance counts toward it.
@@ -81,7 +81,7 @@ pub fn play_night(edit club: Club) -> (Ending?, Lineup) {
   claim has_stand_in(result.1, old club)
   claim (result.0 is not none) == (club.time.day == 10)
   claim if result.0 is some(ending) {
-    is_as_promised(ending, club) and shows(result.1, ending)
+    is_as_promised(ending, club) and is_lineup_for(result.1, ending)
   } else {
     are_drawn_from_breakaways(result.1.rivals, old club)
   }
@@ -89,17 +89,16 @@ pub fn play_night(edit club: Club) -> (Ending?, Lineup) {
   lineup = evening.tonight(club)
   evening.dance(edit club.minds, lineup)
   if club.time.day < last_day { return (none, lineup) }
-  (ending, last_lineup) = finale(club)
-  (ending, last_lineup)
+  finale(club)
 }
 
 // The lineup that would be drawn, if everyone went down right now.
 pub fn forecast(take club: Club) -> Lineup { play_night(edit club).1 }
 
-// The ending, and the last night's lineup, which shows it.
+// The ending, and the last night's lineup to match.
 pub fn finale(club: Club) -> (Ending, Lineup) {
   claim is_as_promised(result.0, club)
-  claim shows(result.1, result.0)
+  claim is_lineup_for(result.1, result.0)
   claim has_stand_in(result.1, club)
   claim is_proper(result.1) and are_drawn_from_breakaways(result.1.rivals, club)
   claim every troupe in result.1.rivals {
@@ -124,10 +123,10 @@ pub fn finale(club: Club) -> (Ending, Lineup) {
 // Everyone falls in behind the new leader, with you at the back. Whoever accepted tonight's lead
 // has promised to come, and does.
 fn behind(club: Club, leader: Neighbor) -> Lineup {
-  claim is_proper(result) and shows(result, :new_leader(leader))
+  claim is_proper(result) and is_lineup_for(result, :new_leader(leader))
   claim has_stand_in(result, club)
 
-  (backers, stand_in) = (supporters(club.minds, leader), evening.stand_in(club))
+  (backers, stand_in) = (backers_of(club.minds, leader), evening.stand_in(club))
   dancers = Neighbor.all.filter(
     who => who != leader
       and (backers.has(who) or who == stand_in or evening.wants_to_come(club, who))

@@ -4,7 +4,7 @@ import ./plotting
 
 test "it takes sixteen other neighbors to make a new leader" {
   var club = Club(1)
-  expect supporters(club.minds, :olek) == [:yusuf, :stan, :vera, :gus, :lou]
+  expect backers_of(club.minds, :olek) == [:yusuf, :stan, :vera, :gus, :lou]
   for who in Neighbor.all[..10] { club.minds.of(who).warm_to(:olek, 50) }
   expect finale(club).0 == :one_troupe
 

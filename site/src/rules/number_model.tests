@@ -177,7 +177,7 @@ fn after_the_dance(before: Season, night: Evening) -> Minds {
     if slight is :stepped_in(who) { understudy = who }
   }
 
-  _ = slights.notice(edit club, understudy)
+  _ = slights.count_at_dusk(edit club, understudy)
   grapevine.spread(edit club)
   small_talk.compare_notes(edit club)
   _ = ending.play_night(edit club)

@@ -25,7 +25,7 @@ pub fn react(edit mind: Mind, reader: Neighbor, message: Message, chats: [Chat])
 
   words = message.words
   if leaked_author(message, chats) is some(author) {
-    notice_leak(edit mind, reader, author, words.origin)
+    resent_leak(edit mind, reader, author, words.origin)
   }
 
   // The same words only count once, however many people forward them.
@@ -81,7 +81,7 @@ pub fn leaked_author(message: Message, chats: [Chat]) -> Neighbor? {
   if has_outsider { author.as_neighbor() } else { none }
 }
 
-fn notice_leak(edit mind: Mind, reader: Neighbor, author: Neighbor, origin: MessageId) {
+fn resent_leak(edit mind: Mind, reader: Neighbor, author: Neighbor, origin: MessageId) {
   if mind.known_leaks.has(origin) { return }
   mind.known_leaks.push(origin)
   if reader == author or reader.close_friends().has(author) {

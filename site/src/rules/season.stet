@@ -2,7 +2,7 @@
 import json { Json }
 import ./aftermath
 import ./club { Club, adds_to_no_cast, main_chat, morning }
-import ./ending { Ending, Favorite, is_as_promised, shows }
+import ./ending { Ending, Favorite, is_as_promised, is_lineup_for }
 import ./evening { Lineup, is_proper }
 import ./favors { favor_of }
 import ./grapevine
@@ -54,7 +54,7 @@ pub type Season {
   claim if @phase is :over(outcome) {
     is_as_promised(outcome, @club)
       and @evenings.last() is some(night)
-      and shows(night.lineup, outcome)
+      and is_lineup_for(night.lineup, outcome)
   }
 
 pub fn Season.new(seed: Int) -> Season {
@@ -132,7 +132,7 @@ fn Season.go_dancing(edit self) {
   proved require @phase == :daytime
 
   @club.time.minute = dusk
-  noticed = slights.notice(edit @club, @understudy)
+  counted = slights.count_at_dusk(edit @club, @understudy)
   grapevine.spread(edit @club)
   small_talk.compare_notes(edit @club)
 
@@ -144,7 +144,7 @@ fn Season.go_dancing(edit self) {
   @evenings.push(Evening {
     day: @day(),
     lineup,
-    slights: noticed,
+    slights: counted,
     moods: @faces_in(lineup, phase),
     rehearsals: held,
     favorite: ending.favorite_in(@club.minds),

@@ -1,4 +1,4 @@
-// What the neighbors notice at dusk without being told: silences, and chats that they aren't in.
+// What the neighbors find out at dusk without being told: silences, and chats that they aren't in.
 import ./club { Club, Question, main_chat }
 import ./meaning { ChatId, Day }
 import ./messenger { Messenger }
@@ -10,7 +10,7 @@ import ./reactions { feel_left_out, promise_heard, sting }
 pub const patience_days = 3
 
 // How many outsiders catch on to a side chat on each day that you use it.
-const noticers_a_day = 2
+const spotters_a_day = 2
 
 pub type Slight =
   | unanswered(asker: Neighbor)
@@ -18,8 +18,9 @@ pub type Slight =
   | gone_quiet(ChatId)
   | spotted(ChatId, outsiders: List<Neighbor>)
 
+// Lets the day's slights sink in, and returns them for the recap.
 // The understudy is the neighbor who settles the club's questions when you don't.
-pub fn notice(edit club: Club, understudy: Neighbor) -> List<Slight> {
+pub fn count_at_dusk(edit club: Club, understudy: Neighbor) -> List<Slight> {
   var slights = List<Slight>()
   for question in replace(edit club.questions, []) {
     resent_silence(edit club, question)
@@ -32,7 +33,7 @@ pub fn notice(edit club: Club, understudy: Neighbor) -> List<Slight> {
 
   for chat in 0..club.messenger.chats.size {
     if club.messenger.chats[chat].kind == :side
-        and notice_side_chat(edit club, chat) is some(slight) {
+        and count_side_chat(edit club, chat) is some(slight) {
       slights.push(slight)
     }
   }
@@ -87,7 +88,7 @@ pub fn last_written(messenger: Messenger, chat: ChatId) -> Day? {
   messenger.inbox(:you).last_where(it => it.chat == chat and it.sender == :you)?.time.day
 }
 
-fn notice_side_chat(edit club: Club, chat: ChatId) -> Slight? {
+fn count_side_chat(edit club: Club, chat: ChatId) -> Slight? {
   last_spoke = try last_written(club.messenger, chat)
   quiet_days = club.time.day - last_spoke
   if quiet_days == 0 { return spot(edit club, chat) }
@@ -105,7 +106,7 @@ fn notice_side_chat(edit club: Club, chat: ChatId) -> Slight? {
 fn spot(edit club: Club, chat: ChatId) -> Slight? {
   var outsiders = friends_left_out(club.neighbors_in(chat))
   outsiders.retain(who => club.minds.of(who).is_open_to(:left_out(chat)))
-  outsiders.truncate(noticers_a_day)
+  outsiders.truncate(spotters_a_day)
   for who in outsiders { feel_left_out(edit club.minds.of(who), who, chat) }
   if outsiders.is_empty() { none } else { :spotted(chat, outsiders) }
 }
