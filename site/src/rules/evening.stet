@@ -251,10 +251,7 @@ pub fn form_up(
   var waiting = people.sorted_by(who => -trust_in(minds, who, leader))
   var dancers = List<Person>()
   while not waiting.is_empty() {
-    invariant every who: Neighbor {
-      people.has(who) == (waiting.has(who) or dancers.has(:neighbor(who)))
-    }
-
+    invariant are_split(people, waiting, dancers)
     invariant if people.all_distinct(who => who) {
       waiting.all_distinct(who => who)
         and waiting.size + dancers.size == people.size
@@ -265,6 +262,9 @@ pub fn form_up(
     even_casts = casts.filter(cast => waiting.count(who => cast.has(who)) % 2 == 0)
     first = waiting.remove(next_up(waiting, even_casts))
     dancers.push(:neighbor(first))
+
+    // Saying this between the two moves saves the prover a long search.
+    prove are_split(people, waiting, dancers)
     partner = waiting.min_by(
       other => (not can_pair(first, other, even_casts), -minds.of(first).trust_in(other))
     ) else break

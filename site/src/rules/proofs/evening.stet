@@ -18,3 +18,7 @@ proof fn filter_adds_no_repeats(people: [Neighbor], is_kept: fn(Neighbor) -> Boo
   require people.all_distinct(who => who)
   claim people.filter(is_kept).all_distinct(who => who)
 }
+
+spec fn are_split(people: [Neighbor], waiting: [Neighbor], dancers: [Person]) -> Bool {
+  every who: Neighbor { people.has(who) == (waiting.has(who) or dancers.has(:neighbor(who))) }
+}
