@@ -38,7 +38,11 @@ pub fn react(edit mind: Mind, reader: Neighbor, message: Message, chats: [Chat])
   }
 
   mind.heard.push(words)
-  if chats[words.chat].kind == :side { feel_left_out(edit mind, reader, words.chat) }
+
+  // A forward gives away the side chat that it came from.
+  if not reading.is_firsthand and chats[words.chat].kind == :side {
+    feel_left_out(edit mind, reader, words.chat)
+  }
 
   match words.author {
     :you => react_to_you(edit mind, reading, words.meaning)

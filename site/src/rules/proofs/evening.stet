@@ -20,5 +20,7 @@ proof fn filter_adds_no_repeats(people: [Neighbor], is_kept: fn(Neighbor) -> Boo
 }
 
 spec fn are_split(people: [Neighbor], waiting: [Neighbor], dancers: [Person]) -> Bool {
-  every who: Neighbor { people.has(who) == (waiting.has(who) or dancers.has(:neighbor(who))) }
+  every who: Neighbor {
+    people.has(who) == (waiting.has(who) or dancers.has(:neighbor(who)))
+  }
 }
