@@ -2,9 +2,56 @@
 import test_tabs { BrowserTab, css, open_tab, role }
 import ./rules/people { Neighbor }
 import ./rules/players { turns_of }
-import ./steps { open_chat, press_twice, resume, saved_turns }
+import ./steps { choose, open_chat, press_twice, resume, saved_turns, wait_for_replies }
 
 with test_tabs
+
+const readme: Str = embed "../../README.md"
+
+// Returns these words, which the README's first day has to quote.
+fn quoted(words: Str) -> Text {
+  first_day = readme.cut_text("### A first day").1?.cut_text("\n## ").0 else panic("it has none")
+  expect first_day.contains("\"{words}\"")
+  words
+}
+
+fn send_draft(tab: BrowserTab) -> Text? {
+  tab.click(css(".choice"))
+  wait_for_replies(tab)
+  tab.texts(css(".bubble p")).last()
+}
+
+test "the README's first day goes just as it says, whatever the season's seed" {
+  set_time_limit(120s)
+  tab = resume([], seed: each(0, 1, 999_999))
+  open_chat(tab, quoted("Parking Lot Dancers"))
+  choose(tab, quoted("Jasmine Flower first, same as ever."))
+  expect tab.texts(css(".window:has(.gloom)")) == ["Rico", "Carmen", "Lupe", "Inez", "Tito"]
+
+  tab.click("Back")
+  open_chat(tab, quoted("Lupe"))
+  choose(tab, quoted("Nice try, Lupe."))
+  expect tab.texts(css(".bubble p")).last() == quoted("I see.")
+
+  tab.click(css("[data-who=carmen]"))
+  expect tab.texts(css(".trust b, .plan"))
+    == [quoted("37 · Sore"), quoted("Means to stay home tonight, as things stand.")]
+
+  for label in ["Message Carmen", "Check in"] { tab.click(quoted(label)) }
+  expect send_draft(tab)
+    == quoted("I'm not upset about the opening song. It's fine. It's completely fine.")
+
+  tab.click(quoted("Apologize"))
+  expect send_draft(tab) == quoted("Thank you for saying so. It's forgotten.")
+  tab.click("Back")
+  expect tab.texts(css(".trust b")) == [quoted("47 · Content")]
+
+  for label in ["Back", "Back", quoted("Go down to the lot")] { tab.click(label) }
+  expect tab.texts(css(".turnout dd")) == ["29", "0", "1"]
+  expect tab.texts(css(".recap p")) == [quoted("Rico stayed home.")]
+  tab.click(quoted("Go to bed"))
+  expect tab.texts(css(".countdown")) == ["9 nights left"]
+}
 
 test "every control that plays a turn plays just one when it's pressed twice" {
   set_time_limit(180s)

@@ -1,5 +1,5 @@
 // The neighbors and their phones. Whatever is sent through here is read at once by those it
-// reaches.
+// reaches. Each of the club's other jobs has a part in club/.
 import random
 import ./breakaways { Breakaway }
 import ./meaning { ChatId, Day, Grievance, Meaning, MessageId }

@@ -98,6 +98,7 @@ pub fn forecast(take club: Club) -> Lineup { play_night(edit club).1 }
 // The ending, and the last night's lineup to match.
 pub fn finale(club: Club) -> (Ending, Lineup) {
   claim is_as_promised(result.0, club)
+  claim if result.0 is :new_leader(leader) { leader == favorite_in(club.minds).who }
   claim is_lineup_for(result.1, result.0)
   claim has_stand_in(result.1, club)
   claim is_proper(result.1) and are_drawn_from_breakaways(result.1.rivals, club)

@@ -2,6 +2,7 @@ import random
 import ./meaning { ChatId, Grievance, Meaning }
 import ./people { Person }
 import ./players { Player, ending_for, next_turn, turns_of }
+import ./playing { begin_day, dance, last_word, send, trust_of }
 import ./wording
 
 test "the battery lasts five messages, and is full again in the morning" {
@@ -11,6 +12,19 @@ test "the battery lasts five messages, and is full again in the morning" {
   expect not season.play(hello) and not season.play(:sleep)
   expect season.play(:go_dancing) and not season.play(:go_dancing)
   expect season.play(:sleep) and season.day() == 2 and season.battery == 5
+}
+
+test "luck plays no part in the README's first day" (seed: u32) {
+  var season = Season(seed)
+  begin_day(edit season)
+  for meaning in [Meaning.check_in, :apology(:overruled(1))] {
+    send(edit season, :say(:direct(:carmen), meaning))
+  }
+
+  expect trust_of(season, [:carmen]) == [47] and last_word(season, :lupe) == "I see."
+  expect last_word(season, :carmen) == "Thank you for saying so. It's forgotten."
+  dance(edit season)
+  expect season.evenings[0].lineup.at_home() == [:rico] and season.evenings[0].slights == []
 }
 
 test "only one neighbor can be asked to lead each night" {
