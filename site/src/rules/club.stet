@@ -6,7 +6,7 @@ import ./meaning { ChatId, Day, Grievance, Meaning, MessageId }
 import ./messenger {
   Chat, Messenger, Time, changes_only_members_of, is_just_between, keeps_history,
 }
-import ./mind { Minds, cannot_feel_left_out, keeps_ties }
+import ./mind { Minds, cannot_feel_left_out, keeps_settled, keeps_ties }
 import ./people { Neighbor, Person }
 import ./reactions { can_sway, intimate_size, sting }
 import ./slights
@@ -100,6 +100,7 @@ pub fn Club.say(edit self, chat: ChatId, sender: Person, text: Str, meaning: Mea
     and (sent.chat, sent.sender, sent.words.author) == (chat, sender, sender)
     and sent.words.text == text
   claim can_sway(meaning) or keeps_ties(old @minds, @minds)
+  claim keeps_settled(old @minds, @minds)
 
   id = @messenger.message_count()
 
@@ -154,9 +155,11 @@ fn Club.let_everyone_read(edit self, id: MessageId) {
   }
 
   claim if is_neutral { keeps_ties(old @minds, @minds) }
+  claim keeps_settled(old @minds, @minds)
 
   for reader in Neighbor.all {
     invariant if is_neutral { keeps_ties(old @minds, @minds) }
+    invariant keeps_settled(old @minds, @minds)
 
     message = @messenger.message_for(:neighbor(reader), id) else continue
     reactions.react(edit @minds.of(reader), reader, message, @messenger.chats)

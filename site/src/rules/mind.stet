@@ -144,6 +144,15 @@ pub fn Minds.new() -> Minds { Minds { each: Neighbor.all.map(who => Mind(who)) }
 
 pub fn Minds.of(self, who: Neighbor) -> edit Mind { @each[Int(who)] }
 
+// Whatever anyone had forgiven or ruled out still is.
+pub spec fn keeps_settled(was: Minds, now: Minds) -> Bool {
+  every who: Neighbor { unsettles_nothing(was.of(who), now.of(who)) }
+}
+
+pub spec fn unsettles_nothing(was: Mind, now: Mind) -> Bool {
+  every it in was.settled { now.settled.has(it) }
+}
+
 // No neighbor's trust in another has changed.
 pub spec fn keeps_ties(was: Minds, now: Minds) -> Bool {
   every who: Neighbor { has_same_ties(was.of(who), now.of(who)) }

@@ -3,7 +3,7 @@ import ./favors { favor_of }
 import ./issues { issue_of }
 import ./meaning { ChatId, Day, Grievance, Meaning, MessageId }
 import ./messenger { Chat, Message, Words }
-import ./mind { Mind, has_same_ties }
+import ./mind { Mind, has_same_ties, unsettles_nothing }
 import ./people { Neighbor }
 
 // In a chat with more neighbors than this, nobody feels spoken to in person, or grows closer.
@@ -22,6 +22,7 @@ pub spec fn can_sway(meaning: Meaning) -> Bool { meaning is :praise(_) | :jab(_)
 
 pub fn react(edit mind: Mind, reader: Neighbor, message: Message, chats: [Chat]) {
   claim can_sway(message.words.meaning) or has_same_ties(old mind, mind)
+  claim unsettles_nothing(old mind, mind)
 
   words = message.words
   if leaked_author(message, chats) is some(author) {
